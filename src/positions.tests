@@ -1,0 +1,64 @@
+fn expanded(shorthand: Str) -> Text { expand(shorthand).keys().join(" ") }
+
+fn refusal(shorthand: Str) -> Text {
+  _ = expand(shorthand) catch e { return e.reason }
+  "accepted"
+}
+
+test "a range includes both of its ends" {
+  expect expanded("R1-R8") == "R1 R2 R3 R4 R5 R6 R7 R8"
+  expect expanded("R9-R11") == "R9 R10 R11"
+  expect expanded("R5-R5") == "R5"
+  expect expanded("R0-R1") == "R0 R1"
+  expect expanded("U1_R1-U1_R2") == "U1_R1 U1_R2"
+  expect expanded("R9223372036854775807-R9223372036854775807") == "R9223372036854775807"
+}
+
+test "a range may be written in several ways" {
+  expect expanded(each("R1-R3", "R1-3", "r1-R3", " R1 - R3 ", "R1–R3")) == "R1 R2 R3"
+}
+
+test "leading zeros are kept" {
+  expect expanded("R08-R10") == "R08 R09 R10"
+  expect expanded("R1 R01") == "R1 R01"
+}
+
+test "groups are separated by commas, semicolons or spaces" {
+  expect expanded("C1,C2; u3a\nU$1  R1-R2,") == "C1 C2 U3A U$1 R1 R2"
+  expect expanded(each("", " , ")) == ""
+}
+
+test "a position that's named twice counts once" {
+  expect expanded("R1-R3, R2-R4, r1") == "R1 R2 R3 R4"
+}
+
+test "shorthand that's unclear is refused" {
+  expect refusal("R8-R1") == "the range 'R8-R1' runs backward"
+  expect refusal("R101-8") == "the range 'R101-8' runs backward"
+  expect refusal("R1-C4") == "the ends of the range 'R1-C4' have different prefixes"
+  expect refusal("R1-R2-R3") == "the ends of the range 'R1-R2-R3' have different prefixes"
+  expect refusal("R01-R8") == "the ends of the range 'R01-R8' have different leading zeros"
+  expect refusal("R1-R08") == "the ends of the range 'R1-R08' have different leading zeros"
+  expect refusal("R1-R1000001") == "the range 'R1-R1000001' has over 1,000,000 positions"
+  expect refusal("R1, 2") == "'2' isn't a position, such as R1"
+  expect refusal("1-4") == "'1' isn't a position, such as R1"
+
+  range = each("R1-", "-R1", "U1A-U1D", "R1-R99999999999999999999")
+  expect refusal(range) == "'{range}' isn't a range, such as R1-R8"
+  name = each("R1..R8", "R1~R8", "+R1", "Ω1")
+  expect refusal(name) == "'{name}' isn't a position, such as R1"
+}
+
+test "any text is expanded or refused" (shorthand: Text) { _ = refusal(shorthand) }
+
+test "a range has every number between its ends, and no other" (first: u8, more: u8) {
+  last = Int(first) + more
+  all = expand("R{first}-R{last}")
+  expect all.size == Int(more) + 1
+  for number in Int(first)..=last { expect all.has("R{number}") }
+}
+
+test "positions sort by their numbers" {
+  names: List<Text> = ["R10", "U1B", "R2", "RN1", "C100", "U1A", "U1", "TP"]
+  expect names.sorted_by(name => order(name)).join(" ") == "C100 R2 R10 RN1 TP U1 U1A U1B"
+}
