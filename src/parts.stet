@@ -1,0 +1,36 @@
+// The parts list, which says what belongs at each position.
+import ./cells { BadCell }
+import ./positions { Position }
+import ./sheet
+
+// What should be at a position. It's `empty` when the part is deliberately left out.
+pub type Contents = part(Text) | empty
+
+pub data PartsLine { line: Int, contents: Contents, quantity: Int, positions: Set<Position> }
+
+// The usual ways to write "do not populate" in place of a part.
+const omission_words = "DNP DNF DNI OMIT"
+
+// A part's name keeps its case, since 10m and 10M are different resistors.
+pub fn parse_contents(part: Str) -> Contents {
+  if omission_words.words().any(word => word.equals_no_case_ascii(part)) {
+    :empty
+  } else {
+    :part(part)
+  }
+}
+
+pub fn read(text: Str) -> List<PartsLine> {
+  sheet.read(text, [:part, :quantity, :positions], parse: row => {
+    written = row.filled_cell(:quantity)
+    quantity = written.parse_digits(10)
+      else fail BadCell { reason: "'{written}' isn't a quantity, such as 8" }
+
+    PartsLine {
+      line: row.line,
+      contents: parse_contents(row.filled_cell(:part)),
+      quantity,
+      positions: positions.expand(row.cell(:positions)),
+    }
+  })
+}

@@ -1,0 +1,27 @@
+import ./sheet { BadLine }
+
+test "each line has its part, its quantity and its expanded positions" {
+  expect read("part,quantity,positions\n10k,3,\"R1-R2, R7\"\nscrew,4,\n") == [
+    PartsLine {
+      line: 2,
+      contents: :part("10k"),
+      quantity: 3,
+      positions: Set.of(["R1", "R2", "R7"]),
+    },
+    PartsLine { line: 3, contents: :part("screw"), quantity: 4, positions: Set() },
+  ]
+}
+
+test "only the words for an omission mean an empty spot" {
+  expect parse_contents(each("DNP", "dnp", "DNF", "DNI", "omit")) == :empty
+  expect parse_contents("DNP100") == :part("DNP100")
+}
+
+test "a quantity is a whole number" {
+  quantity = each("-1", "1.5", "many", "99999999999999999999")
+  expect read("part,quantity,positions\n10k,{quantity},R1\n") fails BadLine { line: 2, .. }
+}
+
+test "a blank part isn't taken for an omission" {
+  expect read("part,quantity,positions\n,1,R1\n") fails BadLine { line: 2, .. }
+}

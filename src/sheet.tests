@@ -1,0 +1,36 @@
+fn parts_in(text: Str) -> List<Text> {
+  read(text, [:part], [:quantity], row => {
+    "{row.line}:{row.filled_cell(:part)}:{row.cell(:quantity)}"
+  })
+}
+
+fn refusal(text: Str) -> Text {
+  _ = parts_in(text) catch e { return "{e.line}: {e.reason}" }
+  "accepted"
+}
+
+test "columns are found by heading, and others are ignored" {
+  expect parts_in("\u{feff}Note, QTY ,Part\r\nx,2, 10k \r\n") == ["2:10k:2"]
+  expect parts_in("part\n10k\n") == ["2:10k:"]
+}
+
+test "the headings decide the separator" {
+  separator = each(";", "\t")
+  expect parts_in("part{separator}qty\na,b,c{separator}1\n") == ["2:a,b,c:1"]
+}
+
+test "blank rows are skipped, and lines keep their numbers" {
+  expect parts_in("part,note\n\n , \na,\"two\nlines\"\nb,\n") == ["4:a:", "6:b:"]
+}
+
+test "a file that's unclear is refused" {
+  expect refusal("") == "1: there's no part column"
+  expect refusal("qty\n1\n") == "1: there's no part column"
+  expect refusal("part\n") == "1: there are no rows below the headings"
+  expect refusal("Part,MPN\na,b\n") == "1: 'Part' and 'MPN' could each be the part column"
+  expect refusal("part,qty\na,1\n,2\n") == "3: the part cell is blank"
+  expect refusal("part,qty\n\"a,1\n") == "2: a quote isn't closed"
+  expect refusal("part,qty\na,1,2\n").starts_with("2: ")
+}
+
+test "any text is read or refused" (text: Text) { _ = refusal(each("", "part,qty\n") + text) }
