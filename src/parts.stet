@@ -1,5 +1,5 @@
 // The parts list, which says what belongs at each position.
-import ./cells { BadCell }
+import ./cells { BadCell, is_one_of }
 import ./positions { Position }
 import ./sheet
 
@@ -13,11 +13,7 @@ const omission_words = "DNP DNF DNI OMIT"
 
 // A part's name keeps its case, since 10m and 10M are different resistors.
 pub fn parse_contents(part: Str) -> Contents {
-  if omission_words.words().any(word => word.equals_no_case_ascii(part)) {
-    :empty
-  } else {
-    :part(part)
-  }
+  if is_one_of(part, omission_words) { :empty } else { :part(part) }
 }
 
 pub fn read(text: Str) -> List<PartsLine> {

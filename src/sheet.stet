@@ -1,19 +1,27 @@
 // Reads the CSV files, whose columns are found by their headings.
 import csv
 import unicode
-import ./cells { BadCell }
+import ./cells { BadCell, is_one_of }
 
 // Every column of every input file, with the headings that it may have.
 pub table Column | headings: Str {
   part           | "part mpn"
   quantity       | "quantity qty"
   positions      | "positions designators designator references reference"
+  position       | "position designator reference ref"
+  x              | "x"
+  y              | "y"
+  units          | "units unit"
+  rotation       | "rotation rot"
+  side           | "side layer"
 }
 
 // What makes a file unreadable, and where.
 pub data BadLine { line: Int, reason: Text }
 
 pub type Row { pub readonly line: Int, cells: Map<Column, Text> }
+
+pub fn Row.has(self, column: Column) -> Bool { @cells.has(column) }
 
 // Returns a cell without the spaces around it. An optional column that's missing reads as blank.
 pub fn Row.cell(self, column: Column) -> Str {
@@ -70,9 +78,7 @@ fn read_rows(text: Str, required: [Column], optional: [Column]) -> List<Row> {
 fn find_column(reader: csv.Reader, column: Column) -> Int? {
   var found: Int? = none
   for index, heading in reader.names {
-    if not column.headings.words().any(word => word.equals_no_case_ascii(heading.trim())) {
-      continue
-    }
+    if not is_one_of(heading.trim(), column.headings) { continue }
 
     if found is some(earlier) {
       both = "'{reader.names[earlier]}' and '{heading}'"

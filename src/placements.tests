@@ -1,0 +1,25 @@
+import ./sheet { BadLine }
+
+test "each line has its own units" {
+  expect read("position,x,y,units,rotation,side\nr1,1.5,-2,mm,-90,Top\nC1,100,50,mil,45,B\n") == [
+    Placement { line: 2, position: "R1", spot: Spot { x: 1.5, y: -2, rotation: 270, side: :top } },
+    Placement {
+      line: 3,
+      position: "C1",
+      spot: Spot { x: 2.54, y: 1.27, rotation: 45, side: :bottom },
+    },
+  ]
+}
+
+test "without a side column, everything is on top" {
+  expect read("position,x,y,units,rotation\nR1,0,0,mm,0\n")[0].spot.side == :top
+}
+
+test "nothing on a line is guessed" {
+  line = each("R1,1,1,,0,top", "R1,,1,mm,0,top", "R1,1,1,mm,,top", "R1,1,1,mm,0,", "R1,1,1,mm,0,up")
+  expect read("position,x,y,units,rotation,side\n{line}\n") fails BadLine { line: 2, .. }
+}
+
+test "a line places one position, and not a group" {
+  expect read("position,x,y,units,rotation\nR1-R2,0,0,mm,0\n") fails BadLine { line: 2, .. }
+}
