@@ -30,3 +30,14 @@ pub fn read(text: Str) -> List<PartsLine> {
     }
   })
 }
+
+// One line's claim on one position.
+pub data Assignment { position: Position, contents: Contents, line: Int }
+
+pub fn assign(contents: Contents, to: Set<Position>, line: Int) -> List<Assignment> {
+  to.map(position => Assignment { position, contents, line })
+}
+
+pub fn assignments(lines: [PartsLine]) -> List<Assignment> {
+  lines.flat_map(each => assign(each.contents, each.positions, each.line))
+}
