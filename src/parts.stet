@@ -6,6 +6,14 @@ import ./sheet
 // What should be at a position. It's `empty` when the part is deliberately left out.
 pub type Contents = part(Text) | empty
 
+// How a message names these contents.
+pub fn Contents.label(self) -> Str {
+  match self {
+    :part(name) => name
+    :empty => "DNP"
+  }
+}
+
 pub data PartsLine { line: Int, contents: Contents, quantity: Int, positions: Set<Position> }
 
 // The usual ways to write "do not populate" in place of a part.

@@ -1,0 +1,112 @@
+// Finds everything that the files disagree about, with each other or with themselves.
+import ./parts { Assignment, PartsLine }
+import ./placements { Placement }
+import ./positions { Position }
+
+pub type File = parts | placements
+
+pub type Problem =
+  | wrong_quantity
+  | conflicting_parts
+  | listed_twice
+  | not_placed
+  | not_in_parts
+  | conflicting_placements
+  | placed_twice
+  | shared_spot
+
+// A wrong quantity is about a whole line, so it has no position.
+pub data Disagreement { problem: Problem, position: Position?, file: File, line: Int, detail: Text }
+
+// Returns the disagreements of the parts list and then of the placement file, by line.
+pub fn find(lines: [PartsLine], placements: [Placement]) -> List<Disagreement> {
+  listed = parts.assignments(lines)
+  var found = wrong_quantities(lines)
+    + repeated_assignments(listed)
+    + unplaced(listed, placements)
+    + unlisted(listed, placements)
+    + repeated_placements(placements)
+    + shared_spots(placements)
+  found.sort_by(each => (Int(each.file), each.line))
+  found
+}
+
+fn wrong_quantities(lines: [PartsLine]) -> List<Disagreement> {
+  lines.filter(each => each.quantity != each.positions.size).map(each => {
+    counted = each.positions.size.with_noun("distinct position", "distinct positions")
+    detail = "{each.contents.label()} has a quantity of {each.quantity} but {counted}"
+    Disagreement { problem: :wrong_quantity, position: none, file: :parts, line: each.line, detail }
+  })
+}
+
+// Compares each later claim on a position with the first.
+fn repeated_assignments(listed: [Assignment]) -> List<Disagreement> {
+  repeats(listed, each => each.position).map(((first, later)) => {
+    problem: Problem = if first.contents == later.contents {
+      :listed_twice
+    } else {
+      :conflicting_parts
+    }
+
+    in_parts(
+      problem,
+      later,
+      "{later.contents.label()} here and {first.contents.label()} on line {first.line}",
+    )
+  })
+}
+
+fn unplaced(listed: [Assignment], placements: [Placement]) -> List<Disagreement> {
+  placed = Set.of(placements.map(each => each.position))
+  listed.filter(each => not placed.has(each.position)).map(each => {
+    in_parts(:not_placed, each, "{each.contents.label()} has no placement")
+  })
+}
+
+fn unlisted(listed: [Assignment], placements: [Placement]) -> List<Disagreement> {
+  known = Set.of(listed.map(each => each.position))
+  placements
+    .filter(each => not known.has(each.position))
+    .map(each => { in_placements(:not_in_parts, each, "no parts line names it") })
+}
+
+fn repeated_placements(placements: [Placement]) -> List<Disagreement> {
+  repeats(placements, each => each.position).map(((first, later)) => {
+    if first.spot == later.spot {
+      in_placements(:placed_twice, later, "line {first.line} places it the same way")
+    } else {
+      in_placements(:conflicting_placements, later, "line {first.line} places it differently")
+    }
+  })
+}
+
+fn shared_spots(placements: [Placement]) -> List<Disagreement> {
+  repeats(placements, each => (each.spot.x, each.spot.y, each.spot.side))
+    .filter(((first, later)) => first.position != later.position)
+    .map(((first, later)) => {
+      in_placements(
+        :shared_spot,
+        later,
+        "{first.position} is at the same spot on line {first.line}",
+      )
+    })
+}
+
+// Returns each item whose key has come up before, after the first item that had that key.
+fn repeats<T: Copy, K: Key + Copy>(items: [T], key: fn(T) -> K) -> List<(T, T)> {
+  var first_at = Map<K, Int>(), pairs = List<(T, T)>()
+  for at, item in items {
+    first = first_at.get_or_insert(key(item), at)
+    if first != at { pairs.push((items[first], item)) }
+  }
+
+  pairs
+}
+
+fn in_parts(problem: Problem, about: Assignment, take detail: Text) -> Disagreement {
+  Disagreement { problem, position: about.position, file: :parts, line: about.line, detail }
+}
+
+fn in_placements(problem: Problem, about: Placement, take detail: Text) -> Disagreement {
+  Disagreement { problem, position: about.position, file: :placements, line: about.line, detail }
+}
