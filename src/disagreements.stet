@@ -2,8 +2,9 @@
 import ./parts { Assignment, PartsLine }
 import ./placements { Placement }
 import ./positions { Position }
+import ./variants { Variant }
 
-pub type File = parts | placements
+pub type File = parts | placements | variants
 
 pub type Problem =
   | wrong_quantity
@@ -14,21 +15,52 @@ pub type Problem =
   | conflicting_placements
   | placed_twice
   | shared_spot
+  | blocked
 
-// A wrong quantity is about a whole line, so it has no position.
-pub data Disagreement { problem: Problem, position: Position?, file: File, line: Int, detail: Text }
+pub data Disagreement {
+  variant: Text? = none,  // none if it's about the board as a whole
+  problem: Problem,
+  position: Position?,  // none if it's about a whole line
+  file: File,
+  line: Int,
+  detail: Text,
+}
 
 // Returns the disagreements of the parts list and then of the placement file, by line.
 pub fn find(lines: [PartsLine], placements: [Placement]) -> List<Disagreement> {
   listed = parts.assignments(lines)
   var found = wrong_quantities(lines)
     + repeated_assignments(listed)
-    + unplaced(listed, placements)
+    + unplaced(listed, :parts, placements)
     + unlisted(listed, placements)
     + repeated_placements(placements)
     + shared_spots(placements)
   found.sort_by(each => (Int(each.file), each.line))
   found
+}
+
+// Returns what blocks the variant, and then its changes to positions that another file lacks.
+pub fn of_variant(
+  variant: Variant,
+  listed: [Assignment],
+  placements: [Placement],
+) -> List<Disagreement> {
+  known = Set.of(listed.map(each => each.position))
+  strays = variant.changes.filter(change => not known.has(change.position))
+  found = blockers(variant, listed)
+    + strays.map(each => about_assignment(:not_in_parts, :variants, each, "no parts line names it"))
+    + unplaced(strays, :variants, placements)
+  found.map(each => Disagreement { ..each, variant: variant.name })
+}
+
+fn blockers(variant: Variant, listed: [Assignment]) -> List<Disagreement> {
+  changed = Set.of(variant.changes.map(change => change.position))
+  repeats(variant.apply(listed), each => each.position)
+    .filter(((first, later)) => first.contents != later.contents)
+    .map(((first, later)) => {
+      file: File = if changed.has(later.position) { :variants } else { :parts }
+      about_assignment(:blocked, file, later, both_claims(first, later))
+    })
 }
 
 fn wrong_quantities(lines: [PartsLine]) -> List<Disagreement> {
@@ -48,18 +80,18 @@ fn repeated_assignments(listed: [Assignment]) -> List<Disagreement> {
       :conflicting_parts
     }
 
-    in_parts(
-      problem,
-      later,
-      "{later.contents.label()} here and {first.contents.label()} on line {first.line}",
-    )
+    about_assignment(problem, :parts, later, both_claims(first, later))
   })
 }
 
-fn unplaced(listed: [Assignment], placements: [Placement]) -> List<Disagreement> {
+fn both_claims(first: Assignment, later: Assignment) -> Text {
+  "{later.contents.label()} here and {first.contents.label()} on line {first.line}"
+}
+
+fn unplaced(listed: [Assignment], file: File, placements: [Placement]) -> List<Disagreement> {
   placed = Set.of(placements.map(each => each.position))
   listed.filter(each => not placed.has(each.position)).map(each => {
-    in_parts(:not_placed, each, "{each.contents.label()} has no placement")
+    about_assignment(:not_placed, file, each, "{each.contents.label()} has no placement")
   })
 }
 
@@ -67,15 +99,15 @@ fn unlisted(listed: [Assignment], placements: [Placement]) -> List<Disagreement>
   known = Set.of(listed.map(each => each.position))
   placements
     .filter(each => not known.has(each.position))
-    .map(each => { in_placements(:not_in_parts, each, "no parts line names it") })
+    .map(each => about_placement(:not_in_parts, each, "no parts line names it"))
 }
 
 fn repeated_placements(placements: [Placement]) -> List<Disagreement> {
   repeats(placements, each => each.position).map(((first, later)) => {
     if first.spot == later.spot {
-      in_placements(:placed_twice, later, "line {first.line} places it the same way")
+      about_placement(:placed_twice, later, "line {first.line} places it the same way")
     } else {
-      in_placements(:conflicting_placements, later, "line {first.line} places it differently")
+      about_placement(:conflicting_placements, later, "line {first.line} places it differently")
     }
   })
 }
@@ -84,7 +116,7 @@ fn shared_spots(placements: [Placement]) -> List<Disagreement> {
   repeats(placements, each => (each.spot.x, each.spot.y, each.spot.side))
     .filter(((first, later)) => first.position != later.position)
     .map(((first, later)) => {
-      in_placements(
+      about_placement(
         :shared_spot,
         later,
         "{first.position} is at the same spot on line {first.line}",
@@ -103,10 +135,15 @@ fn repeats<T: Copy, K: Key + Copy>(items: [T], key: fn(T) -> K) -> List<(T, T)> 
   pairs
 }
 
-fn in_parts(problem: Problem, about: Assignment, take detail: Text) -> Disagreement {
-  Disagreement { problem, position: about.position, file: :parts, line: about.line, detail }
+fn about_assignment(
+  problem: Problem,
+  file: File,
+  about: Assignment,
+  take detail: Text,
+) -> Disagreement {
+  Disagreement { problem, position: about.position, file, line: about.line, detail }
 }
 
-fn in_placements(problem: Problem, about: Placement, take detail: Text) -> Disagreement {
+fn about_placement(problem: Problem, about: Placement, take detail: Text) -> Disagreement {
   Disagreement { problem, position: about.position, file: :placements, line: about.line, detail }
 }

@@ -1,4 +1,5 @@
 import ./placements
+import ./variants
 
 fn found_in(parts_rows: Str, placement_rows: Str) -> List<Text> {
   lines = parts.read("part,quantity,positions\n{parts_rows}")
@@ -52,4 +53,27 @@ test "a position on two placement lines is reported" {
 test "two positions at one spot are reported, unless they're on different sides" {
   expect found_in("10k,4,R1-R4", "{r1_and_r2}\nR3,1,0,mm,90,top\nR4,2,0,mm,0,bottom")
     == ["placements:4 shared_spot R3: R1 is at the same spot on line 2"]
+}
+
+fn found_in_variant(parts_rows: Str, variant_rows: Str) -> List<Text> {
+  listed = parts.assignments(parts.read("part,quantity,positions\n{parts_rows}"))
+  placed = placements.read("position,x,y,units,rotation,side\n{r1_and_r2}")
+  variant = variants.read("variant,positions,part\n{variant_rows}")[0]
+  of_variant(variant, listed, placed).map(described)
+}
+
+test "a variant is told which lines block it" {
+  expect found_in_variant("10k,2,R1-R2\n22k,1,R2", "a,R1,1k\na,R1,1k\na,R1,DNP") == [
+    "parts:3 blocked R2: 22k here and 10k on line 2",
+    "variants:4 blocked R1: DNP here and 1k on line 2",
+  ]
+  expect found_in_variant("10k,2,R1-R2\n22k,1,R2", "a,R2,22k") == []
+}
+
+test "a change to a position that another file lacks is reported" {
+  expect found_in_variant("10k,1,R1", "a,R1-R3,DNP") == [
+    "variants:2 not_in_parts R2: no parts line names it",
+    "variants:2 not_in_parts R3: no parts line names it",
+    "variants:2 not_placed R3: DNP has no placement",
+  ]
 }

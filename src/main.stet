@@ -2,18 +2,19 @@
 import cli
 import io
 import system
-import ./disagreements
-import ./inspection
 import ./output
 import ./parts
 import ./placements
+import ./reconcile { Results, reconcile }
 import ./sheet { BadLine }
+import ./variants
 
-// Reconciles a circuit board's parts list with its placements. Writes an inspection list, and every
-// disagreement between the files.
+// Reconciles a circuit board's parts list with its placements. Writes an inspection list for each
+// variant, and every disagreement between the files.
 data Options {
   parts: cli.File,       // CSV with the columns part, quantity, positions
   placements: cli.File,  // CSV with the columns position, x, y, units, rotation and optionally side
+  variants: cli.File?,   // CSV with the columns variant, positions, part
   out: cli.File,         // the folder for the results
 }
 
@@ -44,28 +45,36 @@ fn read_input<T: Owned>(file: cli.File, parse: fn(Str) -> T fails BadLine) -> T 
 fn run(options: Options) -> Exit {
   lines = read_input(options.parts, parts.read)
   placed = read_input(options.placements, placements.read)
-  found = disagreements.find(lines, placed)
-  checks = inspection.checks(parts.assignments(lines), placed)
+  wanted = if options.variants is some(file) {
+    read_input(file, variants.read)
+  } else {
+    [variants.base()]
+  }
 
-  out = options.out.path()
-  {
-    io.make_folders(out)
-    io.remove("{out}/base.inspection.csv")
-    io.save("{out}/disagreements.csv", output.report(found))
-    if checks is some(list) { io.save("{out}/base.inspection.csv", output.list(list)) }
-  } catch e {
+  results = reconcile(lines, placed, wanted)
+
+  save(options.out.path(), results) catch e {
     fail Failure { exit: :not_saved, message: "the results are incomplete: {e.unquoted()}" }
   }
 
-  Console.print(
-    if checks is some(list) {
-      "base: {list.size.with_noun("check", "checks")}"
-    } else {
-      "base: blocked"
+  for line in output.summary(results) { Console.print(line) }
+  exit_for(results)
+}
+
+fn save(out: Path, results: Results) {
+  io.make_folders(out)
+  for outcome in results.outcomes { io.remove("{out}/{outcome.variant}.inspection.csv") }
+  io.save("{out}/disagreements.csv", output.report(results.disagreements))
+  for outcome in results.outcomes {
+    if outcome.checks is some(checks) {
+      io.save("{out}/{outcome.variant}.inspection.csv", output.list(checks))
     }
-  )
-  Console.print(found.size.with_noun("disagreement", "disagreements"))
-  if checks is none { :blocked } else if found.is_empty() { :agreed } else { :disagreed }
+  }
+}
+
+fn exit_for(results: Results) -> Exit {
+  if results.outcomes.any(outcome => outcome.checks is none) { return :blocked }
+  if results.disagreements.is_empty() { :agreed } else { :disagreed }
 }
 
 fn main() -> u8 {

@@ -11,7 +11,7 @@ const placements_file = """
 
 const command = "parts.csv placements.csv --out out"
 const list_heading = "position,check,part,x_mm,y_mm,rotation,side\n"
-const report_heading = "problem,position,file,line,detail\n"
+const report_heading = "variant,problem,position,file,line,detail\n"
 
 fn with_board(scene: fn()) {
   files = [("parts.csv", parts_file), ("placements.csv", placements_file)]
@@ -24,7 +24,9 @@ test "files that agree give a list and an empty report" with scenarios {
     expect read_file("out/disagreements.csv") == report_heading
     expect read_file("out/base.inspection.csv")
       == list_heading
-        + "C1,empty,,25.4,12.7,45.5,bottom\nR1,present,10k,10,5,0,top\nR2,present,10k,12.7,-2.54,270,top\n"
+        + "C1,empty,,25.4,12.7,45.5,bottom\n"
+        + "R1,present,10k,10,5,0,top\n"
+        + "R2,present,10k,12.7,-2.54,270,top\n"
   })
 }
 
@@ -35,11 +37,11 @@ test "disagreements are reported, and the rest is still checked" with scenarios 
       == CommandResult { exit_code: 1, stdout: "base: 2 checks\n3 disagreements\n" }
     expect read_file("out/disagreements.csv")
       == report_heading
-        + `"wrong_quantity","","parts","2",`
+        + `"","wrong_quantity","","parts","2",`
         + "\"'=10k, 1% has a quantity of 3 but 2 distinct positions\"\n"
-        + `"not_placed","R3","parts","2",`
+        + `"","not_placed","R3","parts","2",`
         + "\"'=10k, 1% has no placement\"\n"
-        + "not_in_parts,R2,placements,3,no parts line names it\n"
+        + ",not_in_parts,R2,placements,3,no parts line names it\n"
     expect read_file("out/base.inspection.csv")
       == list_heading + "C1,empty,,25.4,12.7,45.5,bottom\nR1,present,\"=10k, 1%\",10,5,0,top\n"
   })
@@ -50,10 +52,43 @@ test "a blocked variant loses the list from an earlier run" with scenarios {
     expect run_command(command).exit_code == 0
     write_file("parts.csv", parts_file + "22k,1,R2\n")
     expect run_command(command)
-      == CommandResult { exit_code: 3, stdout: "base: blocked\n1 disagreement\n" }
+      == CommandResult { exit_code: 3, stdout: "base: blocked\n2 disagreements\n" }
     expect read_file("out/base.inspection.csv") is none
     expect read_file("out/disagreements.csv")
-      == report_heading + "conflicting_parts,R2,parts,4,22k here and 10k on line 2\n"
+      == report_heading
+        + ",conflicting_parts,R2,parts,4,22k here and 10k on line 2\n"
+        + "base,blocked,R2,parts,4,22k here and 10k on line 2\n"
+  })
+}
+
+test "each variant gets its own list, and a conflict blocks only its own" with scenarios {
+  with_board(() => {
+    write_file(
+      "variants.csv",
+      """
+        variant,positions,part
+        full,,
+        bad,R1-R2,1k
+        bad,R2,2k
+        lite,R1,DNP
+        lite,C1,1uF
+        """,
+    )
+    expect run_command("{command} --variants variants.csv") == CommandResult {
+      exit_code: 3,
+      stdout: "full: 3 checks\nbad: blocked\nlite: 3 checks\n1 disagreement\n",
+    }
+
+    expect read_file("out/lite.inspection.csv")
+      == list_heading
+        + "C1,present,1uF,25.4,12.7,45.5,bottom\n"
+        + "R1,empty,,10,5,0,top\n"
+        + "R2,present,10k,12.7,-2.54,270,top\n"
+    expect read_file("out/full.inspection.csv") is some(list) and list.contains("R1,present,10k")
+    expect read_file("out/bad.inspection.csv") is none
+    expect read_file("out/base.inspection.csv") is none
+    expect read_file("out/disagreements.csv")
+      == report_heading + "bad,blocked,R2,variants,4,2k here and 1k on line 3\n"
   })
 }
 

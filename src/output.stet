@@ -2,6 +2,7 @@
 import csv
 import ./disagreements { Disagreement }
 import ./inspection { Check }
+import ./reconcile { Results }
 
 // A machine reads this, so each part is written exactly as it was given.
 pub fn list(checks: [Check]) -> Text {
@@ -30,9 +31,10 @@ pub fn list(checks: [Check]) -> Text {
 // A person reads this, most likely in a spreadsheet, so no cell may run as a formula.
 pub fn report(found: [Disagreement]) -> Text {
   var out = csv.Writer.for_people(',', line_ending: :lf)
-  out.write_row(["problem", "position", "file", "line", "detail"])
+  out.write_row(["variant", "problem", "position", "file", "line", "detail"])
   for each in found {
     out.write_row([
+      each.variant else "",
       each.problem.name,
       each.position else "",
       each.file.name,
@@ -42,4 +44,14 @@ pub fn report(found: [Disagreement]) -> Text {
   }
 
   out.take_text()
+}
+
+// A line for each variant, and then the count of disagreements.
+pub fn summary(results: Results) -> List<Text> {
+  lines = results.outcomes.map(outcome => {
+    checks = outcome.checks else return "{outcome.variant}: blocked"
+    "{outcome.variant}: {checks.size.with_noun("check", "checks")}"
+  })
+
+  lines + [results.disagreements.size.with_noun("disagreement", "disagreements")]
 }

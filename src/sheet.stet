@@ -14,6 +14,7 @@ pub table Column | headings: Str {
   units          | "units unit"
   rotation       | "rotation rot"
   side           | "side layer"
+  variant        | "variant"
 }
 
 // What makes a file unreadable, and where.

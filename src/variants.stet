@@ -1,0 +1,58 @@
+// Product variants, each of which substitutes or omits some of the parts list's parts.
+import ./cells { BadCell }
+import ./parts { Assignment }
+import ./positions
+import ./sheet { Row }
+
+pub data Variant { name: Text, changes: List<Assignment> }
+
+// The only variant when there's no file of them.
+pub fn base() -> Variant { Variant { name: "base", changes: [] } }
+
+// Returns the claims that hold in this variant. Its changes to a position replace all that the
+// parts list says about it. They don't replace each other, so their order can't hide a conflict.
+pub fn Variant.apply(self, listed: [Assignment]) -> List<Assignment> {
+  changed = Set.of(@changes.map(change => change.position))
+  listed.filter(each => not changed.has(each.position)) + @changes
+}
+
+// Returns the variants in the order in which they first appear.
+pub fn read(text: Str) -> List<Variant> {
+  var by_name = Map<Text, Variant>()
+  _ = sheet.read(text, [:variant, :positions, :part], parse: row => {
+    name = parse_name(row.filled_cell(:variant))
+
+    // On some disks, names that differ only in case would share one file.
+    edit variant = by_name.get_or_insert(name.lower_ascii(), Variant { name, changes: [] })
+    if variant.name != name {
+      fail BadCell { reason: "the variants '{variant.name}' and '{name}' differ only in case" }
+    }
+
+    variant.changes.append(parse_changes(row))
+  })
+
+  by_name.values()
+}
+
+// The name becomes part of a file's name.
+fn parse_name(text: Str) -> Str {
+  is_name = text.get(0) is some('A'..='Z' | 'a'..='z' | '0'..='9')
+    and text.bytes.all(c => c.is_letter() or c.is_digit() or c is '-' | '_' | '.')
+  if not is_name {
+    fail BadCell {
+      reason: "a variant's name is letters and digits, then also - _ or ., not '{text}'",
+    }
+  }
+
+  text
+}
+
+// A row with only a name declares a variant, and changes nothing.
+fn parse_changes(row: Row) -> List<Assignment> {
+  if row.cell(:positions).is_empty() and row.cell(:part).is_empty() { return [] }
+
+  changed = positions.expand(row.cell(:positions))
+  if changed.is_empty() { fail BadCell { reason: "the change names no position" } }
+
+  parts.assign(parts.parse_contents(row.filled_cell(:part)), changed, row.line)
+}
