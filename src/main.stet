@@ -3,6 +3,7 @@ import cli
 import io
 import system
 import ./output
+import ./panel { Board }
 import ./parts
 import ./placements
 import ./reconcile { Results, reconcile }
@@ -15,6 +16,7 @@ data Options {
   parts: cli.File,       // CSV with the columns part, quantity, positions
   placements: cli.File,  // CSV with the columns position, x, y, units, rotation and optionally side
   variants: cli.File?,   // CSV with the columns variant, positions, part
+  panel: cli.File?,      // CSV with the columns board, x, y, units, rotation
   out: cli.File,         // the folder for the results
 }
 
@@ -51,23 +53,32 @@ fn run(options: Options) -> Exit {
     [variants.base()]
   }
 
+  boards = if options.panel is some(file) {
+    read_input(file, panel.read)
+  } else {
+    [panel.single_board()]
+  }
+
   results = reconcile(lines, placed, wanted)
 
-  save(options.out.path(), results) catch e {
+  save(options.out.path(), results, boards) catch e {
     fail Failure { exit: :not_saved, message: "the results are incomplete: {e.unquoted()}" }
   }
 
-  for line in output.summary(results) { Console.print(line) }
+  for line in output.summary(results, boards) { Console.print(line) }
   exit_for(results)
 }
 
-fn save(out: Path, results: Results) {
+fn save(out: Path, results: Results, boards: [Board]) {
   io.make_folders(out)
   for outcome in results.outcomes { io.remove("{out}/{outcome.variant}.inspection.csv") }
   io.save("{out}/disagreements.csv", output.report(results.disagreements))
   for outcome in results.outcomes {
     if outcome.checks is some(checks) {
-      io.save("{out}/{outcome.variant}.inspection.csv", output.list(checks))
+      io.save_with(
+        "{out}/{outcome.variant}.inspection.csv",
+        add => output.write_list(checks, boards, add),
+      )
     }
   }
 }

@@ -10,7 +10,7 @@ const placements_file = """
   """
 
 const command = "parts.csv placements.csv --out out"
-const list_heading = "position,check,part,x_mm,y_mm,rotation,side\n"
+const list_heading = "board,position,check,part,x_mm,y_mm,rotation,side\n"
 const report_heading = "variant,problem,position,file,line,detail\n"
 
 fn with_board(scene: fn()) {
@@ -20,13 +20,14 @@ fn with_board(scene: fn()) {
 
 test "files that agree give a list and an empty report" with scenarios {
   with_board(() => {
-    expect run_command(command) == CommandResult { stdout: "base: 3 checks\n0 disagreements\n" }
+    expect run_command(command)
+      == CommandResult { stdout: "base: 3 checks on 1 board\n0 disagreements\n" }
     expect read_file("out/disagreements.csv") == report_heading
     expect read_file("out/base.inspection.csv")
       == list_heading
-        + "C1,empty,,25.4,12.7,45.5,bottom\n"
-        + "R1,present,10k,10,5,0,top\n"
-        + "R2,present,10k,12.7,-2.54,270,top\n"
+        + "1,C1,empty,,25.4,12.7,45.5,bottom\n"
+        + "1,R1,present,10k,10,5,0,top\n"
+        + "1,R2,present,10k,12.7,-2.54,270,top\n"
   })
 }
 
@@ -34,7 +35,7 @@ test "disagreements are reported, and the rest is still checked" with scenarios 
   with_board(() => {
     write_file("parts.csv", "part,quantity,positions\n\"=10k, 1%\",3,R1 R3\nDNP,1,C1\n")
     expect run_command(command)
-      == CommandResult { exit_code: 1, stdout: "base: 2 checks\n3 disagreements\n" }
+      == CommandResult { exit_code: 1, stdout: "base: 2 checks on 1 board\n3 disagreements\n" }
     expect read_file("out/disagreements.csv")
       == report_heading
         + `"","wrong_quantity","","parts","2",`
@@ -43,7 +44,7 @@ test "disagreements are reported, and the rest is still checked" with scenarios 
         + "\"'=10k, 1% has no placement\"\n"
         + ",not_in_parts,R2,placements,3,no parts line names it\n"
     expect read_file("out/base.inspection.csv")
-      == list_heading + "C1,empty,,25.4,12.7,45.5,bottom\nR1,present,\"=10k, 1%\",10,5,0,top\n"
+      == list_heading + "1,C1,empty,,25.4,12.7,45.5,bottom\n1,R1,present,\"=10k, 1%\",10,5,0,top\n"
   })
 }
 
@@ -76,19 +77,35 @@ test "each variant gets its own list, and a conflict blocks only its own" with s
     )
     expect run_command("{command} --variants variants.csv") == CommandResult {
       exit_code: 3,
-      stdout: "full: 3 checks\nbad: blocked\nlite: 3 checks\n1 disagreement\n",
+      stdout: "full: 3 checks on 1 board\nbad: blocked\nlite: 3 checks on 1 board\n1 disagreement\n",
     }
 
     expect read_file("out/lite.inspection.csv")
       == list_heading
-        + "C1,present,1uF,25.4,12.7,45.5,bottom\n"
-        + "R1,empty,,10,5,0,top\n"
-        + "R2,present,10k,12.7,-2.54,270,top\n"
-    expect read_file("out/full.inspection.csv") is some(list) and list.contains("R1,present,10k")
+        + "1,C1,present,1uF,25.4,12.7,45.5,bottom\n"
+        + "1,R1,empty,,10,5,0,top\n"
+        + "1,R2,present,10k,12.7,-2.54,270,top\n"
+    expect read_file("out/full.inspection.csv") is some(list) and list.contains("1,R1,present,10k")
     expect read_file("out/bad.inspection.csv") is none
     expect read_file("out/base.inspection.csv") is none
     expect read_file("out/disagreements.csv")
       == report_heading + "bad,blocked,R2,variants,4,2k here and 1k on line 3\n"
+  })
+}
+
+test "the checks are repeated on each board of the panel" with scenarios {
+  with_board(() => {
+    write_file("panel.csv", "board,x,y,units,rotation\nleft,5,5,mm,0\nright,4,2,in,180\n")
+    expect run_command("{command} --panel panel.csv")
+      == CommandResult { stdout: "base: 6 checks on 2 boards\n0 disagreements\n" }
+    expect read_file("out/base.inspection.csv")
+      == list_heading
+        + "left,C1,empty,,30.4,17.7,45.5,bottom\n"
+        + "left,R1,present,10k,15,10,0,top\n"
+        + "left,R2,present,10k,17.7,2.46,270,top\n"
+        + "right,C1,empty,,76.2,38.1,225.5,bottom\n"
+        + "right,R1,present,10k,91.6,45.8,180,top\n"
+        + "right,R2,present,10k,88.9,53.34,90,top\n"
   })
 }
 

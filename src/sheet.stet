@@ -15,6 +15,7 @@ pub table Column | headings: Str {
   rotation       | "rotation rot"
   side           | "side layer"
   variant        | "variant"
+  board          | "board"
 }
 
 // What makes a file unreadable, and where.

@@ -21,7 +21,7 @@ expect_text() {
 printf 'part,quantity,positions\n10k,2,R1-R2\n' > parts.csv
 printf 'position,x,y,units,rotation\nR1,1,2,mm,0\nR2,100,0,mil,90\n' > placements.csv
 expect_exit 0 "$PROGRAM" parts.csv placements.csv --out results
-expect_text results/base.inspection.csv 'R2,present,10k,2.54,0,90,top'
+expect_text results/base.inspection.csv '1,R2,present,10k,2.54,0,90,top'
 
 expect_exit 2 "$PROGRAM" missing placements.csv --out results
 expect_text err 'no such file or folder'

@@ -1,0 +1,63 @@
+// The panel: several copies of the board, each moved and perhaps turned.
+import ./cells { BadCell }
+import ./measures { Coordinate, Degrees, Millimeters, Rotation }
+import ./placements { Side, Spot }
+import ./sheet { Row }
+
+// Boards only make quarter turns, which keep every coordinate exact.
+pub table Turn   | degrees: Rotation {
+  upright        | 0
+  quarter        | 90
+  half           | 180
+  three_quarters | 270
+}
+
+// The board turns counterclockwise about its own origin, and that origin goes to (x, y).
+pub data Board { name: Text, x: Coordinate, y: Coordinate, turn: Turn }
+
+// A place on the panel.
+pub data PanelSpot { x: Millimeters, y: Millimeters, rotation: Rotation, side: Side }
+
+// The only board when there's no panel file.
+pub fn single_board() -> Board { Board { name: "1", x: 0, y: 0, turn: :upright } }
+
+pub fn Board.place(self, spot: Spot) -> PanelSpot {
+  (right, up) = match @turn {
+    :upright => (spot.x, spot.y)
+    :quarter => (-spot.y, spot.x)
+    :half => (-spot.x, -spot.y)
+    :three_quarters => (spot.y, -spot.x)
+  }
+
+  turned: Degrees = spot.rotation + @turn.degrees
+
+  PanelSpot { x: @x + right, y: @y + up, rotation: turned % 360, side: spot.side }
+}
+
+pub fn read(text: Str) -> List<Board> {
+  var names = Set<Text>(), places = Set<(Millimeters, Millimeters, Turn)>()
+  sheet.read(text, [:board, :x, :y, :units, :rotation], parse: row => {
+    board = parse_board(row)
+    if not names.add(board.name) {
+      fail BadCell { reason: "there's already a board named '{board.name}'" }
+    }
+
+    if not places.add((board.x, board.y, board.turn)) {
+      fail BadCell { reason: "board '{board.name}' lies exactly on an earlier board" }
+    }
+
+    board
+  })
+}
+
+fn parse_board(row: Row) -> Board {
+  unit = measures.parse_unit(row.filled_cell(:units))
+  rotation = measures.parse_rotation(row.filled_cell(:rotation))
+  Board {
+    name: row.filled_cell(:board),
+    x: measures.parse_coordinate(row.filled_cell(:x), unit),
+    y: measures.parse_coordinate(row.filled_cell(:y), unit),
+    turn: Turn.all.first_where(turn => turn.degrees == rotation)
+      else fail BadCell { reason: "a board's rotation has to be a multiple of 90" },
+  }
+}
