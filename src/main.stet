@@ -2,8 +2,9 @@
 import cli
 import io
 import system
+import ./folder
 import ./output
-import ./panel { Board }
+import ./panel
 import ./parts
 import ./placements
 import ./reconcile { Results, reconcile }
@@ -22,6 +23,13 @@ data Options {
 
 Options is cli.Cli {
   parts as "PARTS", placements as "PLACEMENTS", out as "-o --out FOLDER"
+}
+
+fn Options.inputs(self) -> List<Path> {
+  var paths: List<Path> = [@parts.path(), @placements.path()]
+  if @variants is some(file) { paths.push(file.path()) }
+  if @panel is some(file) { paths.push(file.path()) }
+  paths
 }
 
 table Exit  | code: u8 {
@@ -61,26 +69,21 @@ fn run(options: Options) -> Exit {
 
   results = reconcile(lines, placed, wanted)
 
-  save(options.out.path(), results, boards) catch e {
-    fail Failure { exit: :not_saved, message: "the results are incomplete: {e.unquoted()}" }
+  folder.save(options.out.path(), results, boards, options.inputs()) catch e {
+    fail match e {
+      folder.WouldReplaceInput(input) => Failure {
+        exit: :bad_input,
+        message: "the results would replace the input {input.name}",
+      }
+      io.Error(cause) => Failure {
+        exit: :not_saved,
+        message: "the results are incomplete: {cause.unquoted()}",
+      }
+    }
   }
 
   for line in output.summary(results, boards) { Console.print(line) }
   exit_for(results)
-}
-
-fn save(out: Path, results: Results, boards: [Board]) {
-  io.make_folders(out)
-  for outcome in results.outcomes { io.remove("{out}/{outcome.variant}.inspection.csv") }
-  io.save("{out}/disagreements.csv", output.report(results.disagreements))
-  for outcome in results.outcomes {
-    if outcome.checks is some(checks) {
-      io.save_with(
-        "{out}/{outcome.variant}.inspection.csv",
-        add => output.write_list(checks, boards, add),
-      )
-    }
-  }
 }
 
 fn exit_for(results: Results) -> Exit {

@@ -1,5 +1,7 @@
 // These tests run the real main on a simulated machine.
-import server/scenarios { CommandResult, read_file, run_command, write_file }
+import server/scenarios {
+  CommandResult, check_concurrent, power_loss, read_file, run_command, write_file,
+}
 
 const parts_file = "part,quantity,positions\n10k,2,R1-R2\nDNP,1,C1\n"
 const placements_file = """
@@ -131,5 +133,73 @@ test "results that can't be saved have their own exit code" with scenarios {
     result = run_command(command)
     expect result.exit_code == 4 and result.stdout == ""
     expect result.stderr.starts_with("boardcheck: the results are incomplete: out")
+  })
+}
+
+test "the list of a variant that's gone is removed, and other files are left" with scenarios {
+  with_board(() => {
+    write_file("variants.csv", "variant,positions,part\nold,,")
+    expect run_command("{command} --variants variants.csv").exit_code == 0
+    write_file("out/notes.csv", "mine")
+    expect run_command(command).exit_code == 0
+    expect read_file("out/old.inspection.csv") is none
+    expect read_file("out/notes.csv") == "mine"
+  })
+}
+
+test "an input is never replaced or removed" with scenarios {
+  name = each("disagreements.csv", "base.inspection.csv", "other.inspection.csv")
+  (arguments, contents) = each(
+    ("{name} placements.csv", parts_file),
+    ("parts.csv {name}", placements_file),
+    ("parts.csv placements.csv --variants {name}", "variant,positions,part\na,,"),
+    ("parts.csv placements.csv --panel {name}", "board,x,y,units,rotation\na,0,0,mm,0"),
+  )
+  with_board(() => {
+    write_file(name, contents)
+    expect run_command("{arguments} --out .")
+      == refused("the results would replace the input {name}")
+    expect read_file(name) == contents
+  })
+}
+
+// Two sets of variants for one folder. The second changes a, blocks b and drops c.
+const first_run = "{command} --variants first.csv"
+const second_run = "{command} --variants second.csv"
+
+fn write_two_sets_of_variants() {
+  write_file("first.csv", "variant,positions,part\na,,\nb,,\nc,,")
+  write_file("second.csv", "variant,positions,part\na,R1,1k\nb,R1,1k\nb,R1,2k")
+}
+
+test "two runs at once act as if one ran after the other" with scenarios {
+  (one, other) = each((first_run, second_run), (second_run, first_run))
+  with_board(() => {
+    write_two_sets_of_variants()
+    check_concurrent(one, other)
+  })
+}
+
+fn saved_lists() -> List<Text?> {
+  ["a", "b", "c"].map(variant => read_file("out/{variant}.inspection.csv"))
+}
+
+test "whatever fails, each list is whole and belongs to the report beside it" with scenarios {
+  with_board(() => {
+    write_two_sets_of_variants()
+    expect run_command(second_run).exit_code == 3
+    (new_report, new_lists) = (read_file("out/disagreements.csv"), saved_lists())
+    expect run_command(first_run).exit_code == 0
+    (old_report, old_lists) = (read_file("out/disagreements.csv"), saved_lists())
+
+    var finished = false
+    simulate(() => { finished = run_command(second_run).exit_code == 3 })
+    power_loss()
+
+    report = read_file("out/disagreements.csv")
+    expect report == new_report or report == old_report
+    expected = if report == new_report { new_lists } else { old_lists }
+    for at, list in saved_lists() { expect list is none or list == expected[at] }
+    if finished { expect report == new_report and saved_lists() == new_lists }
   })
 }
