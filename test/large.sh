@@ -1,0 +1,37 @@
+#!/bin/sh
+# Runs the built program, $PROGRAM, on far more than any real board needs.
+set -eu
+
+expect_lines() {
+  count=$(wc -l < "$1")
+  [ "$count" -eq "$2" ] || { echo "expected $2 lines in $1, but got $count"; exit 1; }
+}
+
+# 20,000 positions, on a panel of 50 boards, in two variants.
+awk 'BEGIN {
+  print "part,quantity,positions"
+  for (i = 0; i < 2000; i++) printf "P%d,10,R%d-R%d\n", i, i * 10 + 1, i * 10 + 10
+}' > parts.csv
+awk 'BEGIN {
+  print "position,x,y,units,rotation"
+  for (i = 1; i <= 20000; i++) printf "R%d,%d,%d,mil,90\n", i, i % 200 * 50, int(i / 200) * 50
+}' > placements.csv
+awk 'BEGIN {
+  print "board,x,y,units,rotation"
+  for (i = 1; i <= 50; i++) printf "%d,%d,0,mm,0\n", i, i * 300
+}' > panel.csv
+printf 'variant,positions,part\nfull,,\nlite,R1-R5000,DNP\n' > variants.csv
+
+"$PROGRAM" parts.csv placements.csv --variants variants.csv --panel panel.csv --out panel > summary
+expect_lines panel/full.inspection.csv 1000001
+expect_lines panel/disagreements.csv 1
+[ "$(grep -c ,empty, panel/lite.inspection.csv)" -eq 250000 ]
+[ "$(tail -n 1 panel/lite.inspection.csv)" = 50,R20000,present,P1999,15000,127,90,top ]
+
+# The longest range, nearly all of which has no placement.
+printf 'part,quantity,positions\n10k,1000000,R1-R1000000\n' > parts.csv
+code=0
+"$PROGRAM" parts.csv placements.csv --out range > summary || code=$?
+[ "$code" -eq 1 ]
+expect_lines range/base.inspection.csv 20001
+expect_lines range/disagreements.csv 980001
