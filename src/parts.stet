@@ -24,15 +24,27 @@ pub fn parse_contents(part: Str) -> Contents {
   if is_one_of(part, omission_words) { :empty } else { :part(part) }
 }
 
+// Design tools keep an omitted part's name, and mark its line in a column of their own.
+fn is_marked_omitted(mark: Str) -> Bool {
+  if mark.is_empty() or is_one_of(mark, "no n false 0") { return false }
+  if is_one_of(mark, "yes y true 1 x") or is_one_of(mark, omission_words) { return true }
+
+  fail BadCell { reason: "'{mark}' in the dnp column isn't yes or no" }
+}
+
 pub fn read(text: Str) -> List<PartsLine> {
-  sheet.read(text, [:part, :quantity, :positions], parse: row => {
+  sheet.read(text, [:part, :quantity, :positions], [:dnp], row => {
     written = row.filled_cell(:quantity)
     quantity = written.parse_digits(10)
       else fail BadCell { reason: "'{written}' isn't a quantity, such as 8" }
 
     PartsLine {
       line: row.line,
-      contents: parse_contents(row.filled_cell(:part)),
+      contents: if is_marked_omitted(row.cell(:dnp)) {
+        :empty
+      } else {
+        parse_contents(row.filled_cell(:part))
+      },
       quantity,
       positions: positions.expand(row.cell(:positions)),
     }

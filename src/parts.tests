@@ -25,3 +25,10 @@ test "a quantity is a whole number" {
 test "a blank part isn't taken for an omission" {
   expect read("part,quantity,positions\n,1,R1\n") fails BadLine { line: 2, .. }
 }
+
+test "a mark in the dnp column omits the line's part" {
+  heading = "part,quantity,positions,DNP\n"
+  expect read("{heading}{each("10k", "")},1,R1,{each("DNP", "Yes", "x")}")[0].contents == :empty
+  expect read("{heading}10k,1,R1,{each("", "no", "0")}")[0].contents == :part("10k")
+  expect read("{heading}10k,1,R1,maybe") fails BadLine { line: 2, .. }
+}

@@ -16,6 +16,7 @@ pub table Column | headings: Str {
   side           | "side layer"
   variant        | "variant"
   board          | "board"
+  dnp            | "dnp"
 }
 
 // What makes a file unreadable, and where.
