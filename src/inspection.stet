@@ -5,23 +5,82 @@ import ./positions { Position }
 
 pub data Check { position: Position, contents: Contents, spot: Spot }
 
+pub spec fn has_conflict(assignments: [Assignment]) -> Bool {
+  any a in assignments {
+    any b in assignments { a.position == b.position and a.contents != b.contents }
+  }
+}
+
+// The placements put the position at this spot, and nowhere else.
+pub spec fn is_only_at(placements: [Placement], position: Position, spot: Spot) -> Bool {
+  (any each in placements { each.position == position }) and every each in placements {
+    if each.position == position { each.spot == spot }
+  }
+}
+
 // Returns the checks for one board, in order of position, or none if the output is blocked.
 // A position is left out unless the placements give it exactly one spot.
 pub fn checks(assignments: [Assignment], placements: [Placement]) -> List<Check>? {
+  claim (result is none) == has_conflict(assignments)
+
+  // Nothing is made up.
+  claim if result is some(list) {
+    every check in list {
+      is_only_at(placements, check.position, check.spot) and any each in assignments {
+        each.position == check.position and each.contents == check.contents
+      }
+    }
+  }
+
+  // Nothing that can be checked is left out.
+  claim if result is some(list) {
+    every each in assignments {
+      every placement in placements {
+        if placement.position == each.position
+            and is_only_at(placements, each.position, placement.spot) {
+          any check in list { check.position == each.position }
+        }
+      }
+    }
+  }
+
+  // No position is checked twice, so no part is wanted at a spot that's also checked as empty.
+  claim if result is some(list) { list.all_distinct(check => check.position) }
+
   wanted = try agreed_contents(assignments)
   spots = agreed_spots(placements)
 
   var found = List<Check>()
   for position, contents in wanted {
+    invariant found.all_distinct(check => check.position)
+    invariant every check in found { not _rest.has(check.position) }
+    invariant every done, _ in wanted {
+      _rest.has(done) or not spots.has(done) or any check in found { check.position == done }
+    }
+
     if spots.get(position) is some(spot) { found.push(Check { position, contents, spot }) }
   }
 
+  spec unsorted = found
   found.sort_by(check => positions.order(check.position))
+  proof permutation_distinct(found, unsorted, check => check.position)
+  prove every check in unsorted { found.has(check) }
   found
 }
 
 // Returns none if any position is claimed for two different contents.
 fn agreed_contents(assignments: [Assignment]) -> Map<Position, Contents>? {
+  claim (result is none) == has_conflict(assignments)
+  claim if result is some(agreed) {
+    every each in assignments { agreed.get(each.position) == each.contents }
+  }
+
+  claim if result is some(agreed) {
+    every position, _ in agreed {
+      any each in assignments { each.position == position }
+    }
+  }
+
   var wanted = Map<Position, Contents>()
   for each in assignments {
     if wanted.get(each.position) is some(earlier) and earlier != each.contents { return none }
@@ -33,8 +92,26 @@ fn agreed_contents(assignments: [Assignment]) -> Map<Position, Contents>? {
 
 // Leaves out a position whose lines give different spots.
 fn agreed_spots(placements: [Placement]) -> Map<Position, Spot> {
+  claim every position, spot in result { is_only_at(placements, position, spot) }
+  claim every each in placements {
+    if is_only_at(placements, each.position, each.spot) { result.has(each.position) }
+  }
+
   var spots = Map<Position, Spot>(), disputed = Set<Position>()
-  for each in placements {
+  for at, each in placements {
+    invariant every done in placements[..at] { spots.has(done.position) }
+    invariant every position, spot in spots {
+      any done in placements[..at] { done.position == position and done.spot == spot }
+    }
+
+    invariant every done in placements[..at] {
+      disputed.has(done.position) or spots.get(done.position) == done.spot
+    }
+
+    invariant every done in placements {
+      if is_only_at(placements, done.position, done.spot) { not disputed.has(done.position) }
+    }
+
     if spots.get(each.position) is some(earlier) and earlier != each.spot {
       disputed.add(each.position)
     }

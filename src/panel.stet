@@ -22,6 +22,13 @@ pub data PanelSpot { x: Millimeters, y: Millimeters, rotation: Rotation, side: S
 pub fn single_board() -> Board { Board { name: "1", x: 0, y: 0, turn: :upright } }
 
 pub fn Board.place(self, spot: Spot) -> PanelSpot {
+  // This is the usual rotation matrix.
+  claim result.x.units == @x.units + spot.x.units * cosine(@turn) - spot.y.units * sine(@turn)
+  claim result.y.units == @y.units + spot.x.units * sine(@turn) + spot.y.units * cosine(@turn)
+  claim (result.rotation.units - spot.rotation.units - @turn.degrees.units) % 360_000 == 0
+  claim result.side == spot.side
+  claim never panics
+
   (right, up) = match @turn {
     :upright => (spot.x, spot.y)
     :quarter => (-spot.y, spot.x)
@@ -32,6 +39,19 @@ pub fn Board.place(self, spot: Spot) -> PanelSpot {
   turned: Degrees = spot.rotation + @turn.degrees
 
   PanelSpot { x: @x + right, y: @y + up, rotation: turned % 360, side: spot.side }
+}
+
+spec fn sine(turn: Turn) -> Int {
+  if turn.degrees == 90 { 1 } else if turn.degrees == 270 { -1 } else { 0 }
+}
+
+spec fn cosine(turn: Turn) -> Int {
+  if turn.degrees == 0 { 1 } else if turn.degrees == 180 { -1 } else { 0 }
+}
+
+// Two checks never land on one place, unless they were at one place on the board.
+pub proof fn spots_stay_apart(board: Board, a: Spot, b: Spot) {
+  claim if board.place(a) == board.place(b) { a == b }
 }
 
 pub fn read(text: Str) -> List<Board> {
