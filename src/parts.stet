@@ -59,5 +59,17 @@ pub fn assign(contents: Contents, to: Set<Position>, line: Int) -> List<Assignme
 }
 
 pub fn assignments(lines: [PartsLine]) -> List<Assignment> {
+  claim every each in result {
+    any line in lines {
+      line.positions.has(each.position) and line.contents == each.contents
+    }
+  }
+
+  claim every line in lines {
+    every position in line.positions {
+      any each in result { each.position == position and each.contents == line.contents }
+    }
+  }
+
   lines.flat_map(each => assign(each.contents, each.positions, each.line))
 }

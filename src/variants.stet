@@ -1,7 +1,7 @@
 // Product variants, each of which substitutes or omits some of the parts list's parts.
 import ./cells { BadCell }
 import ./parts { Assignment }
-import ./positions
+import ./positions { Position }
 import ./sheet { Row }
 
 pub data Variant { name: Text, changes: List<Assignment> }
@@ -9,9 +9,20 @@ pub data Variant { name: Text, changes: List<Assignment> }
 // The only variant when there's no file of them.
 pub fn base() -> Variant { Variant { name: "base", changes: [] } }
 
+pub spec fn Variant.touches(self, position: Position) -> Bool {
+  any change in @changes { change.position == position }
+}
+
 // Returns the claims that hold in this variant. Its changes to a position replace all that the
 // parts list says about it. They don't replace each other, so their order can't hide a conflict.
 pub fn Variant.apply(self, listed: [Assignment]) -> List<Assignment> {
+  claim every each in result {
+    @changes.has(each) or (listed.has(each) and not @touches(each.position))
+  }
+
+  claim every change in @changes { result.has(change) }
+  claim every each in listed { @touches(each.position) or result.has(each) }
+
   changed = Set.of(@changes.map(change => change.position))
   listed.filter(each => not changed.has(each.position)) + @changes
 }
