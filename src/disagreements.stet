@@ -26,8 +26,32 @@ pub data Disagreement {
   detail: Text,
 }
 
+spec fn reports(found: [Disagreement], problem: Problem, position: Position?, line: Int) -> Bool {
+  any each in found {
+    each.problem == problem and each.position == position and each.line == line
+  }
+}
+
 // Returns the disagreements of the parts list and then of the placement file, by line.
 pub fn find(lines: [PartsLine], placements: [Placement]) -> List<Disagreement> {
+  claim every line in lines {
+    if line.quantity != line.positions.size { reports(result, :wrong_quantity, none, line.line) }
+  }
+
+  claim every line in lines {
+    every position in line.positions {
+      if not placements.any(each => each.position == position) {
+        reports(result, :not_placed, position, line.line)
+      }
+    }
+  }
+
+  claim every each in placements {
+    if not lines.any(line => line.positions.has(each.position)) {
+      reports(result, :not_in_parts, each.position, each.line)
+    }
+  }
+
   listed = parts.assignments(lines)
   var found = wrong_quantities(lines)
     + repeated_assignments(listed)
@@ -64,6 +88,10 @@ fn blockers(variant: Variant, listed: [Assignment]) -> List<Disagreement> {
 }
 
 fn wrong_quantities(lines: [PartsLine]) -> List<Disagreement> {
+  claim every line in lines {
+    if line.quantity != line.positions.size { reports(result, :wrong_quantity, none, line.line) }
+  }
+
   lines.filter(each => each.quantity != each.positions.size).map(each => {
     counted = each.positions.size.with_noun("distinct position", "distinct positions")
     detail = "{each.contents.label()} has a quantity of {each.quantity} but {counted}"
@@ -89,6 +117,12 @@ fn both_claims(first: Assignment, later: Assignment) -> Text {
 }
 
 fn unplaced(listed: [Assignment], file: File, placements: [Placement]) -> List<Disagreement> {
+  claim every each in listed {
+    if not placements.any(other => other.position == each.position) {
+      reports(result, :not_placed, each.position, each.line)
+    }
+  }
+
   placed = Set.of(placements.map(each => each.position))
   listed.filter(each => not placed.has(each.position)).map(each => {
     about_assignment(:not_placed, file, each, "{each.contents.label()} has no placement")
@@ -96,6 +130,12 @@ fn unplaced(listed: [Assignment], file: File, placements: [Placement]) -> List<D
 }
 
 fn unlisted(listed: [Assignment], placements: [Placement]) -> List<Disagreement> {
+  claim every each in placements {
+    if not listed.any(other => other.position == each.position) {
+      reports(result, :not_in_parts, each.position, each.line)
+    }
+  }
+
   known = Set.of(listed.map(each => each.position))
   placements
     .filter(each => not known.has(each.position))

@@ -67,7 +67,9 @@ pub fn assignments(lines: [PartsLine]) -> List<Assignment> {
 
   claim every line in lines {
     every position in line.positions {
-      any each in result { each.position == position and each.contents == line.contents }
+      any each in result {
+        each == Assignment { position, contents: line.contents, line: line.line }
+      }
     }
   }
 
