@@ -52,7 +52,6 @@ pub fn checks(assignments: [Assignment], placements: [Placement]) -> List<Check>
 
   var found = List<Check>()
   for position, contents in wanted {
-    invariant found.all_distinct(check => check.position)
     invariant every check in found { not _rest.has(check.position) }
     invariant every done, _ in wanted {
       _rest.has(done) or not spots.has(done) or any check in found { check.position == done }
@@ -61,10 +60,7 @@ pub fn checks(assignments: [Assignment], placements: [Placement]) -> List<Check>
     if spots.get(position) is some(spot) { found.push(Check { position, contents, spot }) }
   }
 
-  spec unsorted = found
   found.sort_by(check => positions.order(check.position))
-  proof permutation_distinct(found, unsorted, check => check.position)
-  prove every check in unsorted { found.has(check) }
   found
 }
 

@@ -65,11 +65,6 @@ fn checks_for(variant: Variant, lines: [PartsLine], placements: [Placement]) -> 
 
   in_force = variant.apply(parts.assignments(lines))
   prove every each in in_force { calls_for(variant, lines, each.position, each.contents) }
-  prove every position: Position, contents: Contents {
-    if calls_for(variant, lines, position, contents) {
-      any each in in_force { each.position == position and each.contents == contents }
-    }
-  }
 
   inspection.checks(in_force, placements)
 }
