@@ -25,3 +25,27 @@
    overwritten.
 
 ## Other rules
+- Positions are compared in capitals, and leading zeros count, so r1 is R1 but R01 isn't. A name has
+  letters, digits, `_`, `$` and `+`, begins with a letter or a digit, and has at least one letter.
+- A position that's repeated within one line counts once, and isn't a disagreement by itself.
+- A range is refused if it runs backward, or its ends differ in prefix or in leading zeros. So is
+  one of over 1,000,000 positions, since a slip like that could use up the machine's memory.
+- Parts are compared exactly, apart from spaces around them, so 10m and 10M conflict.
+- DNF, DNI and OMIT mean the same as DNP, in capitals or not. A blank part is refused.
+- An omitted line's quantity also has to equal its count of positions.
+- A parts line with no positions, such as a screw, has a wrong quantity unless that's 0. A placement
+  with no parts line, such as a fiducial, is reported like any other.
+- Lengths are rounded to the nanometer and rotations to a thousandth of a degree, with halves going
+  away from zero. A decimal comma, an exponent or a length beyond 10^12 mm is refused.
+- Without a side column every position is on top. With one, a blank side is refused.
+- A variant's name has letters, digits, `-`, `_` and `.`, and begins with a letter or a digit. Two
+  names that differ only in case are refused.
+- Two boards with the same name, or the same origin and rotation, are refused. Other overlaps aren't
+  noticed, since no file gives a board's outline.
+- Cells may be separated by commas, semicolons, tabs or bars. Headings ignore case, and some have
+  other usual spellings, such as Qty and Designator. Two headings for one column are refused.
+- A file with no rows is refused. The first line that can't be read stops the run.
+- A list is in the panel file's order of boards, and then by position, with R2 before R10.
+- A list has each part exactly as given. In disagreements.csv, a cell that a spreadsheet would run
+  as a formula gets a `'` before it.
+- A second run on the same output folder waits for the first.
