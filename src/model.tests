@@ -3,9 +3,16 @@
 import server/scenarios { read_file, run_command, write_file }
 import ./main
 
-// With so few of each thing, lines often overlap.
-type Number = Int where 1 <= it <= 4
-type Quarters = Int where 0 <= it <= 3
+// With so few of each thing, lines often overlap. The numbers go from one digit to two.
+type Number = Int where 8 <= it <= 11
+type Quantity = Int where 0 <= it <= 5
+type Quarters = Int where -1 <= it <= 3
+type Face = top | bottom
+
+table Prefix | text: Str {
+  resistor   | "R"
+  network    | "RN"
+}
 
 table Part | text: Str {
   a        | "10k"
@@ -13,78 +20,163 @@ table Part | text: Str {
   omitted  | "DNP"
 }
 
-table Scale | units: Str | per_inch: Int {
-  inches    | "in"       | 1
-  mils      | "mil"      | 1000
+// A tick is a tenth of a mil, which can be written exactly in every unit.
+table Length | ticks: Int {
+  zero       | 0
+  inch       | 10_000
+  far        | 30_007
+  just_below | -1
+  far_below  | -23_456
 }
 
-// Stands for the shorthand "R1-R3 R2", as from 1 and 3, and 2.
-data Group { one_end: Number, other_end: Number, extra: Number? }
-data Listed { part: Part, group: Group, quantity: Number }
-data Changed { is_in_first: Bool, part: Part, group: Group }
+// A tick is `per_tick` of these units, with the decimal point moved left by `places`.
+table Scale   | units: Str | per_tick: Int | places: Int {
+  inches      | "in"       | 1             | 4
+  mils        | "mil"      | 1             | 1
+  micrometers | "um"       | 254           | 2
+  millimeters | "mm"       | 254           | 5
+  centimeters | "cm"       | 254           | 6
+}
 
-// Coordinates are in whole inches.
-data Pose { x: Quarters, y: Quarters, quarters: Quarters }
-data Placed { number: Number, pose: Pose, scale: Scale }
+table Angle      | text: Str | tenths: Int {
+  upright        | "0"       | 0
+  quarter        | "90"      | 900
+  half           | "180.0"   | 1800
+  three_quarters | "270"     | 2700
+  backward       | "-90"     | 2700
+  slanted        | "405.5"   | 455
+}
+
+data Name { prefix: Prefix, number: Number }
+
+// Stands for shorthand such as "R8-R10 RN9", or if it's terse, "r8-10;RN9".
+data Group { prefix: Prefix, one_end: Number, other_end: Number, extra: Name?, is_terse: Bool }
+
+// A line with no `quantity` gives the right one. One that's marked has yes in the dnp column.
+data Listed { part: Part, group: Group, quantity: Quantity?, is_marked: Bool }
+data Changed { is_in_first: Bool, part: Part, group: Group }
+data Pose { x: Length, y: Length, angle: Angle, face: Face }
+data Placed { name: Name, pose: Pose, scale: Scale }
+data Board { x: Length, y: Length, quarters: Quarters, scale: Scale }
 
 data World {
   listed: List<Listed>,
   placed: List<Placed>,
   changes: List<Changed>,
-  boards: List<Pose>,
+  boards: List<Board>,
 }
+
+// In the order of a list.
+fn all_names() -> List<Name> {
+  Prefix.all.flat_map(prefix => [8, 9, 10, 11].map(number => Name { prefix, number }))
+}
+
+fn Name.text(self) -> Text { "{@prefix.text}{@number}" }
 
 fn Group.text(self) -> Text {
-  range = "R{min(@one_end, @other_end)}-R{max(@one_end, @other_end)}"
-  if @extra is some(number) { "{range} R{number}" } else { range }
+  (low, high) = (min(@one_end, @other_end), max(@one_end, @other_end))
+  range = if @is_terse {
+    "{@prefix.text.lower_ascii()}{low}-{high}"
+  } else {
+    "{@prefix.text}{low}-{@prefix.text}{high}"
+  }
+
+  if @extra is some(name) {
+    "{range}{if @is_terse { ";" } else { " " }}{name.text()}"
+  } else {
+    range
+  }
 }
 
-fn Group.has(self, number: Int) -> Bool {
-  @one_end <= number <= @other_end or @other_end <= number <= @one_end or @extra == number
+fn Group.has(self, name: Name) -> Bool {
+  is_between = @one_end <= name.number <= @other_end or @other_end <= name.number <= @one_end
+  (name.prefix == @prefix and is_between) or @extra == name
 }
 
-fn Pose.text(self, scale: Scale) -> Text {
-  "{@x * scale.per_inch},{@y * scale.per_inch},{scale.units},{@quarters * 90}"
+fn Group.names(self) -> List<Name> { all_names().filter(name => @has(name)) }
+
+fn Listed.wanted(self) -> Part {
+  if @is_marked { :omitted } else { @part }
 }
 
+fn Listed.written_quantity(self) -> Int { @quantity else @group.names().size }
+
+// What a check can tell of a pose, however its angle was written.
+fn Pose.meaning(self) -> (Length, Length, Int, Face) { (@x, @y, @angle.tenths, @face) }
+
+// Writes `number` with its decimal point moved left by `places`, and no needless zeros.
+fn decimal_text(number: Int, places: Int) -> Text {
+  var fraction = (number.abs() % 10.pow(places)).zero_pad(places)
+  while fraction.ends_with("0") { _ = fraction.pop() }
+  whole = "{if number < 0 { "-" } else { "" }}{number.abs() / 10.pow(places)}"
+  if fraction.is_empty() { whole } else { "{whole}.{fraction}" }
+}
+
+fn Scale.point(self, x: Int, y: Int) -> Text {
+  "{decimal_text(x * @per_tick, @places)},{decimal_text(y * @per_tick, @places)}"
+}
+
+fn Scale.cells(self, x: Length, y: Length) -> Text { "{@point(x.ticks, y.ticks)},{@units}" }
+
+// The dnp and side columns are left out when they'd say nothing.
 fn World.write_files(self) {
-  listed = @listed.map(it => "{it.part.text},{it.quantity},{it.group.text()}\n")
-  write_file("parts", "part,quantity,positions\n" + listed.join(""))
-  placed = @placed.map(it => "R{it.number},{it.pose.text(it.scale)}\n")
-  write_file("placements", "position,x,y,units,rotation\n" + placed.join(""))
-  changes = @changes.map(
-    it => "{if it.is_in_first { "v1" } else { "v2" }},{it.group.text()},{it.part.text}\n"
-  )
-  write_file("variants", "variant,positions,part\nv1,,\nv2,,\n" + changes.join(""))
+  has_marks = @listed.any(it => it.is_marked)
+  var parts = if has_marks { "dnp,part,quantity,positions\n" } else { "part,quantity,positions\n" }
+  for it in @listed {
+    if has_marks {
+      parts.add(if it.is_marked { "yes," } else { "," })
+    }
+
+    parts.add("{it.part.text},{it.written_quantity()},{it.group.text()}\n")
+  }
+
+  has_sides = @placed.any(it => it.pose.face is :bottom)
+  var placements = "{if has_sides { "side," } else { "" }}position,x,y,units,rotation\n"
+  for it in @placed {
+    if has_sides { placements.add("{it.pose.face.name},") }
+    placements.add("{it.name.text()},{it.scale.cells(it.pose.x, it.pose.y)},{it.pose.angle.text}\n")
+  }
+
+  var variants = "variant,positions,part\nv1,,\nv2,,\n"
+  for it in @changes {
+    variants.add("{if it.is_in_first { "v1" } else { "v2" }},{it.group.text()},{it.part.text}\n")
+  }
+
   var panel = "board,x,y,units,rotation\n"
-  for at, board in @boards { panel.add("{at},{board.text(:inches)}\n") }
+  for at, it in @boards {
+    panel.add("{at},{it.scale.cells(it.x, it.y)},{it.quarters * 90}\n")
+  }
+
+  write_file("parts", parts)
+  write_file("placements", placements)
+  write_file("variants", variants)
   write_file("panel", panel)
 }
 
-fn World.claims(self, is_first: Bool, number: Int) -> Set<Part> {
-  own = @changes.filter(it => it.is_in_first == is_first and it.group.has(number))
+fn World.claims(self, is_first: Bool, name: Name) -> Set<Part> {
+  own = @changes.filter(it => it.is_in_first == is_first and it.group.has(name))
   if own.is_empty() {
-    Set.of(@listed.filter(it => it.group.has(number)).map(it => it.part))
+    Set.of(@listed.filter(it => it.group.has(name)).map(it => it.wanted()))
   } else {
     Set.of(own.map(it => it.part))
   }
 }
 
-fn millimeters(inches: Int) -> Text { "{F64(inches * 254) / 10.0}" }
-
 fn World.expected_list(self, is_first: Bool) -> Text? {
-  if [1, 2, 3, 4].any(number => @claims(is_first, number).size > 1) { return none }
+  if all_names().any(name => @claims(is_first, name).size > 1) { return none }
 
   var list = "board,position,check,part,x_mm,y_mm,rotation,side\n"
   for at, board in @boards {
-    for number in 1..=4 {
-      poses = Set.of(@placed.filter(it => it.number == number).map(it => it.pose))
-      ([part], [pose]) = (@claims(is_first, number).keys(), poses.keys()) else continue
-      var x: Int = pose.x, y: Int = pose.y
-      for _ in 0..board.quarters { (x, y) = (-y, x) }
+    for name in all_names() {
+      poses = Set.of(@placed.filter(it => it.name == name).map(it => it.pose.meaning()))
+      ([part], [(right, up, tenths, face)]) =
+        (@claims(is_first, name).keys(), poses.keys()) else continue
+      var x = right.ticks, y = up.ticks
+      for _ in 0..board.quarters + 4 { (x, y) = (-y, x) }
       check = if part is :omitted { "empty," } else { "present,{part.text}" }
-      place = "{millimeters(board.x + x)},{millimeters(board.y + y)}"
-      list.add("{at},R{number},{check},{place},{(pose.quarters + board.quarters) % 4 * 90},top\n")
+      place = Scale.millimeters.point(board.x.ticks + x, board.y.ticks + y)
+      rotation = decimal_text((tenths + (board.quarters + 4) * 900) % 3600, 1)
+      list.add("{at},{name.text()},{check},{place},{rotation},{face.name}\n")
     }
   }
 
@@ -95,18 +187,18 @@ fn World.expected_list(self, is_first: Bool) -> Text? {
 fn World.expected_gaps(self) -> Set<Text> {
   var gaps = Set<Text>()
   for at, it in @listed {
-    numbers = [1, 2, 3, 4].filter(number => it.group.has(number))
-    if numbers.size != it.quantity { gaps.add(",wrong_quantity,,parts,{at + 2}") }
-    for number in numbers {
-      if @placed.all(other => other.number != number) {
-        gaps.add(",not_placed,R{number},parts,{at + 2}")
+    names = it.group.names()
+    if names.size != it.written_quantity() { gaps.add(",wrong_quantity,,parts,{at + 2}") }
+    for name in names {
+      if @placed.all(other => other.name != name) {
+        gaps.add(",not_placed,{name.text()},parts,{at + 2}")
       }
     }
   }
 
   for at, it in @placed {
-    if not @listed.any(other => other.group.has(it.number)) {
-      gaps.add(",not_in_parts,R{it.number},placements,{at + 2}")
+    if not @listed.any(other => other.group.has(it.name)) {
+      gaps.add(",not_in_parts,{it.name.text()},placements,{at + 2}")
     }
   }
 
@@ -122,15 +214,15 @@ fn World.compare_with_command(self) {
   expect Set.of(gaps) == @expected_gaps()
 
   var expected_code = if rows.is_empty() { 0 } else { 1 }
-  for (name, is_first) in [("v1", true), ("v2", false)] {
+  for (variant, is_first) in [("v1", true), ("v2", false)] {
     expected = @expected_list(is_first)
-    expect read_file("out/{name}.inspection.csv") == expected
-    expect rows.any(row => row.starts_with("{name},blocked,")) == (expected is none)
+    expect read_file("out/{variant}.inspection.csv") == expected
+    expect rows.any(row => row.starts_with("{variant},blocked,")) == (expected is none)
     if expected is some(list) {
       // A position that's wanted but not checked is always in the report.
-      for number in 1..=4 {
-        if @claims(is_first, number).is_empty() { continue }
-        expect list.contains(",R{number},") or report.contains(",R{number},")
+      for name in all_names() {
+        if @claims(is_first, name).is_empty() { continue }
+        expect list.contains(",{name.text()},") or report.contains(",{name.text()},")
       }
     } else {
       expected_code = 3
@@ -140,19 +232,76 @@ fn World.compare_with_command(self) {
   expect result.exit_code == expected_code
 }
 
+// Two boards with the same origin and turn would be refused.
+fn apart(boards: [Board]) -> List<Board> {
+  var places = Set<(Length, Length, Int)>(), kept = List<Board>()
+  for it in boards {
+    if places.add((it.x, it.y, (it.quarters + 4) % 4)) { kept.push(it) }
+  }
+
+  kept
+}
+
 // Each file needs a row. Long lists are cut short, or nearly every variant would be blocked.
 test "the command agrees with a model of the spec" (
   listed: (Listed, Listed?, Listed?),
   placed: (Placed, List<Placed>),
   changes: (Changed?, Changed?, Changed?),
-  boards: (Pose, List<Pose>),
+  boards: (Board, List<Board>),
 ) with scenarios {
   world = World {
     listed: [listed.0] + [listed.1, listed.2].filter_map(it => it),
-    placed: [placed.0] + placed.1.first_items(5),
+    placed: [placed.0] + placed.1.first_items(9),
     changes: [changes.0, changes.1, changes.2].filter_map(it => it),
-    boards: Set.of([boards.0] + boards.1.first_items(3)).keys(),
+    boards: apart([boards.0] + boards.1.first_items(3)),
   }
 
   scenarios.run(main.main, autostart: false, () => world.compare_with_command())
 }
+
+// Files that are drawn freely hardly ever agree. These do, until a line is added to one of them.
+test "the command agrees with the model on files that are right, or nearly" (
+  resistors: (Part, Bool),
+  networks: (Part, Bool),
+  poses: [(Angle, Face, Scale); 8],
+  slip: Slip,
+  change: Changed,
+  boards: (Board, Board),
+) with scenarios {
+  var world = World {
+    listed: [],
+    placed: [],
+    changes: [change],
+    boards: apart([boards.0, boards.1]),
+  }
+
+  for (prefix, (part, is_marked)) in [(Prefix.resistor, resistors), (Prefix.network, networks)] {
+    group = Group { prefix, one_end: 8, other_end: 11, extra: none, is_terse: false }
+    world.listed.push(Listed { part, group, quantity: none, is_marked })
+  }
+
+  for at, name in all_names() {
+    (angle, face, scale) = poses[at]
+    pose = Pose { x: Length.all[at % 5], y: Length.all[4 - at / 5], angle, face }
+    world.placed.push(Placed { name, pose, scale })
+  }
+
+  match slip {
+    :nothing => {}
+    :listed(it) => world.listed.push(it)
+    :placed(it) => world.placed.push(it)
+    :placed_again(at, scale) => world.placed.push(Placed { ..world.placed[at], scale })
+    :changed(it) => world.changes.push(it)
+  }
+
+  scenarios.run(main.main, autostart: false, () => world.compare_with_command())
+}
+
+type NameIndex = Int where 0 <= it < 8
+
+type Slip =
+  | nothing
+  | listed(Listed)
+  | placed(Placed)
+  | placed_again(NameIndex, Scale)
+  | changed(Changed)
