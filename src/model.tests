@@ -1,6 +1,6 @@
 // Compares the whole command with a slow model of the spec, on small generated boards. The model
 // calls none of the program's code.
-import server/scenarios { read_file, run_command, write_file }
+import server/scenarios { CommandResult, read_file, run_command, write_file }
 import ./main
 
 // With so few of each thing, lines often overlap. The numbers go from one digit to two.
@@ -104,6 +104,8 @@ fn Listed.written_quantity(self) -> Int { @quantity else @group.names().size }
 // What a check can tell of a pose, however its angle was written.
 fn Pose.meaning(self) -> (Length, Length, Int, Face) { (@x, @y, @angle.tenths, @face) }
 
+fn Pose.place(self) -> (Length, Length, Face) { (@x, @y, @face) }
+
 // Writes `number` with its decimal point moved left by `places`, and no needless zeros.
 fn decimal_text(number: Int, places: Int) -> Text {
   var fraction = (number.abs() % 10.pow(places)).zero_pad(places)
@@ -153,13 +155,33 @@ fn World.write_files(self) {
   write_file("panel", panel)
 }
 
-fn World.claims(self, is_first: Bool, name: Name) -> Set<Part> {
-  own = @changes.filter(it => it.is_in_first == is_first and it.group.has(name))
-  if own.is_empty() {
-    Set.of(@listed.filter(it => it.group.has(name)).map(it => it.wanted()))
-  } else {
-    Set.of(own.map(it => it.part))
+// One line's claim on a position.
+data Claim { line: Int, part: Part }
+
+fn World.listed_claims(self, name: Name) -> List<Claim> {
+  var claims = List<Claim>()
+  for at, it in @listed {
+    if it.group.has(name) { claims.push(Claim { line: at + 2, part: it.wanted() }) }
   }
+
+  claims
+}
+
+// The variants file declares both variants before its first change.
+fn World.own_claims(self, is_first: Bool, name: Name) -> List<Claim> {
+  var claims = List<Claim>()
+  for at, it in @changes {
+    if it.is_in_first == is_first and it.group.has(name) {
+      claims.push(Claim { line: at + 4, part: it.part })
+    }
+  }
+
+  claims
+}
+
+fn World.claims(self, is_first: Bool, name: Name) -> Set<Part> {
+  own = @own_claims(is_first, name)
+  Set.of((if own.is_empty() { @listed_claims(name) } else { own }).map(it => it.part))
 }
 
 fn World.expected_list(self, is_first: Bool) -> Text? {
@@ -183,53 +205,125 @@ fn World.expected_list(self, is_first: Bool) -> Text? {
   list
 }
 
-// Each disagreement about quantities and missing positions, up to its detail.
-fn World.expected_gaps(self) -> Set<Text> {
-  var gaps = Set<Text>()
+fn Claim.against(self, first: Claim) -> Text {
+  "{@line},{@part.text} here and {first.part.text} on line {first.line}"
+}
+
+fn World.is_placed(self, name: Name) -> Bool { @placed.any(it => it.name == name) }
+
+fn World.parts_rows(self) -> List<Text> {
+  var rows = List<Text>()
   for at, it in @listed {
-    names = it.group.names()
-    if names.size != it.written_quantity() { gaps.add(",wrong_quantity,,parts,{at + 2}") }
-    for name in names {
-      if @placed.all(other => other.name != name) {
-        gaps.add(",not_placed,{name.text()},parts,{at + 2}")
+    count = it.group.names().size
+    if count == it.written_quantity() { continue }
+    counted = if count == 1 { "1 distinct position" } else { "{count} distinct positions" }
+    detail = "{it.wanted().text} has a quantity of {it.written_quantity()} but {counted}"
+    rows.push(",wrong_quantity,,parts,{at + 2},{detail}")
+  }
+
+  for name in all_names() {
+    claims = @listed_claims(name)
+    for at, it in claims {
+      if not @is_placed(name) {
+        rows.push(",not_placed,{name.text()},parts,{it.line},{it.part.text} has no placement")
+      }
+
+      problem = if it.part == claims[0].part { "listed_twice" } else { "conflicting_parts" }
+      if at > 0 {
+        rows.push(",{problem},{name.text()},parts,{it.against(claims[0])}")
       }
     }
   }
 
+  rows
+}
+
+fn World.placement_rows(self) -> List<Text> {
+  var rows = List<Text>()
   for at, it in @placed {
-    if not @listed.any(other => other.group.has(it.name)) {
-      gaps.add(",not_in_parts,{it.name.text()},placements,{at + 2}")
+    source = "{it.name.text()},placements,{at + 2}"
+    if @listed_claims(it.name).is_empty() {
+      rows.push(",not_in_parts,{source},no parts line names it")
+    }
+
+    if @placed[..at].find_where(other => other.name == it.name) is some(first) {
+      if @placed[first].pose.meaning() == it.pose.meaning() {
+        rows.push(",placed_twice,{source},line {first + 2} places it the same way")
+      } else {
+        rows.push(",conflicting_placements,{source},line {first + 2} places it differently")
+      }
+    }
+
+    if @placed[..at].find_where(other => other.pose.place() == it.pose.place()) is some(first) {
+      other = @placed[first].name
+      if other != it.name {
+        rows.push(",shared_spot,{source},{other.text()} is at the same spot on line {first + 2}")
+      }
     }
   }
 
-  gaps
+  rows
+}
+
+// Each row lacks its first cell, which is the variant's name.
+fn World.variant_rows(self, is_first: Bool) -> List<Text> {
+  var rows = List<Text>()
+  for name in all_names() {
+    (own, listed) = (@own_claims(is_first, name), @listed_claims(name))
+    (file, claims) = if own.is_empty() { ("parts", listed) } else { ("variants", own) }
+    for it in claims {
+      source = "{name.text()},{file}"
+      if it.part != claims[0].part { rows.push(",blocked,{source},{it.against(claims[0])}") }
+
+      // The parts list's own rows cover a position that it names.
+      if not listed.is_empty() { continue }
+      rows.push(",not_in_parts,{source},{it.line},no parts line names it")
+      if not @is_placed(name) {
+        rows.push(",not_placed,{source},{it.line},{it.part.text} has no placement")
+      }
+    }
+  }
+
+  rows
 }
 
 fn World.compare_with_command(self) {
   @write_files()
   result = run_command("parts placements --variants variants --panel panel --out out")
-  report = read_file("out/disagreements.csv") else panic("there's always a report")
-  rows = report.lines()[1..].map(row => Text(row.cut_last(',').0))
-  gaps = rows.filter(row => row.starts_with(",wrong_quantity,") or row.starts_with(",not_"))
-  expect Set.of(gaps) == @expected_gaps()
 
-  var expected_code = if rows.is_empty() { 0 } else { 1 }
+  var rows = @parts_rows() + @placement_rows(), summary = "", is_blocked = false
   for (variant, is_first) in [("v1", true), ("v2", false)] {
+    rows.append(@variant_rows(is_first).map(row => "{variant}{row}"))
     expected = @expected_list(is_first)
     expect read_file("out/{variant}.inspection.csv") == expected
     expect rows.any(row => row.starts_with("{variant},blocked,")) == (expected is none)
     if expected is some(list) {
-      // A position that's wanted but not checked is always in the report.
-      for name in all_names() {
-        if @claims(is_first, name).is_empty() { continue }
-        expect list.contains(",{name.text()},") or report.contains(",{name.text()},")
-      }
+      @expect_nothing_missing(variant, is_first, list, rows)
+      checks = (list.count("\n") - 1).with_noun("check", "checks")
+      summary.add("{variant}: {checks} on {@boards.size.with_noun("board", "boards")}\n")
     } else {
-      expected_code = 3
+      summary.add("{variant}: blocked\n")
+      is_blocked = true
     }
   }
 
-  expect result.exit_code == expected_code
+  report = read_file("out/disagreements.csv") else panic("there's always a report")
+  expect report.lines()[1..].map(row => Text(row)).sorted() == rows.sorted()
+  expect result == CommandResult {
+    exit_code: if is_blocked { 3 } else if rows.is_empty() { 0 } else { 1 },
+    stdout: summary + rows.size.with_noun("disagreement", "disagreements") + "\n",
+  }
+}
+
+// A position that's wanted but not checked has a row that says why, for the whole board or for this
+// variant.
+fn World.expect_nothing_missing(self, variant: Str, is_first: Bool, list: Str, rows: [Text]) {
+  for name in all_names() {
+    if @claims(is_first, name).is_empty() or list.contains(",{name.text()},") { continue }
+    reason = if @is_placed(name) { "conflicting_placements" } else { "not_placed" }
+    cells = ",{reason},{name.text()},"
+    expect rows.any(row => row.starts_with(cells) or row.starts_with("{variant}{cells}"))
+  }
 }
 
 // Two boards with the same origin and turn would be refused.
