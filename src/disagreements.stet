@@ -1,4 +1,5 @@
 // Finds everything that the files disagree about, with each other or with themselves.
+import ./evidence { is_placed, is_true_of_board, is_true_of_variant }
 import ./parts { Assignment, PartsLine }
 import ./placements { Placement }
 import ./positions { Position }
@@ -24,6 +25,10 @@ pub data Disagreement {
   file: File,
   line: Int,
   detail: Text,
+}
+
+spec fn Disagreement.is_kind(self, problem: Problem, file: File) -> Bool {
+  @variant is none and @problem == problem and @file == file
 }
 
 spec fn reports(found: [Disagreement], problem: Problem, position: Position?, line: Int) -> Bool {
@@ -52,7 +57,17 @@ pub fn find(lines: [PartsLine], placements: [Placement]) -> List<Disagreement> {
     }
   }
 
+  // Nothing false is reported.
+  claim every each in result { is_true_of_board(each, lines, placements) }
+
   listed = parts.assignments(lines)
+  prove every each in wrong_quantities(lines) { is_true_of_board(each, lines, placements) }
+  prove every each in repeated_assignments(listed) { is_true_of_board(each, lines, placements) }
+  prove every each in unplaced(listed, :parts, placements) {
+    is_true_of_board(each, lines, placements)
+  }
+
+  prove every each in unlisted(listed, placements) { is_true_of_board(each, lines, placements) }
   var found = wrong_quantities(lines)
     + repeated_assignments(listed)
     + unplaced(listed, :parts, placements)
@@ -66,9 +81,12 @@ pub fn find(lines: [PartsLine], placements: [Placement]) -> List<Disagreement> {
 // Returns what blocks the variant, and then its changes to positions that another file lacks.
 pub fn of_variant(
   variant: Variant,
-  listed: [Assignment],
+  lines: [PartsLine],
   placements: [Placement],
 ) -> List<Disagreement> {
+  claim every each in result { is_true_of_variant(each, variant, lines, placements) }
+
+  listed = parts.assignments(lines)
   known = Set.of(listed.map(each => each.position))
   strays = variant.changes.filter(change => not known.has(change.position))
   found = blockers(variant, listed)
@@ -78,6 +96,17 @@ pub fn of_variant(
 }
 
 fn blockers(variant: Variant, listed: [Assignment]) -> List<Disagreement> {
+  claim every each in result {
+    any later in variant.apply(listed) {
+      each.is_kind(:blocked, if variant.touches(later.position) { :variants } else { :parts })
+        and each.position == later.position
+        and each.line == later.line
+        and any first in variant.apply(listed) {
+          first.position == later.position and first.contents != later.contents
+        }
+    }
+  }
+
   changed = Set.of(variant.changes.map(change => change.position))
   repeats(variant.apply(listed), each => each.position)
     .filter(((first, later)) => first.contents != later.contents)
@@ -88,6 +117,12 @@ fn blockers(variant: Variant, listed: [Assignment]) -> List<Disagreement> {
 }
 
 fn wrong_quantities(lines: [PartsLine]) -> List<Disagreement> {
+  claim every each in result {
+    each.is_kind(:wrong_quantity, :parts) and each.position is none and any line in lines {
+      line.line == each.line and line.quantity != line.positions.size
+    }
+  }
+
   claim every line in lines {
     if line.quantity != line.positions.size { reports(result, :wrong_quantity, none, line.line) }
   }
@@ -101,6 +136,22 @@ fn wrong_quantities(lines: [PartsLine]) -> List<Disagreement> {
 
 // Compares each later claim on a position with the first.
 fn repeated_assignments(listed: [Assignment]) -> List<Disagreement> {
+  claim every each in result {
+    any at, later in listed {
+      each.position == later.position and each.line == later.line and any earlier in 0..at {
+        listed[earlier].position == later.position
+          and each.is_kind(
+            if listed[earlier].contents == later.contents {
+              :listed_twice
+            } else {
+              :conflicting_parts
+            },
+            :parts,
+          )
+      }
+    }
+  }
+
   repeats(listed, each => each.position).map(((first, later)) => {
     problem: Problem = if first.contents == later.contents {
       :listed_twice
@@ -117,6 +168,14 @@ fn both_claims(first: Assignment, later: Assignment) -> Text {
 }
 
 fn unplaced(listed: [Assignment], file: File, placements: [Placement]) -> List<Disagreement> {
+  claim every each in result {
+    each.is_kind(:not_placed, file) and any it in listed {
+      each.position == it.position
+        and each.line == it.line
+        and not is_placed(placements, it.position)
+    }
+  }
+
   claim every each in listed {
     if not placements.any(other => other.position == each.position) {
       reports(result, :not_placed, each.position, each.line)
@@ -130,6 +189,14 @@ fn unplaced(listed: [Assignment], file: File, placements: [Placement]) -> List<D
 }
 
 fn unlisted(listed: [Assignment], placements: [Placement]) -> List<Disagreement> {
+  claim every each in result {
+    each.is_kind(:not_in_parts, :placements) and any it in placements {
+      each.position == it.position
+        and each.line == it.line
+        and every other in listed { other.position != it.position }
+    }
+  }
+
   claim every each in placements {
     if not listed.any(other => other.position == each.position) {
       reports(result, :not_in_parts, each.position, each.line)
@@ -143,6 +210,10 @@ fn unlisted(listed: [Assignment], placements: [Placement]) -> List<Disagreement>
 }
 
 fn repeated_placements(placements: [Placement]) -> List<Disagreement> {
+  claim every each in result {
+    every lines: List<PartsLine> { is_true_of_board(each, lines, placements) }
+  }
+
   repeats(placements, each => each.position).map(((first, later)) => {
     if first.spot == later.spot {
       about_placement(:placed_twice, later, "line {first.line} places it the same way")
@@ -153,6 +224,10 @@ fn repeated_placements(placements: [Placement]) -> List<Disagreement> {
 }
 
 fn shared_spots(placements: [Placement]) -> List<Disagreement> {
+  claim every each in result {
+    every lines: List<PartsLine> { is_true_of_board(each, lines, placements) }
+  }
+
   repeats(placements, each => (each.spot.x, each.spot.y, each.spot.side))
     .filter(((first, later)) => first.position != later.position)
     .map(((first, later)) => {
@@ -165,9 +240,17 @@ fn shared_spots(placements: [Placement]) -> List<Disagreement> {
 }
 
 // Returns each item whose key has come up before, after the first item that had that key.
-fn repeats<T: Copy, K: Key + Copy>(items: [T], key: fn(T) -> K) -> List<(T, T)> {
+fn repeats<T: Copy + Equal, K: Key + Copy>(items: [T], key: fn(T) -> K) -> List<(T, T)> {
+  claim every pair in result {
+    key(pair.0) == key(pair.1) and any at in 0..items.size {
+      items[at] == pair.1 and any earlier in 0..at { items[earlier] == pair.0 }
+    }
+  }
+
   var first_at = Map<K, Int>(), pairs = List<(T, T)>()
   for at, item in items {
+    invariant every known, first in first_at { 0 <= first < at and key(items[first]) == known }
+
     first = first_at.get_or_insert(key(item), at)
     if first != at { pairs.push((items[first], item)) }
   }

@@ -56,10 +56,10 @@ test "two positions at one spot are reported, unless they're on different sides"
 }
 
 fn found_in_variant(parts_rows: Str, variant_rows: Str) -> List<Text> {
-  listed = parts.assignments(parts.read("part,quantity,positions\n{parts_rows}"))
+  lines = parts.read("part,quantity,positions\n{parts_rows}")
   placed = placements.read("position,x,y,units,rotation,side\n{r1_and_r2}")
   variant = variants.read("variant,positions,part\n{variant_rows}")[0]
-  of_variant(variant, listed, placed).map(described)
+  of_variant(variant, lines, placed).map(described)
 }
 
 test "a variant is told which lines block it" {

@@ -54,14 +54,27 @@ pub fn read(text: Str) -> List<PartsLine> {
 // One line's claim on one position.
 pub data Assignment { position: Position, contents: Contents, line: Int }
 
+pub spec fn PartsLine.makes(self, it: Assignment) -> Bool {
+  @positions.has(it.position) and @contents == it.contents and @line == it.line
+}
+
 pub fn assign(contents: Contents, to: Set<Position>, line: Int) -> List<Assignment> {
   to.map(position => Assignment { position, contents, line })
 }
 
 pub fn assignments(lines: [PartsLine]) -> List<Assignment> {
   claim every each in result {
-    any line in lines {
-      line.positions.has(each.position) and line.contents == each.contents
+    any line in lines { line.makes(each) }
+  }
+
+  // One line never claims a position twice.
+  claim every at, later in result {
+    every earlier in 0..at {
+      if result[earlier].position == later.position {
+        any b, line in lines {
+          line.makes(later) and any a in 0..b { lines[a].makes(result[earlier]) }
+        }
+      }
     }
   }
 

@@ -1,5 +1,6 @@
 // Works out a whole run's results from the files' contents.
 import ./disagreements { Disagreement }
+import ./evidence { is_true_of_board, is_true_of_variant }
 import ./inspection { Check }
 import ./parts { Contents, PartsLine }
 import ./placements { Placement }
@@ -12,40 +13,27 @@ pub data Outcome { variant: Text, checks: List<Check>? }
 pub data Results { outcomes: List<Outcome>, disagreements: List<Disagreement> }
 
 pub fn reconcile(lines: [PartsLine], placements: [Placement], variants: [Variant]) -> Results {
-  listed = parts.assignments(lines)
+  // Nothing false is reported.
+  claim every each in result.disagreements {
+    is_true_of_board(each, lines, placements)
+      or any variant in variants { is_true_of_variant(each, variant, lines, placements) }
+  }
+
   Results {
     outcomes: variants.map(variant => {
       Outcome { variant: variant.name, checks: checks_for(variant, lines, placements) }
     }),
     disagreements: disagreements.find(lines, placements)
-      + variants.flat_map(variant => disagreements.of_variant(variant, listed, placements)),
-  }
-}
-
-// The variant's own lines ask for these contents, or else it's silent and the parts list does.
-spec fn calls_for(
-  variant: Variant,
-  lines: [PartsLine],
-  position: Position,
-  contents: Contents,
-) -> Bool {
-  if variant.touches(position) {
-    any change in variant.changes { change.position == position and change.contents == contents }
-  } else {
-    any line in lines { line.positions.has(position) and line.contents == contents }
+      + variants.flat_map(variant => disagreements.of_variant(variant, lines, placements)),
   }
 }
 
 fn checks_for(variant: Variant, lines: [PartsLine], placements: [Placement]) -> List<Check>? {
-  claim (result is none) == any position: Position, one: Contents, other: Contents {
-    one != other
-      and calls_for(variant, lines, position, one)
-      and calls_for(variant, lines, position, other)
-  }
+  claim (result is none) == any position: Position { variant.has_clash(lines, position) }
 
   claim if result is some(list) {
     every check in list {
-      calls_for(variant, lines, check.position, check.contents)
+      variant.calls_for(lines, check.position, check.contents)
         and inspection.is_only_at(placements, check.position, check.spot)
     }
   }
@@ -53,7 +41,7 @@ fn checks_for(variant: Variant, lines: [PartsLine], placements: [Placement]) -> 
   claim if result is some(list) {
     every placement in placements {
       every contents: Contents {
-        if calls_for(variant, lines, placement.position, contents)
+        if variant.calls_for(lines, placement.position, contents)
             and inspection.is_only_at(placements, placement.position, placement.spot) {
           any check in list { check.position == placement.position }
         }
@@ -64,7 +52,7 @@ fn checks_for(variant: Variant, lines: [PartsLine], placements: [Placement]) -> 
   claim if result is some(list) { list.all_distinct(check => check.position) }
 
   in_force = variant.apply(parts.assignments(lines))
-  prove every each in in_force { calls_for(variant, lines, each.position, each.contents) }
+  prove every each in in_force { variant.calls_for(lines, each.position, each.contents) }
 
   inspection.checks(in_force, placements)
 }

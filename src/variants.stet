@@ -1,6 +1,6 @@
 // Product variants, each of which substitutes or omits some of the parts list's parts.
 import ./cells { BadCell }
-import ./parts { Assignment }
+import ./parts { Assignment, Contents, PartsLine }
 import ./positions { Position }
 import ./sheet { Row }
 
@@ -11,6 +11,27 @@ pub fn base() -> Variant { Variant { name: "base", changes: [] } }
 
 pub spec fn Variant.touches(self, position: Position) -> Bool {
   any change in @changes { change.position == position }
+}
+
+// The variant's own lines ask for these contents, or else it's silent and the parts list does.
+pub spec fn Variant.calls_for(
+  self,
+  lines: [PartsLine],
+  position: Position,
+  contents: Contents,
+) -> Bool {
+  if @touches(position) {
+    any change in @changes { change.position == position and change.contents == contents }
+  } else {
+    any line in lines { line.positions.has(position) and line.contents == contents }
+  }
+}
+
+// Two different parts, or a part and an omission, claim the position in this variant.
+pub spec fn Variant.has_clash(self, lines: [PartsLine], position: Position) -> Bool {
+  any one: Contents, other: Contents {
+    one != other and @calls_for(lines, position, one) and @calls_for(lines, position, other)
+  }
 }
 
 // Returns the claims that hold in this variant. Its changes to a position replace all that the
