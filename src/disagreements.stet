@@ -1,5 +1,9 @@
 // Finds everything that the files disagree about, with each other or with themselves.
-import ./evidence { is_placed, is_true_of_board, is_true_of_variant }
+import ./evidence {
+  covers_board, covers_quantities, covers_repeated_parts, covers_repeated_placements,
+  covers_shared_spots, covers_unlisted, covers_unplaced, covers_variant, is_listed, is_placed,
+  is_true_of_board, is_true_of_variant, more_rows_cover, names, reports,
+}
 import ./parts { Assignment, PartsLine }
 import ./placements { Placement }
 import ./positions { Position }
@@ -31,50 +35,30 @@ spec fn Disagreement.is_kind(self, problem: Problem, file: File) -> Bool {
   @variant is none and @problem == problem and @file == file
 }
 
-spec fn reports(found: [Disagreement], problem: Problem, position: Position?, line: Int) -> Bool {
-  any each in found {
-    each.problem == problem and each.position == position and each.line == line
-  }
-}
-
 // Returns the disagreements of the parts list and then of the placement file, by line.
 pub fn find(lines: [PartsLine], placements: [Placement]) -> List<Disagreement> {
-  claim every line in lines {
-    if line.quantity != line.positions.size { reports(result, :wrong_quantity, none, line.line) }
-  }
-
-  claim every line in lines {
-    every position in line.positions {
-      if not placements.any(each => each.position == position) {
-        reports(result, :not_placed, position, line.line)
-      }
-    }
-  }
-
-  claim every each in placements {
-    if not lines.any(line => line.positions.has(each.position)) {
-      reports(result, :not_in_parts, each.position, each.line)
-    }
-  }
-
-  // Nothing false is reported.
+  claim covers_board(result, lines, placements)
   claim every each in result { is_true_of_board(each, lines, placements) }
 
   listed = parts.assignments(lines)
-  prove every each in wrong_quantities(lines) { is_true_of_board(each, lines, placements) }
-  prove every each in repeated_assignments(listed) { is_true_of_board(each, lines, placements) }
-  prove every each in unplaced(listed, :parts, placements) {
-    is_true_of_board(each, lines, placements)
-  }
+  miscounted = wrong_quantities(lines)
+  relisted = repeated_assignments(listed)
+  missing = unplaced(listed, :parts, placements)
+  extra = unlisted(listed, placements)
+  doubled = repeated_placements(placements)
+  crowded = shared_spots(placements)
+  prove every each in miscounted { is_true_of_board(each, lines, placements) }
+  prove every each in relisted { is_true_of_board(each, lines, placements) }
+  prove every each in missing { is_true_of_board(each, lines, placements) }
+  prove every each in extra { is_true_of_board(each, lines, placements) }
+  proof evidence.kinds_cover_board(
+    miscounted, relisted, missing, extra, doubled, crowded, lines, placements,
+  )
 
-  prove every each in unlisted(listed, placements) { is_true_of_board(each, lines, placements) }
-  var found = wrong_quantities(lines)
-    + repeated_assignments(listed)
-    + unplaced(listed, :parts, placements)
-    + unlisted(listed, placements)
-    + repeated_placements(placements)
-    + shared_spots(placements)
+  var found = miscounted + relisted + missing + extra + doubled + crowded
+  spec unsorted = found
   found.sort_by(each => (Int(each.file), each.line))
+  proof evidence.more_rows_cover(unsorted, found, lines, placements)
   found
 }
 
@@ -84,18 +68,71 @@ pub fn of_variant(
   lines: [PartsLine],
   placements: [Placement],
 ) -> List<Disagreement> {
+  claim covers_variant(result, variant, lines, placements)
   claim every each in result { is_true_of_variant(each, variant, lines, placements) }
 
   listed = parts.assignments(lines)
   known = Set.of(listed.map(each => each.position))
   strays = variant.changes.filter(change => not known.has(change.position))
-  found = blockers(variant, listed)
+  prove every it in strays {
+    variant.changes.has(it) and not is_listed(lines, it.position)
+  }
+
+  prove every it in variant.changes { is_listed(lines, it.position) or strays.has(it) }
+  prove every it in variant.apply(listed) { variant.calls_for(lines, it.position, it.contents) }
+
+  clashes = blockers(variant, listed)
+  prove every each in clashes {
+    each.position is some(position) and variant.has_clash(lines, position)
+  }
+
+  prove every each in clashes {
+    is_true_of_variant(Disagreement { ..each, variant: variant.name }, variant, lines, placements)
+  }
+
+  prove every position: Position {
+    if variant.has_clash(lines, position) { names(clashes, none, :blocked, position) }
+  }
+
+  found = clashes
     + strays.map(each => about_assignment(:not_in_parts, :variants, each, "no parts line names it"))
     + unplaced(strays, :variants, placements)
-  found.map(each => Disagreement { ..each, variant: variant.name })
+  prove every each in found {
+    is_true_of_variant(Disagreement { ..each, variant: variant.name }, variant, lines, placements)
+  }
+
+  named = found.map(each => Disagreement { ..each, variant: variant.name })
+  prove every each in found { named.has(Disagreement { ..each, variant: variant.name }) }
+  prove every position: Position {
+    if variant.has_clash(lines, position) { names(named, variant.name, :blocked, position) }
+  }
+
+  prove every it in strays { reports(found, none, :not_in_parts, it.position, it.line) }
+  prove every it in strays {
+    is_placed(placements, it.position) or reports(found, none, :not_placed, it.position, it.line)
+  }
+
+  prove every it in strays {
+    reports(named, variant.name, :not_in_parts, it.position, it.line)
+  }
+
+  prove every it in strays {
+    is_placed(placements, it.position)
+      or reports(named, variant.name, :not_placed, it.position, it.line)
+  }
+
+  named
 }
 
 fn blockers(variant: Variant, listed: [Assignment]) -> List<Disagreement> {
+  claim every a in variant.apply(listed) {
+    every b in variant.apply(listed) {
+      if a.position == b.position and a.contents != b.contents {
+        names(result, none, :blocked, a.position)
+      }
+    }
+  }
+
   claim every each in result {
     any later in variant.apply(listed) {
       each.is_kind(:blocked, if variant.touches(later.position) { :variants } else { :parts })
@@ -123,9 +160,7 @@ fn wrong_quantities(lines: [PartsLine]) -> List<Disagreement> {
     }
   }
 
-  claim every line in lines {
-    if line.quantity != line.positions.size { reports(result, :wrong_quantity, none, line.line) }
-  }
+  claim covers_quantities(result, lines)
 
   lines.filter(each => each.quantity != each.positions.size).map(each => {
     counted = each.positions.size.with_noun("distinct position", "distinct positions")
@@ -136,6 +171,23 @@ fn wrong_quantities(lines: [PartsLine]) -> List<Disagreement> {
 
 // Compares each later claim on a position with the first.
 fn repeated_assignments(listed: [Assignment]) -> List<Disagreement> {
+  claim every at, later in listed {
+    every earlier in 0..at {
+      if listed[earlier].position == later.position {
+        reports(result, none, :listed_twice, later.position, later.line)
+          or reports(result, none, :conflicting_parts, later.position, later.line)
+      }
+    }
+  }
+
+  claim every a in listed {
+    every b in listed {
+      if a.position == b.position and a.contents != b.contents {
+        names(result, none, :conflicting_parts, a.position)
+      }
+    }
+  }
+
   claim every each in result {
     any at, later in listed {
       each.position == later.position and each.line == later.line and any earlier in 0..at {
@@ -178,7 +230,7 @@ fn unplaced(listed: [Assignment], file: File, placements: [Placement]) -> List<D
 
   claim every each in listed {
     if not placements.any(other => other.position == each.position) {
-      reports(result, :not_placed, each.position, each.line)
+      reports(result, none, :not_placed, each.position, each.line)
     }
   }
 
@@ -199,7 +251,7 @@ fn unlisted(listed: [Assignment], placements: [Placement]) -> List<Disagreement>
 
   claim every each in placements {
     if not listed.any(other => other.position == each.position) {
-      reports(result, :not_in_parts, each.position, each.line)
+      reports(result, none, :not_in_parts, each.position, each.line)
     }
   }
 
@@ -210,6 +262,7 @@ fn unlisted(listed: [Assignment], placements: [Placement]) -> List<Disagreement>
 }
 
 fn repeated_placements(placements: [Placement]) -> List<Disagreement> {
+  claim covers_repeated_placements(result, placements)
   claim every each in result {
     every lines: List<PartsLine> { is_true_of_board(each, lines, placements) }
   }
@@ -224,6 +277,7 @@ fn repeated_placements(placements: [Placement]) -> List<Disagreement> {
 }
 
 fn shared_spots(placements: [Placement]) -> List<Disagreement> {
+  claim covers_shared_spots(result, placements)
   claim every each in result {
     every lines: List<PartsLine> { is_true_of_board(each, lines, placements) }
   }
@@ -241,6 +295,25 @@ fn shared_spots(placements: [Placement]) -> List<Disagreement> {
 
 // Returns each item whose key has come up before, after the first item that had that key.
 fn repeats<T: Copy + Equal, K: Key + Copy>(items: [T], key: fn(T) -> K) -> List<(T, T)> {
+  claim every at, item in items {
+    every earlier in 0..at {
+      if key(items[earlier]) == key(item) {
+        any pair in result { pair.1 == item }
+      }
+    }
+  }
+
+  // Two items with one key have the same first, so they can't differ unless some pair does.
+  claim every a in items {
+    every b in items {
+      if key(a) == key(b) {
+        any first in items {
+          (first == a or result.has((first, a))) and (first == b or result.has((first, b)))
+        }
+      }
+    }
+  }
+
   claim every pair in result {
     key(pair.0) == key(pair.1) and any at in 0..items.size {
       items[at] == pair.1 and any earlier in 0..at { items[earlier] == pair.0 }
@@ -250,6 +323,11 @@ fn repeats<T: Copy + Equal, K: Key + Copy>(items: [T], key: fn(T) -> K) -> List<
   var first_at = Map<K, Int>(), pairs = List<(T, T)>()
   for at, item in items {
     invariant every known, first in first_at { 0 <= first < at and key(items[first]) == known }
+    invariant every done in 0..at {
+      first_at.get(key(items[done])) is some(first)
+        and first <= done
+        and (first == done or pairs.has((items[first], items[done])))
+    }
 
     first = first_at.get_or_insert(key(item), at)
     if first != at { pairs.push((items[first], item)) }

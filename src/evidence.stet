@@ -1,5 +1,5 @@
-// What the files have to say for each kind of disagreement to be true. Only claims use these.
-import ./disagreements { Disagreement }
+// What makes a disagreement true, and which ones a report has to have. Only claims use these.
+import ./disagreements { Disagreement, Problem }
 import ./parts { PartsLine }
 import ./placements { Placement }
 import ./positions { Position }
@@ -19,6 +19,7 @@ pub spec fn is_true_of_board(
   lines: [PartsLine],
   placements: [Placement],
 ) -> Bool {
+  opaque
   it.variant is none and match it.file {
     :parts => is_true_of_parts(it, lines, placements)
     :placements => is_true_of_placements(it, lines, placements)
@@ -81,6 +82,7 @@ pub spec fn is_true_of_variant(
   lines: [PartsLine],
   placements: [Placement],
 ) -> Bool {
+  opaque
   position = it.position else return false
   is_on_its_line = if variant.touches(position) {
     it.file is :variants
@@ -96,4 +98,188 @@ pub spec fn is_true_of_variant(
     :not_placed => not is_placed(placements, position)
     else => false
   }
+}
+
+// There's a row with this problem and position. `variant` is none for the whole board.
+pub spec fn names(
+  found: [Disagreement],
+  variant: Text?,
+  problem: Problem,
+  position: Position,
+) -> Bool {
+  any it in found {
+    it.variant == variant and it.problem == problem and it.position == position
+  }
+}
+
+// The same, for a row that points to this line.
+pub spec fn reports(
+  found: [Disagreement],
+  variant: Text?,
+  problem: Problem,
+  position: Position?,
+  line: Int,
+) -> Bool {
+  any it in found {
+    it.variant == variant and it.problem == problem and it.position == position and it.line == line
+  }
+}
+
+// No disagreement about the whole board is missing.
+pub spec fn covers_board(
+  found: [Disagreement],
+  lines: [PartsLine],
+  placements: [Placement],
+) -> Bool {
+  covers_quantities(found, lines)
+    and covers_unplaced(found, lines, placements)
+    and covers_unlisted(found, lines, placements)
+    and covers_repeated_parts(found, lines)
+    and covers_repeated_placements(found, placements)
+    and covers_shared_spots(found, placements)
+}
+
+pub spec fn covers_quantities(found: [Disagreement], lines: [PartsLine]) -> Bool {
+  opaque
+  every line in lines {
+    if line.quantity != line.positions.size {
+      reports(found, none, :wrong_quantity, none, line.line)
+    }
+  }
+}
+
+pub spec fn covers_unplaced(
+  found: [Disagreement],
+  lines: [PartsLine],
+  placements: [Placement],
+) -> Bool {
+  opaque
+  every line in lines {
+    every position in line.positions {
+      is_placed(placements, position) or reports(found, none, :not_placed, position, line.line)
+    }
+  }
+}
+
+pub spec fn covers_unlisted(
+  found: [Disagreement],
+  lines: [PartsLine],
+  placements: [Placement],
+) -> Bool {
+  opaque
+  every each in placements {
+    is_listed(lines, each.position) or reports(found, none, :not_in_parts, each.position, each.line)
+  }
+}
+
+// Each line that repeats a position is reported, and a position with different parts is a conflict.
+pub spec fn covers_repeated_parts(found: [Disagreement], lines: [PartsLine]) -> Bool {
+  opaque
+  every at, line in lines {
+    every earlier in 0..at {
+      every position in line.positions {
+        if lines[earlier].positions.has(position) {
+          (reports(found, none, :listed_twice, position, line.line)
+              or reports(found, none, :conflicting_parts, position, line.line))
+            and (lines[earlier].contents == line.contents
+              or names(found, none, :conflicting_parts, position))
+        }
+      }
+    }
+  }
+}
+
+// Each line that repeats a position is reported, and a position with different spots is a conflict.
+pub spec fn covers_repeated_placements(found: [Disagreement], placements: [Placement]) -> Bool {
+  opaque
+  every at, each in placements {
+    every earlier in 0..at {
+      if placements[earlier].position == each.position {
+        (reports(found, none, :placed_twice, each.position, each.line)
+            or reports(found, none, :conflicting_placements, each.position, each.line))
+          and (placements[earlier].spot == each.spot
+            or names(found, none, :conflicting_placements, each.position))
+      }
+    }
+  }
+}
+
+// Of any two positions at one spot, at least one is reported.
+pub spec fn covers_shared_spots(found: [Disagreement], placements: [Placement]) -> Bool {
+  opaque
+  every a in placements {
+    every b in placements {
+      if share_a_spot(a, b) {
+        reports(found, none, :shared_spot, a.position, a.line)
+          or reports(found, none, :shared_spot, b.position, b.line)
+      }
+    }
+  }
+}
+
+// Each clash is reported, and so is each change to a position that the parts list lacks. If the
+// parts list has the position, its own row says that there's no placement.
+pub spec fn covers_variant(
+  found: [Disagreement],
+  variant: Variant,
+  lines: [PartsLine],
+  placements: [Placement],
+) -> Bool {
+  opaque
+  (every position: Position {
+    if variant.has_clash(lines, position) { names(found, variant.name, :blocked, position) }
+  })
+    and every it in variant.changes {
+      if not is_listed(lines, it.position) {
+        reports(found, variant.name, :not_in_parts, it.position, it.line)
+          and (is_placed(placements, it.position)
+            or reports(found, variant.name, :not_placed, it.position, it.line))
+      }
+    }
+}
+
+// What some rows cover is still covered in a longer report, in any order.
+pub proof fn more_rows_cover(
+  rows: [Disagreement],
+  report: [Disagreement],
+  lines: [PartsLine],
+  placements: [Placement],
+) {
+  require every it in rows { report.has(it) }
+
+  claim if covers_quantities(rows, lines) { covers_quantities(report, lines) }
+  claim if covers_unplaced(rows, lines, placements) { covers_unplaced(report, lines, placements) }
+  claim if covers_unlisted(rows, lines, placements) { covers_unlisted(report, lines, placements) }
+  claim if covers_repeated_parts(rows, lines) { covers_repeated_parts(report, lines) }
+  claim if covers_repeated_placements(rows, placements) {
+    covers_repeated_placements(report, placements)
+  }
+
+  claim if covers_shared_spots(rows, placements) { covers_shared_spots(report, placements) }
+}
+
+// Rows that each cover one kind of disagreement cover the board once they're joined.
+pub proof fn kinds_cover_board(
+  miscounted: [Disagreement],
+  relisted: [Disagreement],
+  missing: [Disagreement],
+  extra: [Disagreement],
+  doubled: [Disagreement],
+  crowded: [Disagreement],
+  lines: [PartsLine],
+  placements: [Placement],
+) {
+  require covers_quantities(miscounted, lines), covers_repeated_parts(relisted, lines)
+  require covers_unplaced(missing, lines, placements), covers_unlisted(extra, lines, placements)
+  require covers_repeated_placements(doubled, placements), covers_shared_spots(crowded, placements)
+
+  claim covers_board(miscounted + relisted + missing + extra + doubled + crowded, lines, placements)
+
+  report = miscounted + relisted + missing + extra + doubled + crowded
+  more_rows_cover(miscounted, report, lines, placements)
+  more_rows_cover(relisted, report, lines, placements)
+  more_rows_cover(missing, report, lines, placements)
+  more_rows_cover(extra, report, lines, placements)
+  more_rows_cover(doubled, report, lines, placements)
+  more_rows_cover(crowded, report, lines, placements)
 }

@@ -86,5 +86,20 @@ pub fn assignments(lines: [PartsLine]) -> List<Assignment> {
     }
   }
 
+  // Each line's claims come after those of the lines above it.
+  claim every b, line in lines {
+    every a in 0..b {
+      every position in line.positions {
+        if lines[a].positions.has(position) {
+          any at, later in result {
+            later.position == position
+              and later.line == line.line
+              and any earlier in 0..at { result[earlier].position == position }
+          }
+        }
+      }
+    }
+  }
+
   lines.flat_map(each => assign(each.contents, each.positions, each.line))
 }
