@@ -283,3 +283,16 @@ pub proof fn kinds_cover_board(
   more_rows_cover(doubled, report, lines, placements)
   more_rows_cover(crowded, report, lines, placements)
 }
+
+pub proof fn more_rows_cover_variant(
+  rows: [Disagreement],
+  report: [Disagreement],
+  variant: Variant,
+  lines: [PartsLine],
+  placements: [Placement],
+) {
+  require every it in rows { report.has(it) }
+  require covers_variant(rows, variant, lines, placements)
+
+  claim covers_variant(report, variant, lines, placements)
+}

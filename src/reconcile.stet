@@ -1,6 +1,6 @@
 // Works out a whole run's results from the files' contents.
 import ./disagreements { Disagreement }
-import ./evidence { is_true_of_board, is_true_of_variant }
+import ./evidence { covers_board, covers_variant, is_true_of_board, is_true_of_variant }
 import ./inspection { Check }
 import ./parts { Contents, PartsLine }
 import ./placements { Placement }
@@ -13,46 +13,90 @@ pub data Outcome { variant: Text, checks: List<Check>? }
 pub data Results { outcomes: List<Outcome>, disagreements: List<Disagreement> }
 
 pub fn reconcile(lines: [PartsLine], placements: [Placement], variants: [Variant]) -> Results {
-  // Nothing false is reported.
+  // Each variant gets its own checks.
+  claim result.outcomes.size == variants.size and every at, outcome in result.outcomes {
+    outcome.variant == variants[at].name
+      and are_checks_of(outcome.checks, variants[at], lines, placements)
+  }
+
+  // Every disagreement is reported, and nothing false is.
+  claim covers_board(result.disagreements, lines, placements)
+  claim every variant in variants {
+    covers_variant(result.disagreements, variant, lines, placements)
+  }
+
   claim every each in result.disagreements {
     is_true_of_board(each, lines, placements)
       or any variant in variants { is_true_of_variant(each, variant, lines, placements) }
   }
 
-  Results {
-    outcomes: variants.map(variant => {
-      Outcome { variant: variant.name, checks: checks_for(variant, lines, placements) }
-    }),
-    disagreements: disagreements.find(lines, placements)
-      + variants.flat_map(variant => disagreements.of_variant(variant, lines, placements)),
+  outcomes = variants.map(variant => {
+    Outcome { variant: variant.name, checks: checks_for(variant, lines, placements) }
+  })
+
+  of_board = disagreements.find(lines, placements)
+  of_variants = variants.flat_map(variant => disagreements.of_variant(variant, lines, placements))
+  spec all = of_board + of_variants
+  proof evidence.more_rows_cover(of_board, all, lines, placements)
+  prove every variant in variants { covers_variant(of_variants, variant, lines, placements) } by {
+    evidence.more_rows_cover_variant(
+      disagreements.of_variant(variant, lines, placements),
+      of_variants,
+      variant,
+      lines,
+      placements,
+    )
   }
+
+  prove every variant in variants { covers_variant(all, variant, lines, placements) } by {
+    evidence.more_rows_cover_variant(of_variants, all, variant, lines, placements)
+  }
+
+  Results { outcomes, disagreements: of_board + of_variants }
 }
 
-fn checks_for(variant: Variant, lines: [PartsLine], placements: [Placement]) -> List<Check>? {
-  claim (result is none) == any position: Position { variant.has_clash(lines, position) }
+// There are no checks exactly if the variant has a clash. Otherwise there's one for each position
+// that has contents in this variant and exactly one spot, and there are no others.
+pub spec fn are_checks_of(
+  checks: List<Check>?,
+  variant: Variant,
+  lines: [PartsLine],
+  placements: [Placement],
+) -> Bool {
+  opaque
+  is_blocked = any position: Position { variant.has_clash(lines, position) }
+  list = checks else return is_blocked
 
-  claim if result is some(list) {
-    every check in list {
-      variant.calls_for(lines, check.position, check.contents)
-        and inspection.is_only_at(placements, check.position, check.spot)
-    }
+  are_all_right = every check in list {
+    variant.calls_for(lines, check.position, check.contents)
+      and inspection.is_only_at(placements, check.position, check.spot)
   }
 
-  claim if result is some(list) {
-    every placement in placements {
-      every contents: Contents {
-        if variant.calls_for(lines, placement.position, contents)
-            and inspection.is_only_at(placements, placement.position, placement.spot) {
-          any check in list { check.position == placement.position }
-        }
+  are_all_there = every placement in placements {
+    every contents: Contents {
+      if variant.calls_for(lines, placement.position, contents)
+          and inspection.is_only_at(placements, placement.position, placement.spot) {
+        any check in list { check.position == placement.position }
       }
     }
   }
 
-  claim if result is some(list) { list.all_distinct(check => check.position) }
+  not is_blocked and are_all_right and are_all_there and list.all_distinct(check => check.position)
+}
+
+fn checks_for(variant: Variant, lines: [PartsLine], placements: [Placement]) -> List<Check>? {
+  claim are_checks_of(result, variant, lines, placements)
 
   in_force = variant.apply(parts.assignments(lines))
   prove every each in in_force { variant.calls_for(lines, each.position, each.contents) }
+  prove every position: Position, contents: Contents {
+    if variant.calls_for(lines, position, contents) {
+      any each in in_force { each.position == position and each.contents == contents }
+    }
+  }
+
+  prove inspection.has_conflict(in_force)
+    == any position: Position { variant.has_clash(lines, position) }
 
   inspection.checks(in_force, placements)
 }
