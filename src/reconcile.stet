@@ -1,6 +1,10 @@
 // Works out a whole run's results from the files' contents.
+part proofs/reconcile
+
 import ./disagreements { Disagreement }
-import ./evidence { covers_board, covers_variant, is_true_of_board, is_true_of_variant }
+import ./evidence {
+  is_listed, is_placed, names, covers_board, covers_variant, is_true_of_board, is_true_of_variant,
+}
 import ./inspection { Check }
 import ./parts { Contents, PartsLine }
 import ./placements { Placement }
@@ -13,6 +17,9 @@ pub data Outcome { variant: Text, checks: List<Check>? }
 pub data Results { outcomes: List<Outcome>, disagreements: List<Disagreement> }
 
 pub fn reconcile(lines: [PartsLine], placements: [Placement], variants: [Variant]) -> Results {
+  // The report and the output files know a variant by its name.
+  proved require variants.all_distinct(variant => variant.name)
+
   // Each variant gets its own checks.
   claim result.outcomes.size == variants.size and every at, outcome in result.outcomes {
     outcome.variant == variants[at].name
@@ -28,6 +35,25 @@ pub fn reconcile(lines: [PartsLine], placements: [Placement], variants: [Variant
   claim every each in result.disagreements {
     is_true_of_board(each, lines, placements)
       or any variant in variants { is_true_of_variant(each, variant, lines, placements) }
+  }
+
+  // No position goes missing silently: a list has it, or a row says why not.
+  claim every at, outcome in result.outcomes {
+    if outcome.checks is some(list) {
+      every position: Position {
+        if is_listed(lines, position)
+            or is_placed(placements, position)
+            or variants[at].touches(position) {
+          (any check in list { check.position == position })
+            or explains_absence(result.disagreements, variants[at], lines, placements, position)
+        }
+      }
+    }
+  }
+
+  // A variant has no list exactly if the report says that it's blocked.
+  claim every outcome in result.outcomes {
+    (outcome.checks is none) == has_blocked_row(result.disagreements, outcome.variant)
   }
 
   outcomes = variants.map(variant => {
@@ -50,6 +76,29 @@ pub fn reconcile(lines: [PartsLine], placements: [Placement], variants: [Variant
 
   prove every variant in variants { covers_variant(all, variant, lines, placements) } by {
     evidence.more_rows_cover_variant(of_variants, all, variant, lines, placements)
+  }
+
+  prove every at, outcome in outcomes {
+    if outcome.checks is some(list) {
+      every position: Position {
+        if is_listed(lines, position)
+            or is_placed(placements, position)
+            or variants[at].touches(position) {
+          (any check in list { check.position == position })
+            or explains_absence(all, variants[at], lines, placements, position)
+        }
+      }
+    }
+  } by {
+    if outcome.checks is some(list) {
+      nothing_goes_missing(list, all, variants[at], lines, placements)
+    }
+  }
+
+  prove every at, outcome in outcomes {
+    (outcome.checks is none) == has_blocked_row(all, outcome.variant)
+  } by {
+    blocked_row_means_clash(all, at, variants, lines, placements)
   }
 
   Results { outcomes, disagreements: of_board + of_variants }
@@ -82,6 +131,28 @@ pub spec fn are_checks_of(
   }
 
   not is_blocked and are_all_right and are_all_there and list.all_distinct(check => check.position)
+}
+
+// A row for the board or for this variant gives the reason why the position is left out.
+spec fn explains_absence(
+  report: [Disagreement],
+  variant: Variant,
+  lines: [PartsLine],
+  placements: [Placement],
+  position: Position,
+) -> Bool {
+  opaque
+  if not is_placed(placements, position) {
+    names(report, none, :not_placed, position) or names(report, variant.name, :not_placed, position)
+  } else if not is_listed(lines, position) and not variant.touches(position) {
+    names(report, none, :not_in_parts, position)
+  } else {
+    names(report, none, :conflicting_placements, position)
+  }
+}
+
+pub spec fn has_blocked_row(report: [Disagreement], variant: Text) -> Bool {
+  any each in report { each.problem is :blocked and each.variant == variant }
 }
 
 fn checks_for(variant: Variant, lines: [PartsLine], placements: [Placement]) -> List<Check>? {

@@ -50,8 +50,12 @@ pub fn Variant.apply(self, listed: [Assignment]) -> List<Assignment> {
 
 // Returns the variants in the order in which they first appear.
 pub fn read(text: Str) -> List<Variant> {
+  claim if succeeds { result.all_distinct(variant => variant.name) }
+
   var by_name = Map<Text, Variant>()
   _ = sheet.read(text, [:variant, :positions, :part], parse: row => {
+    invariant every key, variant in by_name { key == variant.name.lower_ascii() }
+
     name = parse_name(row.filled_cell(:variant))
 
     // On some disks, names that differ only in case would share one file.

@@ -1,0 +1,58 @@
+// Why a report that's complete and true accounts for what the lists leave out.
+part of reconcile
+
+proof fn nothing_goes_missing(
+  list: List<Check>,
+  report: [Disagreement],
+  variant: Variant,
+  lines: [PartsLine],
+  placements: [Placement],
+) {
+  require are_checks_of(list, variant, lines, placements)
+  require covers_board(report, lines, placements),
+    covers_variant(report, variant, lines, placements)
+
+  claim every position: Position {
+    if is_listed(lines, position) or is_placed(placements, position) or variant.touches(position) {
+      (any check in list { check.position == position })
+        or explains_absence(report, variant, lines, placements, position)
+    }
+  }
+
+  prove every a in placements {
+    every b in placements {
+      if a.position == b.position and a.spot != b.spot {
+        names(report, none, :conflicting_placements, a.position)
+      }
+    }
+  }
+
+  prove every a in placements {
+    inspection.is_only_at(placements, a.position, a.spot)
+      or names(report, none, :conflicting_placements, a.position)
+  }
+
+  prove every position: Position {
+    if is_listed(lines, position) or variant.touches(position) {
+      any contents: Contents { variant.calls_for(lines, position, contents) }
+    }
+  }
+}
+
+proof fn blocked_row_means_clash(
+  report: [Disagreement],
+  at: Int,
+  variants: [Variant],
+  lines: [PartsLine],
+  placements: [Placement],
+) {
+  require 0 <= at < variants.size, variants.all_distinct(variant => variant.name)
+  require covers_variant(report, variants[at], lines, placements)
+  require every each in report {
+    is_true_of_board(each, lines, placements)
+      or any variant in variants { is_true_of_variant(each, variant, lines, placements) }
+  }
+
+  claim has_blocked_row(report, variants[at].name)
+    == any position: Position { variants[at].has_clash(lines, position) }
+}
