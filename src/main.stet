@@ -5,11 +5,12 @@ import system
 import ./folder
 import ./output
 import ./panel
-import ./parts
-import ./placements
-import ./reconcile { Results, reconcile }
+import ./parts { PartsLine }
+import ./placements { Placement }
+import ./positions { Position }
+import ./reconcile { Results, files_agree, reconcile }
 import ./sheet { BadLine }
-import ./variants
+import ./variants { Variant }
 
 // Reconciles a circuit board's parts list with its placements. Writes an inspection list for each
 // variant, and every disagreement between the files.
@@ -53,6 +54,37 @@ fn read_input<T: Owned>(file: cli.File, parse: fn(Str) -> T fails BadLine) -> T 
 }
 
 fn run(options: Options) -> Exit {
+  // The results come from what the readers returned, and the exit code is for the results that
+  // were saved.
+  claim before reconcile(lines, placed, wanted) {
+    (any parts.read(_) returned read { identical(read, lines) })
+      and (any placements.read(_) returned read { read == placed })
+      and if options.variants is none {
+        wanted == [variants.base()]
+      } else {
+        any variants.read(_) returned read { read == wanted }
+      }
+  }
+
+  claim before folder.save(_, saved, boards, _) {
+    (any reconcile(_, _, _) returned results { results == saved })
+      and if options.panel is none {
+        boards == [panel.single_board()]
+      } else {
+        any panel.read(_) returned read { read == boards }
+      }
+  }
+
+  claim if succeeds {
+    folder.save returned _ and any reconcile(lines, placed, wanted) returned results {
+      result.code == code_for(lines, placed, wanted)
+        and (result.code == 3) == any each in results.disagreements { each.problem is :blocked }
+    }
+  }
+
+  claim reconcile.reconcile.calls.size <= 1
+  claim if fails failure { failure.exit.code is 2 | 4 }
+
   lines = read_input(options.parts, parts.read)
   placed = read_input(options.placements, placements.read)
   wanted = if options.variants is some(file) {
@@ -86,12 +118,24 @@ fn run(options: Options) -> Exit {
   exit_for(results)
 }
 
+// The exit code that README.md promises for these files.
+spec fn code_for(lines: [PartsLine], placed: [Placement], wanted: [Variant]) -> Int {
+  is_any_blocked = any variant in wanted {
+    any position: Position { variant.has_clash(lines, position) }
+  }
+
+  if is_any_blocked { 3 } else if files_agree(lines, placed, wanted) { 0 } else { 1 }
+}
+
 fn exit_for(results: Results) -> Exit {
   if results.outcomes.any(outcome => outcome.checks is none) { return :blocked }
   if results.disagreements.is_empty() { :agreed } else { :disagreed }
 }
 
 fn main() -> u8 {
+  claim every run(_) returned exit { result == exit.code }
+  claim if run failed _ { result is 2 | 4 }
+
   options = cli.read<Options>("boardcheck") catch e { return cli.report(e) }
   exit = run(options) catch e {
     return io.report(e.exit.code, "boardcheck: {system.unquoted_line(e.message)}")

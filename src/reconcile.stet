@@ -56,6 +56,8 @@ pub fn reconcile(lines: [PartsLine], placements: [Placement], variants: [Variant
     (outcome.checks is none) == has_blocked_row(result.disagreements, outcome.variant)
   }
 
+  claim result.disagreements.is_empty() == files_agree(lines, placements, variants)
+
   outcomes = variants.map(variant => {
     Outcome { variant: variant.name, checks: checks_for(variant, lines, placements) }
   })
@@ -100,6 +102,8 @@ pub fn reconcile(lines: [PartsLine], placements: [Placement], variants: [Variant
   } by {
     blocked_row_means_clash(all, at, variants, lines, placements)
   }
+
+  proof only_agreement_is_silent(all, variants, lines, placements)
 
   Results { outcomes, disagreements: of_board + of_variants }
 }
@@ -153,6 +157,32 @@ spec fn explains_absence(
 
 pub spec fn has_blocked_row(report: [Disagreement], variant: Text) -> Bool {
   any each in report { each.problem is :blocked and each.variant == variant }
+}
+
+// What a user expects of files that raise no disagreement, said without the kinds of row.
+pub spec fn files_agree(lines: [PartsLine], placements: [Placement], variants: [Variant]) -> Bool {
+  opaque
+  are_parts_sound = every at, line in lines {
+    line.quantity == line.positions.size and every position in line.positions {
+      is_placed(placements, position)
+        and every earlier in 0..at { not lines[earlier].positions.has(position) }
+    }
+  }
+
+  are_placements_sound = every at, each in placements {
+    is_listed(lines, each.position) and every earlier in 0..at {
+      placements[earlier].position != each.position
+        and not evidence.share_a_spot(placements[earlier], each)
+    }
+  }
+
+  are_variants_sound = every variant in variants {
+    every change in variant.changes {
+      is_listed(lines, change.position) and not variant.has_clash(lines, change.position)
+    }
+  }
+
+  are_parts_sound and are_placements_sound and are_variants_sound
 }
 
 fn checks_for(variant: Variant, lines: [PartsLine], placements: [Placement]) -> List<Check>? {

@@ -56,3 +56,28 @@ proof fn blocked_row_means_clash(
   claim has_blocked_row(report, variants[at].name)
     == any position: Position { variants[at].has_clash(lines, position) }
 }
+
+proof fn only_agreement_is_silent(
+  report: [Disagreement],
+  variants: [Variant],
+  lines: [PartsLine],
+  placements: [Placement],
+) {
+  require covers_board(report, lines, placements)
+  require every variant in variants { covers_variant(report, variant, lines, placements) }
+  require every each in report {
+    is_true_of_board(each, lines, placements)
+      or any variant in variants { is_true_of_variant(each, variant, lines, placements) }
+  }
+
+  claim report.is_empty() == files_agree(lines, placements, variants)
+
+  if report.is_empty() {
+    prove files_agree(lines, placements, variants)
+  } else if files_agree(lines, placements, variants) {
+    prove not is_true_of_board(report[0], lines, placements)
+    prove every variant in variants {
+      not is_true_of_variant(report[0], variant, lines, placements)
+    }
+  }
+}
