@@ -8,16 +8,66 @@ import ./reconcile { Results }
 // Passes a list to `add` one board at a time. A machine reads it, so each part is written exactly
 // as it was given.
 pub fn write_list<E>(checks: [Check], boards: [Board], add: fn([u8]) fails E) {
+  // After the headings, each board in turn gets a row for every check.
+  claim before pass_on(piece, _) {
+    done = pass_on.calls.size
+    done == 0 or (done <= boards.size and piece == rows_for(checks, boards[done - 1]))
+  }
+
+  claim if succeeds { pass_on.calls.size == 1 + boards.size }
+
   var out = csv.Writer.for_programs(',', line_ending: :lf)
   out.write_row(["board", "position", "check", "part", "x_mm", "y_mm", "rotation", "side"])
-  add(out.take_text())
-  for board in boards {
-    for check in checks { out.write_row(list_row(check, board)) }
-    add(out.take_text())
+  pass_on(out.take_text(), add)
+  for done, board in boards {
+    invariant pass_on.calls.size == 1 + done
+    invariant out.pending_text() == "" and is_plain(out)
+
+    for at, check in checks {
+      invariant out.pending_text() == rows_for(checks[..at], board) and is_plain(out)
+
+      out.write_row(list_row(check, board))
+    }
+
+    pass_on(out.take_text(), add)
   }
 }
 
+// A claim can count this function's calls, which it can't do for a parameter's.
+fn pass_on<E>(piece: Str, add: fn([u8]) fails E) { add(piece) }
+
+spec fn is_plain(out: csv.Writer) -> Bool {
+  not out.escapes_formulas() and out.separator_byte() == ',' and out.row_ending() is :lf
+}
+
+spec fn rows_for(checks: [Check], board: Board) -> [u8] {
+  checks.flat_map(check => row_for(check, board))
+}
+
+spec fn row_for(check: Check, board: Board) -> [u8] {
+  spot = board.place(check.spot)
+  (kind, part): (Text, Text) = if check.contents is :part(name) {
+    ("present", name)
+  } else {
+    ("empty", "")
+  }
+
+  cells: List<Text> = [
+    board.name,
+    check.position,
+    kind,
+    part,
+    number(spot.x),
+    number(spot.y),
+    number(spot.rotation),
+    spot.side.name,
+  ]
+  csv.format_row(cells, 8, ',') + "\n"
+}
+
 fn list_row(check: Check, board: Board) -> List<Text> {
+  claim result.size == 8 and csv.format_row(result, 8, ',') + "\n" == row_for(check, board)
+
   (kind, part) = match check.contents {
     :part(name) => ("present", name[..])
     :empty => ("empty", "")
@@ -41,9 +91,19 @@ fn number<D: Decimal>(value: D) -> Text { value.text().without_trailing_zeros() 
 
 // A person reads this, most likely in a spreadsheet, so no cell may run as a formula.
 pub fn report(found: [Disagreement]) -> Text {
+  // After the headings, each disagreement in turn gets a row.
+  claim before csv.Writer.write_row(_, cells) {
+    done = csv.Writer.write_row.calls.size
+    done == 0 or (done <= found.size and is_row_of(cells, found[done - 1]))
+  }
+
+  claim csv.Writer.write_row.calls.size == 1 + found.size
+
   var out = csv.Writer.for_people(',', line_ending: :lf)
   out.write_row(["variant", "problem", "position", "file", "line", "detail"])
-  for each in found {
+  for done, each in found {
+    invariant csv.Writer.write_row.calls.size == 1 + done
+
     out.write_row([
       each.variant else "",
       each.problem.name,
@@ -55,6 +115,16 @@ pub fn report(found: [Disagreement]) -> Text {
   }
 
   out.take_text()
+}
+
+spec fn is_row_of(cells: [Text], it: Disagreement) -> Bool {
+  [variant, problem, position, file, line, detail] = cells else return false
+  variant == (it.variant else "")
+    and problem == it.problem.name
+    and position == (it.position else "")
+    and file == it.file.name
+    and line == signed_decimal(it.line)
+    and detail == it.detail
 }
 
 // A line for each variant, and then the count of disagreements.
