@@ -75,6 +75,12 @@ fn run(options: Options) -> Exit {
       }
   }
 
+  // Files are changed only by the save, which is told of each file that was read.
+  claim never uses files except [files.read, folder.save]
+  claim before folder.save(_, _, _, inputs) {
+    every io.read_text(path, _) returned _ { inputs.has(path) }
+  }
+
   claim if succeeds {
     folder.save returned _ and any reconcile(lines, placed, wanted) returned results {
       result.code == code_for(lines, placed, wanted)
