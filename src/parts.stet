@@ -1,7 +1,7 @@
 // The parts list, which says what belongs at each position.
 import ./cells { BadCell, is_one_of }
 import ./positions { Position }
-import ./sheet
+import ./sheet { Row }
 
 // What should be at a position. It's `empty` when the part is deliberately left out.
 pub type Contents = part(Text) | empty
@@ -33,22 +33,42 @@ fn is_marked_omitted(mark: Str) -> Bool {
 }
 
 pub fn read(text: Str) -> List<PartsLine> {
-  sheet.read(text, [:part, :quantity, :positions], [:dnp], row => {
-    written = row.filled_cell(:quantity)
-    quantity = written.parse_digits(10)
-      else fail BadCell { reason: "'{written}' isn't a quantity, such as 8" }
-
-    PartsLine {
-      line: row.line,
-      contents: if is_marked_omitted(row.cell(:dnp)) {
-        :empty
-      } else {
-        parse_contents(row.filled_cell(:part))
-      },
-      quantity,
-      positions: positions.expand(row.cell(:positions)),
+  // Each row gives one line, so none can escape the check of its quantity.
+  claim if succeeds {
+    any sheet.read_rows(source, _, _) returned rows {
+      source == text
+        and result.size == rows.size
+        and every at, line in result { line.is_read_from(rows[at]) }
     }
-  })
+  }
+
+  sheet.read(text, [:part, :quantity, :positions], [:dnp], parse_line)
+}
+
+spec fn PartsLine.is_read_from(self, row: Row) -> Bool {
+  opaque
+  @line == row.line
+    and @quantity == value_of_digits(row.cell(:quantity), 10)
+    and positions.is_expansion(@positions, row.cell(:positions))
+}
+
+fn parse_line(row: Row) -> PartsLine {
+  claim if succeeds { result.is_read_from(row) }
+
+  written = row.filled_cell(:quantity)
+  quantity = written.parse_digits(10)
+    else fail BadCell { reason: "'{written}' isn't a quantity, such as 8" }
+
+  PartsLine {
+    line: row.line,
+    contents: if is_marked_omitted(row.cell(:dnp)) {
+      :empty
+    } else {
+      parse_contents(row.filled_cell(:part))
+    },
+    quantity,
+    positions: positions.expand(row.cell(:positions)),
+  }
 }
 
 // One line's claim on one position.

@@ -58,6 +58,45 @@ test "a range has every number between its ends, and no other" (first: u8, more:
   for number in Int(first)..=last { expect all.has("R{number}") }
 }
 
+// The claims begin once shorthand is split into groups, so this tries every way to write the
+// joints.
+table Joint | text: Str {
+  comma     | ","
+  spaced    | " , "
+  semicolon | ";"
+  space     | " "
+  tab       | "\t"
+  new_line  | "\r\n"
+}
+
+table Dash | text: Str {
+  hyphen   | "-"
+  loose    | " - "
+  lopsided | "-\t"
+  en_dash  | "–"
+  loose_en | " – "
+}
+
+type Number = Int where 0 <= it <= 12
+data Written { is_resistor: Bool, first: Number, range: (Dash, Number)?, joint: Joint }
+
+test "no group is lost, split or run into the next" (written: List<Written>, lead: Joint?) {
+  var shorthand = Text(lead?.text else ""), expected = Set<Text>()
+  for it in written {
+    prefix = if it.is_resistor { "R" } else { "U1_C" }
+    shorthand.add("{prefix}{it.first}")
+    expected.add("{prefix}{it.first}")
+    if it.range is some((dash, more)) {
+      shorthand.add("{dash.text}{prefix}{it.first + more}")
+      for step in 1..=more { expected.add("{prefix}{it.first + step}") }
+    }
+
+    shorthand.add(it.joint.text)
+  }
+
+  expect expand(shorthand).keys() == expected.keys()
+}
+
 test "positions sort by their numbers" {
   names: List<Text> = ["R10", "U1B", "R2", "RN1", "C100", "U1A", "U1", "TP"]
   expect names.sorted_by(name => order(name)).join(" ") == "C100 R2 R10 RN1 TP U1 U1A U1B"
