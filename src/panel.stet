@@ -55,6 +55,14 @@ pub proof fn spots_stay_apart(board: Board, a: Spot, b: Spot) {
 }
 
 pub fn read(text: Str) -> List<Board> {
+  claim if succeeds {
+    any sheet.read_rows(source, _, _) returned rows {
+      source == text
+        and result.size == rows.size
+        and every at, board in result { board.is_read_from(rows[at]) }
+    }
+  }
+
   var names = Set<Text>(), places = Set<(Millimeters, Millimeters, Turn)>()
   sheet.read(text, [:board, :x, :y, :units, :rotation], parse: row => {
     board = parse_board(row)
@@ -70,7 +78,13 @@ pub fn read(text: Str) -> List<Board> {
   })
 }
 
+spec fn Board.is_read_from(self, row: Row) -> Bool {
+  @name == row.cell(:board) and placements.has_pose(row, @x, @y, @turn.degrees)
+}
+
 fn parse_board(row: Row) -> Board {
+  claim if succeeds { result.is_read_from(row) }
+
   unit = measures.parse_unit(row.filled_cell(:units))
   rotation = measures.parse_rotation(row.filled_cell(:rotation))
   Board {

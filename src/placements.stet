@@ -1,8 +1,8 @@
 // The placement file, which says where each position is.
 import ./cells { BadCell, is_one_of }
-import ./measures { Coordinate, Rotation }
+import ./measures { Coordinate, Rotation, Unit }
 import ./positions { Position }
-import ./sheet
+import ./sheet { Row }
 
 pub table Side | spellings: Str {
   top          | "top t toplayer front f"
@@ -15,19 +15,44 @@ pub data Spot { x: Coordinate, y: Coordinate, rotation: Rotation, side: Side }
 pub data Placement { line: Int, position: Position, spot: Spot }
 
 pub fn read(text: Str) -> List<Placement> {
-  sheet.read(text, [:position, :x, :y, :units, :rotation], [:side], row => {
-    unit = measures.parse_unit(row.filled_cell(:units))
-    Placement {
-      line: row.line,
-      position: positions.parse(row.filled_cell(:position)),
-      spot: Spot {
-        x: measures.parse_coordinate(row.filled_cell(:x), unit),
-        y: measures.parse_coordinate(row.filled_cell(:y), unit),
-        rotation: measures.parse_rotation(row.filled_cell(:rotation)),
-        side: if row.has(:side) { parse_side(row.filled_cell(:side)) } else { :top },
-      },
+  claim if succeeds {
+    any sheet.read_rows(source, _, _) returned rows {
+      source == text and result.size == rows.size and every at, each in result {
+        each.line == rows[at].line
+          and has_pose(rows[at], each.spot.x, each.spot.y, each.spot.rotation)
+      }
     }
-  })
+  }
+
+  sheet.read(text, [:position, :x, :y, :units, :rotation], [:side], parse_placement)
+}
+
+// These are the row's own numbers, in the row's own units.
+pub spec fn has_pose(row: Row, x: Coordinate, y: Coordinate, rotation: Rotation) -> Bool {
+  opaque
+  measures.is_angle(rotation, row.cell(:rotation)) and any unit in Unit.all {
+    is_one_of(row.cell(:units), unit.spellings)
+      and x.units == measures.scaled(row.cell(:x), unit.nanometers)
+      and y.units == measures.scaled(row.cell(:y), unit.nanometers)
+  }
+}
+
+fn parse_placement(row: Row) -> Placement {
+  claim if succeeds {
+    result.line == row.line and has_pose(row, result.spot.x, result.spot.y, result.spot.rotation)
+  }
+
+  unit = measures.parse_unit(row.filled_cell(:units))
+  Placement {
+    line: row.line,
+    position: positions.parse(row.filled_cell(:position)),
+    spot: Spot {
+      x: measures.parse_coordinate(row.filled_cell(:x), unit),
+      y: measures.parse_coordinate(row.filled_cell(:y), unit),
+      rotation: measures.parse_rotation(row.filled_cell(:rotation)),
+      side: if row.has(:side) { parse_side(row.filled_cell(:side)) } else { :top },
+    },
+  }
 }
 
 fn parse_side(text: Str) -> Side {
