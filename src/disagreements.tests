@@ -55,6 +55,24 @@ test "two positions at one spot are reported, unless they're on different sides"
     == ["placements:4 shared_spot R3: R1 is at the same spot on line 2"]
 }
 
+test "each file's disagreements are in order of line, whatever their kind" {
+  expect found_in("10k,1,R3\n22k,2,R1", "{r1_and_r2}\nR1,1,0,mm,0,top\nR4,4,0,mm,0,top") == [
+    "parts:2 not_placed R3: 10k has no placement",
+    "parts:3 wrong_quantity -: 22k has a quantity of 2 but 1 distinct position",
+    "placements:3 not_in_parts R2: no parts line names it",
+    "placements:4 placed_twice R1: line 2 places it the same way",
+    "placements:5 not_in_parts R4: no parts line names it",
+  ]
+}
+
+test "a third line for a position is compared with the first" {
+  expect found_in("10k,2,R1-R2\n22k,1,R1\n22k,1,R1\n10k,1,R1", r1_and_r2) == [
+    "parts:3 conflicting_parts R1: 22k here and 10k on line 2",
+    "parts:4 conflicting_parts R1: 22k here and 10k on line 2",
+    "parts:5 listed_twice R1: 10k here and 10k on line 2",
+  ]
+}
+
 fn found_in_variant(parts_rows: Str, variant_rows: Str) -> List<Text> {
   lines = parts.read("part,quantity,positions\n{parts_rows}")
   placed = placements.read("position,x,y,units,rotation,side\n{r1_and_r2}")

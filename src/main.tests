@@ -141,9 +141,11 @@ test "the list of a variant that's gone is removed, and other files are left" wi
     write_file("variants.csv", "variant,positions,part\nold,,")
     expect run_command("{command} --variants variants.csv").exit_code == 0
     write_file("out/notes.csv", "mine")
+    write_file("out/old.inspection.csv.bak", "kept")
     expect run_command(command).exit_code == 0
     expect read_file("out/old.inspection.csv") is none
     expect read_file("out/notes.csv") == "mine"
+    expect read_file("out/old.inspection.csv.bak") == "kept"
   })
 }
 

@@ -43,3 +43,9 @@ test "a rotation is brought between 0 and 360" {
   expect parse_rotation(each("0", "360", "-360", "359.9999")) == 0
   expect parse_rotation("-22.5") == 337.5
 }
+
+test "each spelling means its own unit" {
+  expect parse_unit(each("um", "µm", "μm")) == :micrometer
+  expect parse_unit(each("mil", "mils", "Thou")) == :mil
+  expect parse_unit(each("in", "inch", "INCHES")) == :inch
+}

@@ -32,3 +32,13 @@ test "a mark in the dnp column omits the line's part" {
   expect read("{heading}10k,1,R1,{each("", "no", "0")}")[0].contents == :part("10k")
   expect read("{heading}10k,1,R1,maybe") fails BadLine { line: 2, .. }
 }
+
+test "each mark in the dnp column means yes or no" {
+  expect is_marked_omitted(each("yes", "Y", "true", "1", "X", "DNP", "DNF", "DNI", "omit"))
+  expect not is_marked_omitted(each("", "no", "N", "false", "0"))
+}
+
+test "the columns may have their other headings" {
+  positions = each("Designators", "Designator", "References", "Reference")
+  expect read("{positions},Qty,MPN\nR1,1,10k\n") == read("part,quantity,positions\n10k,1,R1\n")
+}

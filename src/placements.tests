@@ -23,3 +23,15 @@ test "nothing on a line is guessed" {
 test "a line places one position, and not a group" {
   expect read("position,x,y,units,rotation\nR1-R2,0,0,mm,0\n") fails BadLine { line: 2, .. }
 }
+
+test "each spelling means its own side" {
+  expect parse_side(each("top", "T", "TopLayer", "front", "F")) == :top
+  expect parse_side(each("bottom", "B", "BottomLayer", "bot", "back")) == :bottom
+}
+
+test "the columns may have their other headings" {
+  position = each("Designator", "Reference", "Ref")
+  expect read("Layer,Rot,Unit,Y,X,{position}\nbottom,90,mm,2,1,R1\n") == [
+    Placement { line: 2, position: "R1", spot: Spot { x: 1, y: 2, rotation: 90, side: :bottom } },
+  ]
+}

@@ -28,6 +28,8 @@ test "groups are separated by commas, semicolons or spaces" {
   expect expanded(each("", " , ")) == ""
 }
 
+test "a name may begin with a digit, and have a plus" { expect expanded("3v3 BAT+") == "3V3 BAT+" }
+
 test "a position that's named twice counts once" {
   expect expanded("R1-R3, R2-R4, r1") == "R1 R2 R3 R4"
 }

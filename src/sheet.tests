@@ -15,7 +15,7 @@ test "columns are found by heading, and others are ignored" {
 }
 
 test "the headings decide the separator" {
-  separator = each(";", "\t")
+  separator = each(";", "\t", "|")
   expect parts_in("part{separator}qty\na,b,c{separator}1\n") == ["2:a,b,c:1"]
 }
 
@@ -34,3 +34,8 @@ test "a file that's unclear is refused" {
 }
 
 test "any text is read or refused" (text: Text) { _ = refusal(each("", "part,qty\n") + text) }
+
+// Otherwise a pasted "DNP" with a no-break space would be checked for as a part.
+test "any kind of space around a cell is dropped" {
+  expect parts_in("part\n\u{a0}DNP\u{2009}\n") == ["2:DNP:"]
+}

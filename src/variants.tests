@@ -31,3 +31,7 @@ test "a name has to be safe in a file's name" {
   expect read(heading + each("../a", "a/b", ".a", "-a", "a b") + ",,") fails BadLine { line: 2, .. }
   expect read(heading + "lite,,\nLite,,") fails BadLine { line: 3, .. }
 }
+
+test "a name may have each of its allowed characters" {
+  expect read(heading + "2a_B-c.d,,").map(variant => variant.name) == ["2a_B-c.d"]
+}
