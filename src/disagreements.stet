@@ -47,7 +47,6 @@ pub fn find(lines: [PartsLine], placements: [Placement]) -> List<Disagreement> {
   extra = unlisted(listed, placements)
   doubled = repeated_placements(placements)
   crowded = shared_spots(placements)
-  prove every each in miscounted { is_true_of_board(each, lines, placements) }
   prove every each in relisted { is_true_of_board(each, lines, placements) }
   prove every each in missing { is_true_of_board(each, lines, placements) }
   prove every each in extra { is_true_of_board(each, lines, placements) }

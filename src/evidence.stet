@@ -274,14 +274,6 @@ pub proof fn kinds_cover_board(
   require covers_repeated_placements(doubled, placements), covers_shared_spots(crowded, placements)
 
   claim covers_board(miscounted + relisted + missing + extra + doubled + crowded, lines, placements)
-
-  report = miscounted + relisted + missing + extra + doubled + crowded
-  more_rows_cover(miscounted, report, lines, placements)
-  more_rows_cover(relisted, report, lines, placements)
-  more_rows_cover(missing, report, lines, placements)
-  more_rows_cover(extra, report, lines, placements)
-  more_rows_cover(doubled, report, lines, placements)
-  more_rows_cover(crowded, report, lines, placements)
 }
 
 pub proof fn more_rows_cover_variant(

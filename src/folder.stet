@@ -63,9 +63,6 @@ pub fn save(folder: Path, results: Results, boards: [Board], inputs: [Path]) {
   // The new names count too, since a disk that ignores case may list them under other spellings.
   new_lists = results.outcomes.map(outcome => list_name(outcome.variant))
   refuse_inputs(folder, old_lists + new_lists + [report_name], inputs)
-  prove every name in old_lists { is_no_input(path_in(folder, name), inputs) }
-  prove every name in new_lists { is_no_input(path_in(folder, name), inputs) }
-  prove is_no_input(path_in(folder, report_name), inputs)
 
   for at, name in old_lists {
     invariant every done in old_lists[..at] { io.remove(path_in(folder, done)) returned _ }
@@ -85,13 +82,10 @@ fn refuse_inputs(folder: Path, names: [Text], inputs: [Path]) {
     every name in names { is_no_input(path_in(folder, name), inputs) }
   }
 
-  for at, name in names {
-    invariant every done in names[..at] { is_no_input(path_in(folder, done), inputs) }
-
+  for name in names {
     path = path_in(folder, name)
     for checked, input in inputs {
       invariant is_no_input(path, inputs[..checked])
-      invariant every done in names[..at] { is_no_input(path_in(folder, done), inputs) }
 
       if io.is_same_file(input, path) { fail WouldReplaceInput { name } }
     }

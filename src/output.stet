@@ -101,9 +101,7 @@ pub fn report(found: [Disagreement]) -> Text {
 
   var out = csv.Writer.for_people(',', line_ending: :lf)
   out.write_row(["variant", "problem", "position", "file", "line", "detail"])
-  for done, each in found {
-    invariant csv.Writer.write_row.calls.size == 1 + done
-
+  for each in found {
     out.write_row([
       each.variant else "",
       each.problem.name,

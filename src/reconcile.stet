@@ -76,9 +76,7 @@ pub fn reconcile(lines: [PartsLine], placements: [Placement], variants: [Variant
     )
   }
 
-  prove every variant in variants { covers_variant(all, variant, lines, placements) } by {
-    evidence.more_rows_cover_variant(of_variants, all, variant, lines, placements)
-  }
+  prove every variant in variants { covers_variant(all, variant, lines, placements) }
 
   prove every at, outcome in outcomes {
     if outcome.checks is some(list) {
@@ -195,9 +193,6 @@ fn checks_for(variant: Variant, lines: [PartsLine], placements: [Placement]) -> 
       any each in in_force { each.position == position and each.contents == contents }
     }
   }
-
-  prove inspection.has_conflict(in_force)
-    == any position: Position { variant.has_clash(lines, position) }
 
   inspection.checks(in_force, placements)
 }

@@ -35,8 +35,6 @@ proof fn halves_round(whole: Int, fraction: Int, denominator: Int, scale: Int) {
 
   claim (2 * ((whole * denominator + fraction) * scale) + denominator) / (2 * denominator)
     == whole * scale + (2 * scale * fraction / denominator + 1) / 2
-
-  divides_in_steps(2 * whole * scale + 1, 2 * scale * fraction, denominator, 2)
 }
 
 // Dropping the first division's remainder doesn't change the second's answer.

@@ -19,19 +19,6 @@ proof fn nothing_goes_missing(
     }
   }
 
-  prove every a in placements {
-    every b in placements {
-      if a.position == b.position and a.spot != b.spot {
-        names(report, none, :conflicting_placements, a.position)
-      }
-    }
-  }
-
-  prove every a in placements {
-    inspection.is_only_at(placements, a.position, a.spot)
-      or names(report, none, :conflicting_placements, a.position)
-  }
-
   prove every position: Position {
     if is_listed(lines, position) or variant.touches(position) {
       any contents: Contents { variant.calls_for(lines, position, contents) }
@@ -71,13 +58,4 @@ proof fn only_agreement_is_silent(
   }
 
   claim report.is_empty() == files_agree(lines, placements, variants)
-
-  if report.is_empty() {
-    prove files_agree(lines, placements, variants)
-  } else if files_agree(lines, placements, variants) {
-    prove not is_true_of_board(report[0], lines, placements)
-    prove every variant in variants {
-      not is_true_of_variant(report[0], variant, lines, placements)
-    }
-  }
 }
