@@ -1,8 +1,7 @@
 // Finds everything that the files disagree about, with each other or with themselves.
 import ./evidence {
-  covers_board, covers_quantities, covers_repeated_parts, covers_repeated_placements,
-  covers_shared_spots, covers_unlisted, covers_unplaced, covers_variant, is_listed, is_placed,
-  is_true_of_board, is_true_of_variant, more_rows_cover, names, reports,
+  covers_board, covers_quantities, covers_repeated_placements, covers_shared_spots, covers_variant,
+  is_placed, is_true_of_board, is_true_of_variant, names, reports,
 }
 import ./parts { Assignment, PartsLine }
 import ./placements { Placement }
@@ -71,56 +70,58 @@ pub fn of_variant(
   claim every each in result { is_true_of_variant(each, variant, lines, placements) }
 
   listed = parts.assignments(lines)
-  known = Set.of(listed.map(each => each.position))
-  strays = variant.changes.filter(change => not known.has(change.position))
-  prove every it in strays {
-    variant.changes.has(it) and not is_listed(lines, it.position)
-  }
-
-  prove every it in variant.changes { is_listed(lines, it.position) or strays.has(it) }
   prove every it in variant.apply(listed) { variant.calls_for(lines, it.position, it.contents) }
 
   clashes = blockers(variant, listed)
-  prove every each in clashes {
-    each.position is some(position) and variant.has_clash(lines, position)
+  prove every position: Position {
+    variant.has_clash(lines, position) == names(clashes, none, :blocked, position)
   }
 
-  prove every each in clashes {
+  strays = stray_changes(variant, listed, placements)
+  prove every each in clashes + strays {
     is_true_of_variant(Disagreement { ..each, variant: variant.name }, variant, lines, placements)
   }
 
-  prove every position: Position {
-    if variant.has_clash(lines, position) { names(clashes, none, :blocked, position) }
+  for_variant(variant.name, clashes + strays)
+}
+
+fn for_variant(name: Text, found: [Disagreement]) -> List<Disagreement> {
+  claim every each in result {
+    any it in found { each == Disagreement { ..it, variant: name } }
   }
 
-  found = clashes
-    + strays.map(each => about_assignment(:not_in_parts, :variants, each, "no parts line names it"))
+  claim every it in found { reports(result, name, it.problem, it.position, it.line) }
+
+  found.map(each => Disagreement { ..each, variant: name })
+}
+
+fn stray_changes(
+  variant: Variant,
+  listed: [Assignment],
+  placements: [Placement],
+) -> List<Disagreement> {
+  claim every it in variant.changes {
+    if every other in listed { other.position != it.position } {
+      reports(result, none, :not_in_parts, it.position, it.line)
+        and (is_placed(placements, it.position)
+          or reports(result, none, :not_placed, it.position, it.line))
+    }
+  }
+
+  claim every each in result {
+    any it in variant.changes {
+      each.position == it.position
+        and each.line == it.line
+        and (every other in listed { other.position != it.position })
+        and (each.is_kind(:not_in_parts, :variants)
+          or (each.is_kind(:not_placed, :variants) and not is_placed(placements, it.position)))
+    }
+  }
+
+  known = Set.of(listed.map(each => each.position))
+  strays = variant.changes.filter(change => not known.has(change.position))
+  strays.map(each => about_assignment(:not_in_parts, :variants, each, "no parts line names it"))
     + unplaced(strays, :variants, placements)
-  prove every each in found {
-    is_true_of_variant(Disagreement { ..each, variant: variant.name }, variant, lines, placements)
-  }
-
-  named = found.map(each => Disagreement { ..each, variant: variant.name })
-  prove every each in found { named.has(Disagreement { ..each, variant: variant.name }) }
-  prove every position: Position {
-    if variant.has_clash(lines, position) { names(named, variant.name, :blocked, position) }
-  }
-
-  prove every it in strays { reports(found, none, :not_in_parts, it.position, it.line) }
-  prove every it in strays {
-    is_placed(placements, it.position) or reports(found, none, :not_placed, it.position, it.line)
-  }
-
-  prove every it in strays {
-    reports(named, variant.name, :not_in_parts, it.position, it.line)
-  }
-
-  prove every it in strays {
-    is_placed(placements, it.position)
-      or reports(named, variant.name, :not_placed, it.position, it.line)
-  }
-
-  named
 }
 
 fn blockers(variant: Variant, listed: [Assignment]) -> List<Disagreement> {

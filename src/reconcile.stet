@@ -3,7 +3,7 @@ part proofs/reconcile
 
 import ./disagreements { Disagreement }
 import ./evidence {
-  is_listed, is_placed, names, covers_board, covers_variant, is_true_of_board, is_true_of_variant,
+  covers_board, covers_variant, is_listed, is_placed, is_true_of_board, is_true_of_variant, names,
 }
 import ./inspection { Check }
 import ./parts { Contents, PartsLine }
@@ -37,18 +37,8 @@ pub fn reconcile(lines: [PartsLine], placements: [Placement], variants: [Variant
       or any variant in variants { is_true_of_variant(each, variant, lines, placements) }
   }
 
-  // No position goes missing silently: a list has it, or a row says why not.
   claim every at, outcome in result.outcomes {
-    if outcome.checks is some(list) {
-      every position: Position {
-        if is_listed(lines, position)
-            or is_placed(placements, position)
-            or variants[at].touches(position) {
-          (any check in list { check.position == position })
-            or explains_absence(result.disagreements, variants[at], lines, placements, position)
-        }
-      }
-    }
+    loses_no_position(outcome.checks, result.disagreements, variants[at], lines, placements)
   }
 
   // A variant has no list exactly if the report says that it's blocked.
@@ -79,20 +69,9 @@ pub fn reconcile(lines: [PartsLine], placements: [Placement], variants: [Variant
   prove every variant in variants { covers_variant(all, variant, lines, placements) }
 
   prove every at, outcome in outcomes {
-    if outcome.checks is some(list) {
-      every position: Position {
-        if is_listed(lines, position)
-            or is_placed(placements, position)
-            or variants[at].touches(position) {
-          (any check in list { check.position == position })
-            or explains_absence(all, variants[at], lines, placements, position)
-        }
-      }
-    }
+    loses_no_position(outcome.checks, all, variants[at], lines, placements)
   } by {
-    if outcome.checks is some(list) {
-      nothing_goes_missing(list, all, variants[at], lines, placements)
-    }
+    nothing_goes_missing(outcome.checks, all, variants[at], lines, placements)
   }
 
   prove every at, outcome in outcomes {
@@ -133,6 +112,24 @@ pub spec fn are_checks_of(
   }
 
   not is_blocked and are_all_right and are_all_there and list.all_distinct(check => check.position)
+}
+
+// A list has each position that a file names for this variant, or else the report says why not.
+spec fn loses_no_position(
+  checks: List<Check>?,
+  report: [Disagreement],
+  variant: Variant,
+  lines: [PartsLine],
+  placements: [Placement],
+) -> Bool {
+  opaque
+  list = checks else return true
+  every position: Position {
+    if is_listed(lines, position) or is_placed(placements, position) or variant.touches(position) {
+      (any check in list { check.position == position })
+        or explains_absence(report, variant, lines, placements, position)
+    }
+  }
 }
 
 // A row for the board or for this variant gives the reason why the position is left out.

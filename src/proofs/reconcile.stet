@@ -2,22 +2,17 @@
 part of reconcile
 
 proof fn nothing_goes_missing(
-  list: List<Check>,
+  checks: List<Check>?,
   report: [Disagreement],
   variant: Variant,
   lines: [PartsLine],
   placements: [Placement],
 ) {
-  require are_checks_of(list, variant, lines, placements)
+  require are_checks_of(checks, variant, lines, placements)
   require covers_board(report, lines, placements),
     covers_variant(report, variant, lines, placements)
 
-  claim every position: Position {
-    if is_listed(lines, position) or is_placed(placements, position) or variant.touches(position) {
-      (any check in list { check.position == position })
-        or explains_absence(report, variant, lines, placements, position)
-    }
-  }
+  claim loses_no_position(checks, report, variant, lines, placements)
 
   prove every position: Position {
     if is_listed(lines, position) or variant.touches(position) {

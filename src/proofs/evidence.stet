@@ -1,0 +1,53 @@
+// Why joining and sorting rows loses nothing that they cover.
+part of evidence
+
+// What some rows cover is still covered in a longer report, in any order.
+pub proof fn more_rows_cover(
+  rows: [Disagreement],
+  report: [Disagreement],
+  lines: [PartsLine],
+  placements: [Placement],
+) {
+  require every it in rows { report.has(it) }
+
+  claim if covers_quantities(rows, lines) { covers_quantities(report, lines) }
+  claim if covers_unplaced(rows, lines, placements) { covers_unplaced(report, lines, placements) }
+  claim if covers_unlisted(rows, lines, placements) { covers_unlisted(report, lines, placements) }
+  claim if covers_repeated_parts(rows, lines) { covers_repeated_parts(report, lines) }
+  claim if covers_repeated_placements(rows, placements) {
+    covers_repeated_placements(report, placements)
+  }
+
+  claim if covers_shared_spots(rows, placements) { covers_shared_spots(report, placements) }
+}
+
+// Rows that each cover one kind of disagreement cover the board once they're joined.
+pub proof fn kinds_cover_board(
+  miscounted: [Disagreement],
+  relisted: [Disagreement],
+  missing: [Disagreement],
+  extra: [Disagreement],
+  doubled: [Disagreement],
+  crowded: [Disagreement],
+  lines: [PartsLine],
+  placements: [Placement],
+) {
+  require covers_quantities(miscounted, lines), covers_repeated_parts(relisted, lines)
+  require covers_unplaced(missing, lines, placements), covers_unlisted(extra, lines, placements)
+  require covers_repeated_placements(doubled, placements), covers_shared_spots(crowded, placements)
+
+  claim covers_board(miscounted + relisted + missing + extra + doubled + crowded, lines, placements)
+}
+
+pub proof fn more_rows_cover_variant(
+  rows: [Disagreement],
+  report: [Disagreement],
+  variant: Variant,
+  lines: [PartsLine],
+  placements: [Placement],
+) {
+  require every it in rows { report.has(it) }
+  require covers_variant(rows, variant, lines, placements)
+
+  claim covers_variant(report, variant, lines, placements)
+}
