@@ -61,15 +61,17 @@ pub fn find(lines: [PartsLine], placements: [Placement]) -> List<Disagreement> {
 }
 
 // Returns what blocks the variant, and then its changes to positions that another file lacks.
+// All the variants share `listed`, so that it's only worked out once.
 pub fn of_variant(
   variant: Variant,
   lines: [PartsLine],
+  listed: [Assignment],
   placements: [Placement],
 ) -> List<Disagreement> {
+  proved require parts.are_assignments_of(listed, lines)
   claim covers_variant(result, variant, lines, placements)
   claim every each in result { is_true_of_variant(each, variant, lines, placements) }
 
-  listed = parts.assignments(lines)
   prove every it in variant.apply(listed) { variant.calls_for(lines, it.position, it.contents) }
 
   clashes = blockers(variant, listed)

@@ -82,10 +82,22 @@ pub fn assign(contents: Contents, to: Set<Position>, line: Int) -> List<Assignme
   to.map(position => Assignment { position, contents, line })
 }
 
-pub fn assignments(lines: [PartsLine]) -> List<Assignment> {
-  claim every each in result {
+// These are all of the lines' claims, and no others.
+pub spec fn are_assignments_of(listed: [Assignment], lines: [PartsLine]) -> Bool {
+  (every each in listed {
     any line in lines { line.makes(each) }
-  }
+  })
+    and every line in lines {
+      every position in line.positions {
+        any each in listed {
+          each == Assignment { position, contents: line.contents, line: line.line }
+        }
+      }
+    }
+}
+
+pub fn assignments(lines: [PartsLine]) -> List<Assignment> {
+  claim are_assignments_of(result, lines)
 
   // One line never claims a position twice.
   claim every at, later in result {

@@ -53,12 +53,14 @@ pub fn reconcile(lines: [PartsLine], placements: [Placement], variants: [Variant
   })
 
   of_board = disagreements.find(lines, placements)
-  of_variants = variants.flat_map(variant => disagreements.of_variant(variant, lines, placements))
+  listed = parts.assignments(lines)
+  of_variants =
+    variants.flat_map(variant => disagreements.of_variant(variant, lines, listed, placements))
   spec all = of_board + of_variants
   proof evidence.more_rows_cover(of_board, all, lines, placements)
   prove every variant in variants { covers_variant(of_variants, variant, lines, placements) } by {
     evidence.more_rows_cover_variant(
-      disagreements.of_variant(variant, lines, placements),
+      disagreements.of_variant(variant, lines, listed, placements),
       of_variants,
       variant,
       lines,
