@@ -28,6 +28,8 @@
 - Positions are compared in capitals, and leading zeros count, so r1 is R1 but R01 isn't. A name has
   letters, digits, `_`, `$` and `+`, begins with a letter or a digit, and has at least one letter.
 - A position that's repeated within one line counts once, and isn't a disagreement by itself.
+- A line that repeats a position or a spot is compared with the first line that had it. So 10k, 22k
+  and 10k at one position give `conflicting_parts` and then `listed_twice`, and still block.
 - A range is refused if it runs backward, or its ends differ in prefix or in leading zeros. So is
   one of over 1,000,000 positions, since a slip like that could use up the machine's memory.
 - Parts are compared exactly, apart from spaces around them, so 10m and 10M conflict.
@@ -46,6 +48,7 @@
   other usual spellings, such as Qty and Designator. Two headings for one column are refused.
 - A file with no rows is refused. The first line that can't be read stops the run.
 - A list is in the panel file's order of boards, and then by position, with R2 before R10.
+- The report has the parts list's rows by line, then the placement file's, and then each variant's.
 - A list has each part exactly as given. In disagreements.csv, a cell that a spreadsheet would run
   as a formula gets a `'` before it.
 - A second run on the same output folder waits for the first.

@@ -70,19 +70,29 @@ there, so that a blocked or dropped variant can't leave an old list for the line
 
 ## What's proved and what's tested
 
-Proved, for any lines once they've been read and their positions expanded:
-- A variant's checks are withheld exactly when two different parts, or a part and an omission, claim
-  one position in that variant.
-- Each check asks for what the variant calls for, or else what the parts list does, at the one spot
-  that the placements give. So a spot is checked as empty only if a line omits its part.
-- In a variant that isn't blocked, each position with a part or an omission and exactly one spot is
-  checked once.
-- Every wrong quantity is found, and so is every position that's in only one of the parts list and
-  the placement file.
-- Moving a spot onto a board of the panel is an exact turn and shift.
+The proofs begin at the cells of each row, and end at the calls that save the files. They're about
+files that are accepted, so that valid files are accepted is only tested.
 
-Only tested: reading the files, expanding ranges, converting units, finding the other kinds of
-disagreement, raising no false ones, and carrying the results into the files for every variant and
-board. The whole command is compared with a separate model on generated boards, and run on a million
+| Proved | Only tested |
+|-|-|
+| **Shorthand.** Each parts row gives one line, with the quantity that's written and just the positions that its names and ranges stand for. No two numbers in a range give the same name. | Splitting a cell into those names and ranges. |
+| **Units.** Each length in the placement and panel files is its row's number in its row's units, to the nearest nanometer. Each rotation is its row's to a thousandth of a degree, apart from whole turns. | The size and the spellings of each unit. |
+| **Checks.** Each variant gets its own. There's one for each position that has a part or an omission and exactly one spot, and there are no others. It asks for what the variant calls for, or else what the parts list does, at that spot. | Reading a part, an omission, a side, a placement's position and the variants file. |
+| **Blocking.** A variant has no list exactly when two different parts, or a part and an omission, claim one position in it, and exactly when the report has a `blocked` row for it. | |
+| **Nothing is missed.** The report has every wrong quantity, every position that's in only one of the parts list and the placement file, every line that repeats a position in either, and every conflict and clash. It has every change to a position that the parts list lacks, and at least one of any two positions at the same spot. | That no row is repeated, and the order of the rows. |
+| **Nothing is made up.** Each row's problem is true of the variant, position, file and line that it names. | The words in its `detail`. |
+| **No position goes missing.** If the parts list, the placement file or a variant names a position, that variant's list has it, or a row says that it has no part, no placement or different placements. | |
+| **Panel.** A list has one row for each check on each board, moved by an exact turn and shift. | Writing a number as text, and the order of positions. |
+| **Exit code.** A run that saves its results exits with 3 exactly when a variant is blocked, and with 0 exactly when the files agree. Otherwise it exits with 1. One that can't read or save exits with 2 or 4. | Which of 2 and 4, wrong arguments, and the printed summary. |
+| **Saving.** The old lists are removed before the report is saved, and the new ones come after it, each under its own variant's name. No file is removed or replaced until the system has said that it isn't an input. | Spelling the files' names, getting the text onto the disk whole, and taking turns with other runs. |
+
+Splitting CSV into cells, finding the columns, giving each file to the right reader, and the default
+variant and board are only tested too.
+
+A separate model works out every list, every row of the report, the summary and the exit code for
+generated boards, and the whole command is compared with it. The built program is run on a million
 checks. Simulated kills, power cuts, disk failures and simultaneous runs test that each list is
 whole and belongs to the report beside it.
+
+One thing is checked at run time: arithmetic and indexes that the compiler couldn't prove safe stop
+the program if they're out of range, since it isn't proved never to panic.
