@@ -99,6 +99,13 @@ pub fn report(found: [Disagreement]) -> Text {
 
   claim csv.Writer.write_row.calls.size == 1 + found.size
 
+  // The result is the writer's text once it has them all.
+  claim before csv.Writer.take_text(_) {
+    csv.Writer.write_row.calls.size == 1 + found.size and not csv.Writer.take_text called
+  }
+
+  claim any csv.Writer.take_text(_) returned text { result == text }
+
   var out = csv.Writer.for_people(',', line_ending: :lf)
   out.write_row(["variant", "problem", "position", "file", "line", "detail"])
   for each in found {
