@@ -205,3 +205,21 @@ test "whatever fails, each list is whole and belongs to the report beside it" wi
     if finished { expect report == new_report and saved_lists() == new_lists }
   })
 }
+
+test "a space or an invisible mark doesn't hide an omission or a side" with scenarios {
+  (dnp_heading, omission, side_heading) =
+    each(("dnp\u{a0}", "DNP", "side"), ("dnp", "DNP\u{200b}", "side"), ("dnp", "DNP", "\u{a0}side"))
+  with_board(() => {
+    write_file(
+      "parts.csv",
+      "part,quantity,positions,{dnp_heading}\n10k,1,R1,yes\n{omission},1,R2,\n1uF,1,C1,\n",
+    )
+    write_file("placements.csv", placements_file.replace("side", side_heading))
+    expect run_command(command).exit_code == 0
+    expect read_file("out/base.inspection.csv")
+      == list_heading
+        + "1,C1,present,1uF,25.4,12.7,45.5,bottom\n"
+        + "1,R1,empty,,10,5,0,top\n"
+        + "1,R2,empty,,12.7,-2.54,270,top\n"
+  })
+}

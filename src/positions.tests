@@ -28,6 +28,10 @@ test "groups are separated by commas, semicolons or spaces" {
   expect expanded(each("", " , ")) == ""
 }
 
+test "a no-break space is a space" {
+  expect expanded("C1,\u{a0}C2\u{a0}R1\u{a0}-\u{a0}R3") == "C1 C2 R1 R2 R3"
+}
+
 test "a name may begin with a digit, and have a plus" { expect expanded("3v3 BAT+") == "3V3 BAT+" }
 
 test "a position that's named twice counts once" {
