@@ -73,6 +73,8 @@ table Joint | text: Str {
   space     | " "
   tab       | "\t"
   new_line  | "\r\n"
+  no_break  | "\u{a0}"
+  wide      | ",\u{3000}"
 }
 
 table Dash | text: Str {
@@ -81,6 +83,7 @@ table Dash | text: Str {
   lopsided | "-\t"
   en_dash  | "–"
   loose_en | " – "
+  typeset  | "\u{2009}–\u{202f}"
 }
 
 type Number = Int where 0 <= it <= 12

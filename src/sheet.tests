@@ -39,3 +39,30 @@ test "any text is read or refused" (text: Text) { _ = refusal(each("", "part,qty
 test "any kind of space around a cell is dropped" {
   expect parts_in("part\n\u{a0}DNP\u{2009}\n") == ["2:DNP:"]
 }
+
+// What comes along unseen when text is pasted from a web page, a PDF or another file.
+table Unseen       | text: Str {
+  space            | " "
+  no_break         | "\u{a0}"
+  thin             | "\u{2009}"
+  narrow_no_break  | "\u{202f}"
+  ideographic      | "\u{3000}"
+  soft_hyphen      | "\u{ad}"
+  zero_width       | "\u{200b}"
+  left_to_right    | "\u{200e}"
+  end_of_direction | "\u{202c}"
+  word_joiner      | "\u{2060}"
+  byte_order_mark  | "\u{feff}"
+}
+
+data Padding { before: List<Unseen>, after: List<Unseen> }
+
+fn Padding.around(self, text: Str) -> Text {
+  @before.map(it => it.text).join("") + text + @after.map(it => it.text).join("")
+}
+
+test "what can't be seen around a heading or a cell makes no difference" (pads: [Padding; 8]) {
+  cells = ["qty", "part", "", "", "2", "10 µF", "", "DNP"]
+  rows = [0, 2, 4, 6].map(at => "{pads[at].around(cells[at])},{pads[at + 1].around(cells[at + 1])}")
+  expect parts_in(rows.join("\n")) == ["3:10 µF:2", "4:DNP:"]
+}
