@@ -32,7 +32,8 @@
   and 10k at one position give `conflicting_parts` and then `listed_twice`, and still block.
 - A range is refused if it runs backward, or its ends differ in prefix or in leading zeros. So is
   one of over 1,000,000 positions, since a slip like that could use up the machine's memory.
-- Parts are compared exactly, apart from spaces around them, so 10m and 10M conflict.
+- Spaces of any kind and invisible marks are dropped from both ends of a heading or a cell. Any kind
+  of space separates positions. Otherwise parts are compared exactly, so 10m and 10M conflict.
 - DNF, DNI and OMIT mean the same as DNP, in capitals or not. A blank part is refused.
 - An omitted line's quantity also has to equal its count of positions.
 - A parts line with no positions, such as a screw, has a wrong quantity unless that's 0. A placement

@@ -1,4 +1,5 @@
 // Names of positions on a board, and the shorthand for groups of them, such as "R1-R8, R12".
+import unicode
 import ./cells { BadCell }
 
 // A name such as R1 or U3A, in capitals.
@@ -8,7 +9,7 @@ pub type Position = Text
 const longest_range = 1_000_000
 
 const digits = ascii_set("0123456789")
-const separators = ascii_set(",; \t\r\n")
+const separators = ascii_set(",; ")
 const name_characters = ascii_set_where(c => c is 'A'..='Z' | '0'..='9' | '_' | '$' | '+')
 
 // Reads the name of one position. It needs a letter, so that "R1, 2" isn't taken for two names.
@@ -94,7 +95,8 @@ spec fn number_start(name: [u8]) -> Int {
 // Splits shorthand into single names and ranges. A space beside a dash doesn't end a range, and an
 // en dash, which word processors put in place of a hyphen, counts as one.
 fn groups(shorthand: Str) -> List<Text> {
-  tight = shorthand.replace("–", "-").split('-').map(piece => piece.trim()).join("-")
+  spaced = unicode.words(shorthand).join(" ")
+  tight = spaced.replace("–", "-").split('-').map(piece => piece.trim()).join("-")
   tight.split_in(separators).filter(group => not group.is_empty()).map(group => Text(group))
 }
 

@@ -70,18 +70,23 @@ fn read_rows(text: Str, required: [Column], optional: [Column]) -> List<Row> {
 
   var rows = List<Row>()
   while reader.next() {
-    if reader.row.all(cell => cell.is_blank()) { continue }
-    cells = indexes.map((column, index) => (column, Text(unicode.trim(reader.row[index]))))
+    if reader.row.all(cell => visible(cell).is_empty()) { continue }
+    cells = indexes.map((column, index) => (column, Text(visible(reader.row[index]))))
     rows.push(Row { line: reader.line, cells: Map.of_pairs(cells) })
   }
 
   rows
 }
 
+// Drops the spaces and invisible marks at each end, which come along when text is pasted.
+fn visible(cell: Str) -> Str {
+  unicode.trim_where(cell, c => c.is_space() or unicode.is_default_ignorable(c))
+}
+
 fn find_column(reader: csv.Reader, column: Column) -> Int? {
   var found: Int? = none
   for index, heading in reader.names {
-    if not is_one_of(heading.trim(), column.headings) { continue }
+    if not is_one_of(visible(heading), column.headings) { continue }
 
     if found is some(earlier) {
       both = "'{reader.names[earlier]}' and '{heading}'"
