@@ -66,3 +66,14 @@ test "what can't be seen around a heading or a cell makes no difference" (pads: 
   rows = [0, 2, 4, 6].map(at => "{pads[at].around(cells[at])},{pads[at + 1].around(cells[at + 1])}")
   expect parts_in(rows.join("\n")) == ["3:10 µF:2", "4:DNP:"]
 }
+
+test "a column that's ignored can't get a file refused" {
+  expect parts_in("part,note,note\n10k,a,b\n") == ["2:10k:"]
+  expect parts_in("part;size, l, w, h\n10k;1\n") == ["2:10k:"]
+  expect parts_in("\"supplier\nnumber\";part\n1;10k\n") == ["3:10k:"]
+}
+
+test "a blank row can't get a file refused" {
+  expect parts_in("part,qty\n10k,1\n  \n") == ["2:10k:1"]
+  expect parts_in(each(",\n", " \n", "\u{feff}\n") + "part;qty\n10k;1\n") == ["3:10k:1"]
+}
