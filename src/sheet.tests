@@ -77,3 +77,61 @@ test "a blank row can't get a file refused" {
   expect parts_in("part,qty\n10k,1\n  \n") == ["2:10k:1"]
   expect parts_in(each(",\n", " \n", "\u{feff}\n") + "part;qty\n10k;1\n") == ["3:10k:1"]
 }
+
+table Between | text: Str {
+  comma       | ","
+  semicolon   | ";"
+  tab         | "\t"
+  bar         | "|"
+}
+
+// The text of a heading or a cell that the reader wasn't asked for.
+table Clutter | text: Str {
+  nothing     | ""
+  word        | "note"
+  commas      | "l, w, h, mass"
+  semicolons  | "a;b;c;d"
+  tabs        | "a\tb\tc\td"
+  bars        | "a|b|c|d"
+  quote       | "0.1\" pitch"
+  two_lines   | "supplier\nnumber"
+}
+
+data Ignored { heading: Clutter, cell: Clutter }
+type Width = Int where 1 <= it <= 5
+
+data Layout {
+  between: Between,
+  has_mark: Bool,
+  is_crlf: Bool,
+  ignored: [List<Ignored>; 3],  // before, between and after the two columns that are read
+  blanks: [List<Width>; 3],     // before, between and after the headings and the row
+}
+
+// Quotes only the cells that need it, as a spreadsheet does.
+fn Layout.row(self, cells: [Text]) -> Text {
+  written = cells.map(cell => {
+    needs_quotes = cell.contains(@between.text) or cell.has('"') or cell.has('\n')
+    if needs_quotes { "\"{cell.replace("\"", "\"\"")}\"" } else { cell }
+  })
+
+  written.join(@between.text) + if @is_crlf { "\r\n" } else { "\n" }
+}
+
+fn Layout.among_ignored(self, first: Str, second: Str, pick: fn(Ignored) -> Clutter) -> Text {
+  others = @ignored.map(columns => columns.map(it => Text(pick(it).text)))
+  @row(others[0] + [Text(first)] + others[1] + [Text(second)] + others[2])
+}
+
+fn Layout.blank_rows(self, at: Int) -> Text {
+  @blanks[at].map(width => @row(List.filled(width, Text(" ")))).join("")
+}
+
+test "a file reads the same whatever its separator, other columns and blank rows" (it: Layout) {
+  above = Text(if it.has_mark { "\u{feff}" } else { "" })
+    + it.blank_rows(0)
+    + it.among_ignored("qty", "part", column => column.heading)
+    + it.blank_rows(1)
+  text = above + it.among_ignored("2", "a,b;c|d", column => column.cell) + it.blank_rows(2)
+  expect parts_in(text) == ["{above.count("\n") + 1}:a,b;c|d:2"]
+}
