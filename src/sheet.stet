@@ -19,6 +19,8 @@ pub table Column | headings: Str {
   dnp            | "dnp"
 }
 
+fn Column.has_heading(self, cell: Str) -> Bool { is_one_of(visible(cell), @headings) }
+
 // What makes a file unreadable, and where.
 pub data BadLine { line: Int, reason: Text }
 
@@ -57,11 +59,11 @@ pub fn read<T: Owned>(
 }
 
 fn read_rows(text: Str, required: [Column], optional: [Column]) -> List<Row> {
-  // Only the headings decide the separator, since a cell may be full of commas.
-  var reader = csv.named_reader(text, csv.guess_separator(text.trim_start().cut('\n').0))
+  var reader = csv.reader(text, separator_for(text, required + optional))
+  headings: List<Text> = if next_filled_row(edit reader) { reader.row } else { [] }
   var indexes = Map<Column, Int>()
   for column in required + optional {
-    if find_column(reader, column) is some(index) {
+    if find_column(headings, reader.line, column) is some(index) {
       indexes[column] = index
     } else if required.has(column) {
       fail BadLine { line: reader.line, reason: "there's no {column.name} column" }
@@ -69,8 +71,11 @@ fn read_rows(text: Str, required: [Column], optional: [Column]) -> List<Row> {
   }
 
   var rows = List<Row>()
-  while reader.next() {
-    if reader.row.all(cell => visible(cell).is_empty()) { continue }
+  while next_filled_row(edit reader) {
+    if reader.row.size != headings.size {
+      fail csv.ParseError { line: reader.line, kind: :wrong_cell_count }
+    }
+
     cells = indexes.map((column, index) => (column, Text(visible(reader.row[index]))))
     rows.push(Row { line: reader.line, cells: Map.of_pairs(cells) })
   }
@@ -78,19 +83,40 @@ fn read_rows(text: Str, required: [Column], optional: [Column]) -> List<Row> {
   rows
 }
 
+const separators: List<csv.Separator> = [',', ';', '\t', '|']
+
+// The separator is the one that finds the most columns. Counting cells would go wrong, since any
+// other heading or cell may be full of commas.
+fn separator_for(text: Str, columns: [Column]) -> csv.Separator {
+  separators.max_by(separator => {
+    var reader = csv.reader(text, separator)
+    has_headings = next_filled_row(edit reader) catch _ { false }  // Its quotes don't fit.
+    columns.count(column => has_headings and reader.row.any(cell => column.has_heading(cell)))
+  }) else panic("there are separators")
+}
+
+// Moves to the next row that isn't blank, and returns false if there's none.
+fn next_filled_row(edit reader: csv.Reader) -> Bool {
+  while reader.next() {
+    if reader.row.any(cell => not visible(cell).is_empty()) { return true }
+  }
+
+  false
+}
+
 // Drops the spaces and invisible marks at each end, which come along when text is pasted.
 fn visible(cell: Str) -> Str {
   unicode.trim_where(cell, c => c.is_space() or unicode.is_default_ignorable(c))
 }
 
-fn find_column(reader: csv.Reader, column: Column) -> Int? {
+fn find_column(headings: [Text], line: Int, column: Column) -> Int? {
   var found: Int? = none
-  for index, heading in reader.names {
-    if not is_one_of(visible(heading), column.headings) { continue }
+  for index, heading in headings {
+    if not column.has_heading(heading) { continue }
 
     if found is some(earlier) {
-      both = "'{reader.names[earlier]}' and '{heading}'"
-      fail BadLine { line: reader.line, reason: "{both} could each be the {column.name} column" }
+      both = "'{headings[earlier]}' and '{heading}'"
+      fail BadLine { line, reason: "{both} could each be the {column.name} column" }
     }
 
     found = index

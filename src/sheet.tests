@@ -30,7 +30,9 @@ test "a file that's unclear is refused" {
   expect refusal("Part,MPN\na,b\n") == "1: 'Part' and 'MPN' could each be the part column"
   expect refusal("part,qty\na,1\n,2\n") == "3: the part cell is blank"
   expect refusal("part,qty\n\"a,1\n") == "2: a quote isn't closed"
-  expect refusal("part,qty\na,1,2\n").starts_with("2: ")
+  expect refusal("part,part\na,b\n") == "1: 'part' and 'part' could each be the part column"
+  expect refusal("part,qty\n{each("a,1,2", "a")}\n")
+    == "2: a row has a different number of cells than the header"
 }
 
 test "any text is read or refused" (text: Text) { _ = refusal(each("", "part,qty\n") + text) }
@@ -75,7 +77,7 @@ test "a column that's ignored can't get a file refused" {
 
 test "a blank row can't get a file refused" {
   expect parts_in("part,qty\n10k,1\n  \n") == ["2:10k:1"]
-  expect parts_in(each(",\n", " \n", "\u{feff}\n") + "part;qty\n10k;1\n") == ["3:10k:1"]
+  expect parts_in(each(";\n", " \n", "\u{feff}\n") + "part;qty\n10k;1\n") == ["3:10k:1"]
 }
 
 table Between | text: Str {
