@@ -42,3 +42,8 @@ test "the columns may have their other headings" {
   positions = each("Designators", "Designator", "References", "Reference")
   expect read("{positions},Qty,MPN\nR1,1,10k\n") == read("part,quantity,positions\n10k,1,R1\n")
 }
+
+test "the dnp column may be headed by any word for an omission" {
+  heading = "part,quantity,positions,{each("DNF", "DNI", "Omit")}\n"
+  expect read("{heading}10k,1,R1,yes")[0].contents == :empty
+}

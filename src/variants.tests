@@ -35,3 +35,8 @@ test "a name has to be safe in a file's name" {
 test "a name may have each of its allowed characters" {
   expect read(heading + "2a_B-c.d,,").map(variant => variant.name) == ["2a_B-c.d"]
 }
+
+test "a mark in the dnp column omits a variant's part" {
+  variants = read("variant,positions,part,dnp\nlite,R1,10k,yes\n")
+  expect variants[0].changes[0].contents == :empty
+}
