@@ -52,9 +52,12 @@ data Name { prefix: Prefix, number: Number }
 // Stands for shorthand such as "R8-R10 RN9", or if it's terse, "r8-10;RN9".
 data Group { prefix: Prefix, one_end: Number, other_end: Number, extra: Name?, is_terse: Bool }
 
-// A line with no `quantity` gives the right one. One that's marked has yes in the dnp column.
+// The heading of the column that marks omissions.
+type MarkHeading = dnp | dnf | dni | omit
+
+// A line with no `quantity` gives the right one. One that's marked has yes in that column.
 data Listed { part: Part, group: Group, quantity: Quantity?, is_marked: Bool }
-data Changed { is_in_first: Bool, part: Part, group: Group }
+data Changed { is_in_first: Bool, part: Part, group: Group, is_marked: Bool }
 data Pose { x: Length, y: Length, angle: Angle, face: Face }
 data Placed { name: Name, pose: Pose, scale: Scale }
 data Board { x: Length, y: Length, quarters: Quarters, scale: Scale }
@@ -64,6 +67,7 @@ data World {
   placed: List<Placed>,
   changes: List<Changed>,
   boards: List<Board>,
+  mark_heading: MarkHeading,
 }
 
 // In the order of a list.
@@ -99,6 +103,10 @@ fn Listed.wanted(self) -> Part {
   if @is_marked { :omitted } else { @part }
 }
 
+fn Changed.wanted(self) -> Part {
+  if @is_marked { :omitted } else { @part }
+}
+
 fn Listed.written_quantity(self) -> Int { @quantity else @group.names().size }
 
 // What a check can tell of a pose, however its angle was written.
@@ -120,17 +128,26 @@ fn Scale.point(self, x: Int, y: Int) -> Text {
 
 fn Scale.cells(self, x: Length, y: Length) -> Text { "{@point(x.ticks, y.ticks)},{@units}" }
 
-// The dnp and side columns are left out when they'd say nothing.
-fn World.write_files(self) {
-  has_marks = @listed.any(it => it.is_marked)
-  var parts = if has_marks { "dnp,part,quantity,positions\n" } else { "part,quantity,positions\n" }
-  for it in @listed {
+// Each row comes with whether it's marked.
+fn World.with_marks(self, headings: Str, rows: [(Bool, Text)]) -> Text {
+  has_marks = rows.any(row => row.0)
+  var text = if has_marks { "{@mark_heading.name},{headings}\n" } else { "{headings}\n" }
+  for (is_marked, row) in rows {
     if has_marks {
-      parts.add(if it.is_marked { "yes," } else { "," })
+      text.add(if is_marked { "yes," } else { "," })
     }
 
-    parts.add("{it.part.text},{it.written_quantity()},{it.group.text()}\n")
+    text.add("{row}\n")
   }
+
+  text
+}
+
+// The dnp and side columns are left out when they'd say nothing.
+fn World.write_files(self) {
+  parts = @listed.map(it => {
+    (it.is_marked, "{it.part.text},{it.written_quantity()},{it.group.text()}")
+  })
 
   has_sides = @placed.any(it => it.pose.face is :bottom)
   var placements = "{if has_sides { "side," } else { "" }}position,x,y,units,rotation\n"
@@ -139,9 +156,10 @@ fn World.write_files(self) {
     placements.add("{it.name.text()},{it.scale.cells(it.pose.x, it.pose.y)},{it.pose.angle.text}\n")
   }
 
-  var variants = "variant,positions,part\nv1,,\nv2,,\n"
+  var variants: List<(Bool, Text)> = [(false, "v1,,"), (false, "v2,,")]
   for it in @changes {
-    variants.add("{if it.is_in_first { "v1" } else { "v2" }},{it.group.text()},{it.part.text}\n")
+    name = if it.is_in_first { "v1" } else { "v2" }
+    variants.push((it.is_marked, "{name},{it.group.text()},{it.part.text}"))
   }
 
   var panel = "board,x,y,units,rotation\n"
@@ -149,9 +167,9 @@ fn World.write_files(self) {
     panel.add("{at},{it.scale.cells(it.x, it.y)},{it.quarters * 90}\n")
   }
 
-  write_file("parts", parts)
+  write_file("parts", @with_marks("part,quantity,positions", parts))
   write_file("placements", placements)
-  write_file("variants", variants)
+  write_file("variants", @with_marks("variant,positions,part", variants))
   write_file("panel", panel)
 }
 
@@ -172,7 +190,7 @@ fn World.own_claims(self, is_first: Bool, name: Name) -> List<Claim> {
   var claims = List<Claim>()
   for at, it in @changes {
     if it.is_in_first == is_first and it.group.has(name) {
-      claims.push(Claim { line: at + 4, part: it.part })
+      claims.push(Claim { line: at + 4, part: it.wanted() })
     }
   }
 
@@ -342,12 +360,14 @@ test "the command agrees with a model of the spec" (
   placed: (Placed, List<Placed>),
   changes: (Changed?, Changed?, Changed?),
   boards: (Board, List<Board>),
+  mark_heading: MarkHeading,
 ) with scenarios {
   world = World {
     listed: [listed.0] + [listed.1, listed.2].filter_map(it => it),
     placed: [placed.0] + placed.1.first_items(9),
     changes: [changes.0, changes.1, changes.2].filter_map(it => it),
     boards: apart([boards.0] + boards.1.first_items(3)),
+    mark_heading,
   }
 
   scenarios.run(main.main, autostart: false, () => world.compare_with_command())
@@ -361,12 +381,14 @@ test "the command agrees with the model on files that are right, or nearly" (
   slip: Slip,
   change: Changed,
   boards: (Board, Board),
+  mark_heading: MarkHeading,
 ) with scenarios {
   var world = World {
     listed: [],
     placed: [],
     changes: [change],
     boards: apart([boards.0, boards.1]),
+    mark_heading,
   }
 
   for (prefix, (part, is_marked)) in [(Prefix.resistor, resistors), (Prefix.network, networks)] {
