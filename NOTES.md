@@ -34,7 +34,8 @@
   one of over 1,000,000 positions, since a slip like that could use up the machine's memory.
 - Spaces of any kind and invisible marks are dropped from both ends of a heading or a cell. Any kind
   of space separates positions. Otherwise parts are compared exactly, so 10m and 10M conflict.
-- DNF, DNI and OMIT mean the same as DNP, in capitals or not. A blank part is refused.
+- DNF, DNI and OMIT mean the same as DNP, as a part or as a heading, in capitals or not. A blank
+  part is refused, unless its row is marked as omitted. The part DNP is omitted whatever its mark.
 - An omitted line's quantity also has to equal its count of positions.
 - A parts line with no positions, such as a screw, has a wrong quantity unless that's 0. A placement
   with no parts line, such as a fiducial, is reported like any other.

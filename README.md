@@ -22,12 +22,12 @@ Each file is UTF-8 CSV with a row of headings. Columns may come in any order, an
 |-|-|-|
 | parts | part, quantity, positions, and optionally dnp | `RC0603-10K,9,"R1-R8, R12"` |
 | placements | position, x, y, units, rotation, and optionally side | `C1,400,500,mil,90,top` |
-| `--variants` | variant, positions, part | `lite,R3-R4,RC0603-22K` |
+| `--variants` | variant, positions, part, and optionally dnp | `lite,R3-R4,RC0603-22K` |
 | `--panel` | board, x, y, units, rotation | `B,90,35,mm,180` |
 
 - **Positions** are names and ranges (`R1-R8` or `R1-8`), separated by commas, semicolons or spaces.
 - **Omissions.** The part `DNP` leaves its positions empty on purpose, in the parts list or in a
-  variant. So does `yes` in the parts list's dnp column.
+  variant. So does `yes` in either file's dnp column.
 - **Variants.** A row replaces what the parts list says for its positions. A row with only a name,
   such as `full,,`, declares a variant with no changes. With no file there's one variant, `base`.
 - **Units** are mm, cm, um, mil or in, and each row has its own. Rotations are in degrees

@@ -1,5 +1,5 @@
 // The parts list, which says what belongs at each position.
-import ./cells { BadCell, is_one_of }
+import ./cells { BadCell, is_one_of, omission_words }
 import ./positions { Position }
 import ./sheet { Row }
 
@@ -16,16 +16,18 @@ pub fn Contents.label(self) -> Str {
 
 pub data PartsLine { line: Int, contents: Contents, quantity: Int, positions: Set<Position> }
 
-// The usual ways to write "do not populate" in place of a part.
-const omission_words = "DNP DNF DNI OMIT"
+// What a row of the parts list or of the variants file asks for.
+pub fn contents_of(row: Row) -> Contents {
+  if is_marked_omitted(row.cell(:dnp)) { :empty } else { parse_contents(row.filled_cell(:part)) }
+}
 
 // A part's name keeps its case, since 10m and 10M are different resistors.
-pub fn parse_contents(part: Str) -> Contents {
+fn parse_contents(part: Str) -> Contents {
   if is_one_of(part, omission_words) { :empty } else { :part(part) }
 }
 
 // Design tools keep an omitted part's name, and mark its line in a column of their own.
-fn is_marked_omitted(mark: Str) -> Bool {
+pub fn is_marked_omitted(mark: Str) -> Bool {
   if mark.is_empty() or is_one_of(mark, "no n false 0") { return false }
   if is_one_of(mark, "yes y true 1 x") or is_one_of(mark, omission_words) { return true }
 
@@ -61,11 +63,7 @@ fn parse_line(row: Row) -> PartsLine {
 
   PartsLine {
     line: row.line,
-    contents: if is_marked_omitted(row.cell(:dnp)) {
-      :empty
-    } else {
-      parse_contents(row.filled_cell(:part))
-    },
+    contents: contents_of(row),
     quantity,
     positions: positions.expand(row.cell(:positions)),
   }

@@ -1,7 +1,7 @@
 // Reads the CSV files, whose columns are found by their headings.
 import csv
 import unicode
-import ./cells { BadCell, is_one_of }
+import ./cells { BadCell, is_one_of, omission_words }
 
 // Every column of every input file, with the headings that it may have.
 pub table Column | headings: Str {
@@ -16,7 +16,7 @@ pub table Column | headings: Str {
   side           | "side layer"
   variant        | "variant"
   board          | "board"
-  dnp            | "dnp"
+  dnp            | omission_words
 }
 
 fn Column.has_heading(self, cell: Str) -> Bool { is_one_of(visible(cell), @headings) }

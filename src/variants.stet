@@ -53,7 +53,7 @@ pub fn read(text: Str) -> List<Variant> {
   claim if succeeds { result.all_distinct(variant => variant.name) }
 
   var by_name = Map<Text, Variant>()
-  _ = sheet.read(text, [:variant, :positions, :part], parse: row => {
+  _ = sheet.read(text, [:variant, :positions, :part], [:dnp], row => {
     invariant every key, variant in by_name { key == variant.name.lower_ascii() }
 
     name = parse_name(row.filled_cell(:variant))
@@ -85,10 +85,11 @@ fn parse_name(text: Str) -> Str {
 
 // A row with only a name declares a variant, and changes nothing.
 fn parse_changes(row: Row) -> List<Assignment> {
-  if row.cell(:positions).is_empty() and row.cell(:part).is_empty() { return [] }
+  has_contents = not row.cell(:part).is_empty() or parts.is_marked_omitted(row.cell(:dnp))
+  if row.cell(:positions).is_empty() and not has_contents { return [] }
 
   changed = positions.expand(row.cell(:positions))
   if changed.is_empty() { fail BadCell { reason: "the change names no position" } }
 
-  parts.assign(parts.parse_contents(row.filled_cell(:part)), changed, row.line)
+  parts.assign(parts.contents_of(row), changed, row.line)
 }

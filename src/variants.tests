@@ -40,3 +40,8 @@ test "a mark in the dnp column omits a variant's part" {
   variants = read("variant,positions,part,dnp\nlite,R1,10k,yes\n")
   expect variants[0].changes[0].contents == :empty
 }
+
+test "a mark with no position is half a change" {
+  expect read("variant,positions,part,dnp\nlite,,,yes\n") fails BadLine { line: 2, .. }
+  expect read("variant,positions,part,dnp\nfull,,,no\n") == [Variant { name: "full", changes: [] }]
+}
