@@ -28,3 +28,13 @@ expect_text err 'no such file or folder'
 
 expect_exit 0 "$PROGRAM" --help
 expect_text out usage
+
+# A summary that can't be printed doesn't change the exit code, since the results were saved.
+expect_exit 0 sh -c '"$PROGRAM" parts.csv placements.csv --out results >&-'
+expect_text err "the summary couldn't be printed"
+
+# The same goes for a pipe whose reader has left, which needs no message.
+printf 'part,quantity,positions\n10k,2,R1-R2\n22k,1,R2\n' > clash.csv
+mkfifo pipe
+expect_exit 3 sh -c 'exec 3<> pipe 4> pipe 3<&-; "$PROGRAM" clash.csv placements.csv -o results >&4'
+[ ! -s err ]
