@@ -142,6 +142,9 @@ fn main() -> u8 {
   claim every run(_) returned exit { result == exit.code }
   claim if run failed _ { result is 2 | 4 }
 
+  // If buffered output is lost, the runtime replaces the exit code. Only --help may risk that.
+  claim never uses Console except [io.write_stdout, cli.read, cli.report]
+
   options = cli.read<Options>("boardcheck") catch e { return cli.report(e) }
   exit = run(options) catch e {
     return io.report(e.exit.code, "boardcheck: {system.unquoted_line(e.message)}")
