@@ -54,4 +54,6 @@
 - The report has the parts list's rows by line, then the placement file's, and then each variant's.
 - A list has each part exactly as given. In disagreements.csv, a cell that a spreadsheet would run
   as a formula gets a `'` before it.
+- If the summary can't be printed, the exit code is still the saved results'. Standard error says
+  so, unless a pipe's reader has left.
 - A second run on the same output folder waits for the first.

@@ -120,8 +120,17 @@ fn run(options: Options) -> Exit {
     }
   }
 
-  for line in output.summary(results, boards) { Console.print(line) }
+  print_summary(output.summary(results, boards))
   exit_for(results)
+}
+
+// The results are already saved, so losing this doesn't fail the run.
+fn print_summary(lines: [Text]) {
+  io.write_stdout(lines.join("\n") + "\n") catch e {
+    if e.reason is not :closed {
+      io.print_error("boardcheck: the summary couldn't be printed: {e.unquoted()}")
+    }
+  }
 }
 
 // The exit code that README.md promises for these files.
