@@ -110,3 +110,8 @@ test "positions sort by their numbers" {
   names: List<Text> = ["R10", "U1B", "R2", "RN1", "C100", "U1A", "U1", "TP"]
   expect names.sorted_by(name => order(name)).join(" ") == "C100 R2 R10 RN1 TP U1 U1A U1B"
 }
+
+test "every number in a name counts by its value" {
+  expect order("U1_R2") < order("U1_R10")
+  expect order("R02") < order("R9")
+}
