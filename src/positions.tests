@@ -115,3 +115,28 @@ test "every number in a name counts by its value" {
   expect order("U1_R2") < order("U1_R10")
   expect order("R02") < order("R9")
 }
+
+type Letters = r | rn | u
+type Width = Int where 1 <= it <= 3
+data Piece { letters: Letters, number: Number, width: Width }
+
+fn spelled(pieces: [Piece]) -> Text {
+  pieces.map(it => "{it.letters.name.upper_ascii()}{it.number.zero_pad(it.width)}").join("")
+}
+
+fn meant(pieces: [Piece]) -> List<(Text, Int)> {
+  pieces.map(it => (Text(it.letters.name), Int(it.number)))
+}
+
+test "names sort by their letters and numbers in turn, and never tie" (
+  common: List<Piece>,
+  ends: (List<Piece>, List<Piece>),
+) {
+  (a, b) = (common + ends.0, common + ends.1)
+  (first, second) = (spelled(a), spelled(b))
+  if meant(a) != meant(b) {
+    expect (order(first) < order(second)) == (meant(a) < meant(b))
+  }
+
+  expect (order(first) == order(second)) == (first == second)
+}
