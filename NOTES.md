@@ -50,7 +50,8 @@
   other usual spellings, such as Qty and Designator. Two headings for one column are refused.
 - Blank rows are skipped, even above the headings. Any other row needs a cell for each heading.
 - A file with no rows is refused. The first line that can't be read stops the run.
-- A list is in the panel file's order of boards, and then by position, with R2 before R10.
+- A list is in the panel file's order of boards, and then by position, with each number in a name
+  counting by its value, so R2 is before R10.
 - The report has the parts list's rows by line, then the placement file's, and then each variant's.
 - A list has each part exactly as given. In disagreements.csv, a cell that a spreadsheet would run
   as a formula gets a `'` before it.

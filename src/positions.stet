@@ -158,8 +158,17 @@ fn split_number(name: Str) -> (Str, Str) {
   (name[..start], name[start..])
 }
 
-// A key that sorts positions as people do, with R2 before R10.
-pub fn order(position: Str) -> (Str, Int, Str) {
-  start = position.find_in(digits) else position.size
-  (position[..start], position.skip(start, digits) - start, position[start..])
+// A key that sorts positions as people do, with R2 before R10 and U1_R2 before U1_R10. Each number
+// is compared by its length and then its digits, since it may be too long for an Int. The name
+// itself settles a tie, as between R01 and R1.
+pub fn order(position: Str) -> (List<(Str, Int, Str)>, Str) {
+  var pieces = List<(Str, Int, Str)>(), rest = position
+  while not rest.is_empty() {
+    start = rest.find_in(digits) else rest.size
+    (significant, end) = (rest.skip(start, "0"), rest.skip(start, digits))
+    pieces.push((rest[..start], end - significant, rest[significant..end]))
+    rest = rest[end..]
+  }
+
+  (pieces, position)
 }
