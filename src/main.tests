@@ -223,3 +223,23 @@ test "a space or an invisible mark doesn't hide an omission or a side" with scen
         + "1,R2,empty,,12.7,-2.54,270,top\n"
   })
 }
+
+const example = embed "../example/"
+
+// This has all four formats, so a thorough run also damages each of them.
+test "the example does what README.md says" with scenarios {
+  scenarios.run(main, autostart: false, () => {
+    for (name, contents) in example { write_file(name, contents) }
+    expect run_command("{command} --variants variants.csv --panel panel.csv") == CommandResult {
+      exit_code: 1,
+      stdout: "full: 16 checks on 2 boards\nlite: 16 checks on 2 boards\n2 disagreements\n",
+    }
+
+    expect read_file("out/lite.inspection.csv") is some(list)
+      and list.contains("\nA,R4,present,RC0603-22K,21,10,0,top\nA,U1,empty,,30.4,24.05,45,top\n")
+    expect read_file("out/disagreements.csv")
+      == report_heading
+        + ",wrong_quantity,,parts,3,GRM188-100N has a quantity of 3 but 2 distinct positions\n"
+        + ",not_in_parts,C3,placements,8,no parts line names it\n"
+  })
+}
