@@ -42,6 +42,7 @@ pub fn save(folder: Path, results: Results, boards: [Board], inputs: [Path]) {
   claim before io.remove(_, _) { not io.sync called }
 
   // Then each variant that has checks gets them in its own file, and no other does.
+  claim never uses io.save_with except [save_list]
   claim before save_list(path, checks, panel) {
     io.save returned _ and panel == boards and any outcome in results.outcomes {
       path == path_in(folder, list_name(outcome.variant))

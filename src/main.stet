@@ -88,6 +88,7 @@ fn run(options: Options) -> Exit {
     }
   }
 
+  claim if folder.save returned _ { succeeds }
   claim reconcile.reconcile.calls.size <= 1
   claim if fails failure { failure.exit.code is 2 | 4 }
 
