@@ -10,7 +10,22 @@
 - **Is a part against an omission a clash?** It's taken as one, since nobody could say whether the
   spot should be filled.
 - **What is checked where the files disagree?** Nothing is guessed. A position with no part, no
-  placement or two different placements is left off the list and reported.
+  placement or two different placements is left off the list and reported. So a list can be short,
+  or have no checks at all, with exit code 1. The alternative is to block it.
+- **Do two positions at one spot clash?** Only a position's name is taken to be claimed. So with R1
+  fitted and R2 omitted at the same x, y and side, `shared_spot` is reported, and the list has both
+  checks, which no board can pass. The alternatives are to block, or to drop the empty check.
+- **Can a panel have a flipped board?** Boards only turn. A side column in the panel file is ignored
+  like any other, so a flipped board gets an unflipped one's checks, with no warning. The
+  alternatives are to mirror it, which needs an axis, or to refuse that column.
+- **Are there other ways to mark an omission or a side?** Only a few words are read. The part `NC`
+  or `10k DNP` is checked as present. A column such as Fitted or TB is ignored with no warning, and
+  so is dnp in the placement file. The alternative is to read or refuse what the line's tools write.
+- **Is there a largest board?** Only a single range is limited. Each million positions that lack a
+  placement take about 450 MB, so many huge ranges can use up the memory. The alternative is a limit
+  for each file.
+- **Who reads disagreements.csv?** It has no byte-order mark, which suits programs, but Excel then
+  shows a part such as 10µF wrongly. The alternative is to write one.
 
 ## Rules that must always hold
 1. A parts line whose quantity isn't its count of distinct positions is always reported.

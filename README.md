@@ -86,8 +86,8 @@ files that are accepted, so that valid files are accepted is only tested.
 | **Exit code.** A run that saves its results exits with 3 exactly when a variant is blocked, and with 0 exactly when the files agree. Otherwise it exits with 1. One that can't read or save exits with 2 or 4. | Which of 2 and 4, wrong arguments, and the printed summary. |
 | **Saving.** The old lists are removed before the report is saved, and the new ones come after it, each under its own variant's name. No file is removed or replaced until the system has said that it isn't an input. | Spelling the files' names, getting the text onto the disk whole, and taking turns with other runs. |
 
-Splitting CSV into cells, finding the columns, giving each file to the right reader, and the default
-variant and board are only tested too.
+Splitting CSV into cells, skipping blank rows, dropping spaces, finding the columns, giving each
+file to the right reader, and the default variant and board are only tested too.
 
 A separate model works out every list, every row of the report, the summary and the exit code for
 generated boards, and the whole command is compared with it. The built program is run on a million

@@ -44,7 +44,7 @@ pub fn checks(assignments: [Assignment], placements: [Placement]) -> List<Check>
     }
   }
 
-  // No position is checked twice, so no part is wanted at a spot that's also checked as empty.
+  // No position is checked twice. Two positions may still share a spot, which the report says.
   claim if result is some(list) { list.all_distinct(check => check.position) }
 
   wanted = try agreed_contents(assignments)
