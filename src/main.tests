@@ -243,3 +243,60 @@ test "the example does what README.md says" with scenarios {
         + ",not_in_parts,C3,placements,8,no parts line names it\n"
   })
 }
+
+const two_resistors = "position,x,y,units,rotation\nR1,1,1,mm,0\nR2,2,1,mm,0\n"
+
+test "a Fitted or Populate column says which parts are omitted" with scenarios {
+  with_board(() => {
+    write_file(
+      "parts.csv",
+      "part,quantity,positions,Fitted\n10k,2,R1-R2,Fitted\n10k,1,R2,Not Fitted\n",
+    )
+    write_file("placements.csv", two_resistors)
+    write_file(
+      "variants.csv",
+      "variant,positions,part,Populate\nfull,,,\nlite,R2,10k,no\nlite,R2,DNP,yes\n",
+    )
+    expect run_command("{command} --variants variants.csv") == CommandResult {
+      exit_code: 3,
+      stdout: "full: blocked\nlite: 2 checks on 1 board\n2 disagreements\n",
+    }
+
+    expect read_file("out/lite.inspection.csv")
+      == list_heading + "1,R1,present,10k,1,1,0,top\n1,R2,empty,,2,1,0,top\n"
+  })
+}
+
+test "a part with an omission word among its words is omitted" with scenarios {
+  part = each("10k DNP", "10k (dnp)", "22k/DNF")
+  with_board(() => {
+    write_file("parts.csv", "part,quantity,positions\nLM-DNI-4,1,R1\n{part},1,R2\n")
+    write_file("placements.csv", two_resistors)
+    expect run_command(command).exit_code == 0
+    expect read_file("out/base.inspection.csv")
+      == list_heading + "1,R1,present,LM-DNI-4,1,1,0,top\n1,R2,empty,,2,1,0,top\n"
+  })
+}
+
+test "the part NC is refused, unless its row is marked omitted" with scenarios {
+  with_board(() => {
+    write_file("parts.csv", "part,quantity,positions,dnp\nNC,1,R1,yes\nnc,1,R2,\n")
+    write_file("placements.csv", two_resistors)
+    expect run_command(command) == refused(
+      "parts.csv:3: 'nc' may mean not connected or normally closed, so write DNP or a fuller name"
+    )
+    expect read_file("out/disagreements.csv") is none
+  })
+}
+
+test "a TB column gives the side" with scenarios {
+  with_board(() => {
+    write_file("parts.csv", "part,quantity,positions\n10k,1,R1\nDNP,1,R2\n")
+    write_file("placements.csv", "position,x,y,units,rotation,TB\nR1,1,1,mm,0,T\nR2,1,1,mm,0,B\n")
+    write_file("panel.csv", "board,x,y,units,rotation,side\nA,0,0,mm,0,top\nB,100,0,mm,0,Top\n")
+    expect run_command("{command} --panel panel.csv")
+      == CommandResult { stdout: "base: 4 checks on 2 boards\n0 disagreements\n" }
+    expect read_file("out/base.inspection.csv") is some(list)
+      and list.ends_with("B,R1,present,10k,101,1,0,top\nB,R2,empty,,101,1,0,bottom\n")
+  })
+}
