@@ -52,10 +52,19 @@ data Name { prefix: Prefix, number: Number }
 // Stands for shorthand such as "R8-R10 RN9", or if it's terse, "r8-10;RN9".
 data Group { prefix: Prefix, one_end: Number, other_end: Number, extra: Name?, is_terse: Bool }
 
-// The heading of the column that marks omissions.
-type MarkHeading = dnp | dnf | dni | omit
+// The heading of the column that marks omissions, and what's written under it.
+table MarkHeading | if_omitted: Str | if_fitted: Str {
+  dnp             | "yes"           | ""
+  dnf             | "yes"           | ""
+  dni             | "yes"           | ""
+  omit            | "yes"           | ""
+  fitted          | "Not Fitted"    | "Fitted"
+  populate        | "no"            | "yes"
+}
 
-// A line with no `quantity` gives the right one. One that's marked has yes in that column.
+type SideHeading = side | layer | tb
+
+// A line with no `quantity` gives the right one. One that's marked is omitted by that column.
 data Listed { part: Part, group: Group, quantity: Quantity?, is_marked: Bool }
 data Changed { is_in_first: Bool, part: Part, group: Group, is_marked: Bool }
 data Pose { x: Length, y: Length, angle: Angle, face: Face }
@@ -68,6 +77,7 @@ data World {
   changes: List<Changed>,
   boards: List<Board>,
   mark_heading: MarkHeading,
+  side_heading: SideHeading,
 }
 
 // In the order of a list.
@@ -134,7 +144,7 @@ fn World.with_marks(self, headings: Str, rows: [(Bool, Text)]) -> Text {
   var text = if has_marks { "{@mark_heading.name},{headings}\n" } else { "{headings}\n" }
   for (is_marked, row) in rows {
     if has_marks {
-      text.add(if is_marked { "yes," } else { "," })
+      text.add("{if is_marked { @mark_heading.if_omitted } else { @mark_heading.if_fitted }},")
     }
 
     text.add("{row}\n")
@@ -150,7 +160,8 @@ fn World.write_files(self) {
   })
 
   has_sides = @placed.any(it => it.pose.face is :bottom)
-  var placements = "{if has_sides { "side," } else { "" }}position,x,y,units,rotation\n"
+  side_column = if has_sides { "{@side_heading.name}," } else { "" }
+  var placements = "{side_column}position,x,y,units,rotation\n"
   for it in @placed {
     if has_sides { placements.add("{it.pose.face.name},") }
     placements.add("{it.name.text()},{it.scale.cells(it.pose.x, it.pose.y)},{it.pose.angle.text}\n")
@@ -361,6 +372,7 @@ test "the command agrees with a model of the spec" (
   changes: (Changed?, Changed?, Changed?),
   boards: (Board, List<Board>),
   mark_heading: MarkHeading,
+  side_heading: SideHeading,
 ) with scenarios {
   world = World {
     listed: [listed.0] + [listed.1, listed.2].filter_map(it => it),
@@ -368,6 +380,7 @@ test "the command agrees with a model of the spec" (
     changes: [changes.0, changes.1, changes.2].filter_map(it => it),
     boards: apart([boards.0] + boards.1.first_items(3)),
     mark_heading,
+    side_heading,
   }
 
   scenarios.run(main.main, autostart: false, () => world.compare_with_command())
@@ -382,6 +395,7 @@ test "the command agrees with the model on files that are right, or nearly" (
   change: Changed,
   boards: (Board, Board),
   mark_heading: MarkHeading,
+  side_heading: SideHeading,
 ) with scenarios {
   var world = World {
     listed: [],
@@ -389,6 +403,7 @@ test "the command agrees with the model on files that are right, or nearly" (
     changes: [change],
     boards: apart([boards.0, boards.1]),
     mark_heading,
+    side_heading,
   }
 
   for (prefix, (part, is_marked)) in [(Prefix.resistor, resistors), (Prefix.network, networks)] {
