@@ -18,14 +18,16 @@
 - **Can a panel have a flipped board?** Boards only turn. A side column in the panel file is ignored
   like any other, so a flipped board gets an unflipped one's checks, with no warning. The
   alternatives are to mirror it, which needs an axis, or to refuse that column.
-- **Are there other ways to mark an omission or a side?** Only a few words are read. The part `NC`
-  or `10k DNP` is checked as present. A column such as Fitted or TB is ignored with no warning, and
-  so is dnp in the placement file. The alternative is to read or refuse what the line's tools write.
 - **Is there a largest board?** Only a single range is limited. Each million positions that lack a
   placement take about 450 MB, so many huge ranges can use up the memory. The alternative is a limit
   for each file.
 - **Who reads disagreements.csv?** It has no byte-order mark, which suits programs, but Excel then
   shows a part such as 10µF wrongly. The alternative is to write one.
+
+The owner has settled these:
+- **Other marks for an omission or a side are read.** They're a Fitted or Populate column, an
+  omission word among a part's words, and the heading TB. The part `NC` is refused unless it's marked
+  omitted.
 
 ## Rules that must always hold
 1. A parts line whose quantity isn't its count of distinct positions is always reported.
@@ -38,6 +40,8 @@
    the files use.
 6. A list from an earlier run is never left beside this run's disagreements, and no input is ever
    overwritten.
+7. A position that a variant omits, itself or through the parts list, is never checked as present on
+   its list.
 
 ## Other rules
 - Positions are compared in capitals, and leading zeros count, so r1 is R1 but R01 isn't. A name has
@@ -50,7 +54,11 @@
 - Spaces of any kind and invisible marks are dropped from both ends of a heading or a cell. Any kind
   of space separates positions. Otherwise parts are compared exactly, so 10m and 10M conflict.
 - DNF, DNI and OMIT mean the same as DNP, as a part or as a heading, in capitals or not. A blank
-  part is refused, unless its row is marked as omitted. The part DNP is omitted whatever its mark.
+  part is refused, unless its row is marked as omitted.
+- A mark that can't be read is refused, even beside the part DNP. Any kind of space separates a
+  part's words, and a backslash doesn't. Only a whole part is taken for `NC`, so `relay NC` is a part.
+- A row that only declares a variant may have a blank mark, or one that means fitted. Any other mark
+  with no position is refused.
 - An omitted line's quantity also has to equal its count of positions.
 - A parts line with no positions, such as a screw, has a wrong quantity unless that's 0. A placement
   with no parts line, such as a fiducial, is reported like any other.

@@ -20,14 +20,21 @@ Each file is UTF-8 CSV with a row of headings. Columns may come in any order, an
 
 | File | Columns | A row |
 |-|-|-|
-| parts | part, quantity, positions, and optionally dnp | `RC0603-10K,9,"R1-R8, R12"` |
+| parts | part, quantity, positions, and optionally dnp or fitted | `RC0603-10K,9,"R1-R8, R12"` |
 | placements | position, x, y, units, rotation, and optionally side | `C1,400,500,mil,90,top` |
-| `--variants` | variant, positions, part, and optionally dnp | `lite,R3-R4,RC0603-22K` |
+| `--variants` | variant, positions, part, and optionally dnp or fitted | `lite,R3-R4,RC0603-22K` |
 | `--panel` | board, x, y, units, rotation | `B,90,35,mm,180` |
 
 - **Positions** are names and ranges (`R1-R8` or `R1-8`), separated by commas, semicolons or spaces.
-- **Omissions.** The part `DNP` leaves its positions empty on purpose, in the parts list or in a
-  variant. So does `yes` in either file's dnp column.
+- **Omissions.** A part with the word DNP, DNF, DNI or OMIT leaves its positions empty on purpose, in
+  the parts list or in a variant, whatever its mark. Only spaces, commas, slashes and round brackets
+  separate words, so `10k (dnp)` is omitted and `LM-DNI-4` is a part. The part `NC` is refused unless
+  its row is marked omitted, since it may mean not connected or normally closed.
+- **Marks.** A file may have a dnp column or a fitted (or Populate) column, but not both. Yes is
+  `yes`, `y`, `true`, `1` or `x`, and no is `no`, `n`, `false` or `0`, in any case. Under dnp, yes
+  omits the part, and no or a blank fits it. Under fitted, yes or `fitted` fits it, no or `not fitted`
+  omits it, and a blank is refused. An omission word omits it under either. Other marks are refused.
+- **Sides** are top or bottom (`T` or `B`), under the heading side, Layer or TB.
 - **Variants.** A row replaces what the parts list says for its positions. A row with only a name,
   such as `full,,`, declares a variant with no changes. With no file there's one variant, `base`.
 - **Units** are mm, cm, um, mil or in, and each row has its own. Rotations are in degrees

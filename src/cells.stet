@@ -3,7 +3,7 @@
 // A cell that can't be understood. Whoever reads the file adds its name and the line's number.
 pub data BadCell { reason: Text }
 
-// The usual ways to write "do not populate", in place of a part or as a column's heading.
+// The usual ways to write "do not populate", in a part, as a mark or as a column's heading.
 pub const omission_words = "DNP DNF DNI OMIT"
 
 // Says whether `text` is one of the words in `spellings`, in capitals or not.

@@ -15,11 +15,12 @@ import ./variants { Variant }
 // Reconciles a circuit board's parts list with its placements. Writes an inspection list for each
 // variant, and every disagreement between the files.
 data Options {
-  parts: cli.File,       // CSV with the columns part, quantity, positions and optionally dnp
+  parts: cli.File,  // CSV with the columns part, quantity, positions and optionally dnp or fitted
   placements: cli.File,  // CSV with the columns position, x, y, units, rotation and optionally side
-  variants: cli.File?,   // CSV with the columns variant, positions, part and optionally dnp
-  panel: cli.File?,      // CSV with the columns board, x, y, units, rotation
-  out: cli.File,         // the folder for the results
+  // CSV with the columns variant, positions, part and optionally dnp or fitted
+  variants: cli.File?,
+  panel: cli.File?,  // CSV with the columns board, x, y, units, rotation
+  out: cli.File,     // the folder for the results
 }
 
 Options is cli.Cli {

@@ -1,4 +1,5 @@
 // The parts list, which says what belongs at each position.
+import unicode
 import ./cells { BadCell, is_one_of, omission_words }
 import ./positions { Position }
 import ./sheet { Row }
@@ -18,20 +19,49 @@ pub data PartsLine { line: Int, contents: Contents, quantity: Int, positions: Se
 
 // What a row of the parts list or of the variants file asks for.
 pub fn contents_of(row: Row) -> Contents {
-  if is_marked_omitted(row.cell(:dnp)) { :empty } else { parse_contents(row.filled_cell(:part)) }
+  if is_marked_omitted(row) { :empty } else { parse_contents(row.filled_cell(:part)) }
 }
+
+// These and spaces separate a part's words. A hyphen doesn't, since LM-DNI-4 is a real part.
+const word_separators = ascii_set(",/()")
 
 // A part's name keeps its case, since 10m and 10M are different resistors.
 fn parse_contents(part: Str) -> Contents {
-  if is_one_of(part, omission_words) { :empty } else { :part(part) }
+  if part.equals_no_case_ascii("NC") {
+    fail BadCell {
+      reason: "'{part}' may mean not connected or normally closed, so write DNP or a fuller name",
+    }
+  }
+
+  words = unicode.words(part).flat_map(piece => piece.split_in(word_separators))
+  if words.any(word => is_one_of(word, omission_words)) { :empty } else { :part(part) }
 }
 
 // Design tools keep an omitted part's name, and mark its line in a column of their own.
-pub fn is_marked_omitted(mark: Str) -> Bool {
-  if mark.is_empty() or is_one_of(mark, "no n false 0") { return false }
-  if is_one_of(mark, "yes y true 1 x") or is_one_of(mark, omission_words) { return true }
+pub fn is_marked_omitted(row: Row) -> Bool {
+  if row.has(:fitted) {
+    not parse_fitted(row.filled_cell(:fitted))
+  } else {
+    parse_dnp(row.cell(:dnp))
+  }
+}
+
+const yes_words = "yes y true 1 x"
+const no_words = "no n false 0"
+
+fn parse_dnp(mark: Str) -> Bool {
+  if mark.is_empty() or is_one_of(mark, no_words) { return false }
+  if is_one_of(mark, yes_words) or is_one_of(mark, omission_words) { return true }
 
   fail BadCell { reason: "'{mark}' in the dnp column isn't yes or no" }
+}
+
+fn parse_fitted(mark: Str) -> Bool {
+  if is_one_of(mark, yes_words) or mark.equals_no_case_ascii("fitted") { return true }
+  if is_one_of(mark, no_words) or mark.equals_no_case_ascii("not fitted") { return false }
+  if is_one_of(mark, omission_words) { return false }
+
+  fail BadCell { reason: "'{mark}' in the fitted column isn't yes or no" }
 }
 
 pub fn read(text: Str) -> List<PartsLine> {
@@ -44,7 +74,7 @@ pub fn read(text: Str) -> List<PartsLine> {
     }
   }
 
-  sheet.read(text, [:part, :quantity, :positions], [:dnp], parse_line)
+  sheet.read(text, [:part, :quantity, :positions], [:dnp, :fitted], parse_line)
 }
 
 spec fn PartsLine.is_read_from(self, row: Row) -> Bool {

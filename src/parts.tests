@@ -35,8 +35,8 @@ test "a mark in the dnp column omits the line's part" {
 }
 
 test "each mark in the dnp column means yes or no" {
-  expect is_marked_omitted(each("yes", "Y", "true", "1", "X", "DNP", "DNF", "DNI", "omit"))
-  expect not is_marked_omitted(each("", "no", "N", "false", "0"))
+  expect parse_dnp(each("yes", "Y", "true", "1", "X", "DNP", "DNF", "DNI", "omit"))
+  expect not parse_dnp(each("", "no", "N", "false", "0"))
 }
 
 test "the columns may have their other headings" {
@@ -47,6 +47,14 @@ test "the columns may have their other headings" {
 test "the dnp column may be headed by any word for an omission" {
   heading = "part,quantity,positions,{each("DNF", "DNI", "Omit")}\n"
   expect read("{heading}10k,1,R1,yes")[0].contents == :empty
+}
+
+test "a file can't have both kinds of column, even if they agree" {
+  (dnp, fitted) = (each("dnp", "Omit"), each("Fitted", "Populate"))
+  file = "\nvariant,quantity,positions,part,{dnp},{fitted}\na,1,R1,10k,no,yes"
+  refusal = "'{dnp}' and '{fitted}' could each say which parts are omitted"
+  expect read(file) fails BadLine { line: 2, reason } and reason == refusal
+  expect variants.read(file) fails BadLine { line: 2, .. }
 }
 
 table Word    | text: Str  | omits: Bool {

@@ -13,10 +13,11 @@ pub table Column | headings: Str {
   y              | "y"
   units          | "units unit"
   rotation       | "rotation rot"
-  side           | "side layer"
+  side           | "side layer tb"
   variant        | "variant"
   board          | "board"
   dnp            | omission_words
+  fitted         | "fitted populate"
 }
 
 fn Column.has_heading(self, cell: Str) -> Bool { is_one_of(visible(cell), @headings) }
@@ -68,6 +69,11 @@ fn read_rows(text: Str, required: [Column], optional: [Column]) -> List<Row> {
     } else if required.has(column) {
       fail BadLine { line: reader.line, reason: "there's no {column.name} column" }
     }
+  }
+
+  if indexes.get(:dnp) is some(dnp) and indexes.get(:fitted) is some(fitted) {
+    both = "'{headings[dnp]}' and '{headings[fitted]}'"
+    fail BadLine { line: reader.line, reason: "{both} could each say which parts are omitted" }
   }
 
   var rows = List<Row>()

@@ -53,7 +53,7 @@ pub fn read(text: Str) -> List<Variant> {
   claim if succeeds { result.all_distinct(variant => variant.name) }
 
   var by_name = Map<Text, Variant>()
-  _ = sheet.read(text, [:variant, :positions, :part], [:dnp], row => {
+  _ = sheet.read(text, [:variant, :positions, :part], [:dnp, :fitted], row => {
     invariant every key, variant in by_name { key == variant.name.lower_ascii() }
 
     name = parse_name(row.filled_cell(:variant))
@@ -83,10 +83,16 @@ fn parse_name(text: Str) -> Str {
   text
 }
 
-// A row with only a name declares a variant, and changes nothing.
+// A row with only a name declares a variant. It needs no mark, even in a fitted column.
+fn only_declares(row: Row) -> Bool {
+  is_unmarked = row.cell(:dnp).is_empty() and row.cell(:fitted).is_empty()
+  row.cell(:positions).is_empty()
+    and row.cell(:part).is_empty()
+    and (is_unmarked or not parts.is_marked_omitted(row))
+}
+
 fn parse_changes(row: Row) -> List<Assignment> {
-  has_contents = not row.cell(:part).is_empty() or parts.is_marked_omitted(row.cell(:dnp))
-  if row.cell(:positions).is_empty() and not has_contents { return [] }
+  if only_declares(row) { return [] }
 
   changed = positions.expand(row.cell(:positions))
   if changed.is_empty() { fail BadCell { reason: "the change names no position" } }

@@ -45,3 +45,11 @@ test "a mark with no position is half a change" {
   expect read("variant,positions,part,dnp\nlite,,,yes\n") fails BadLine { line: 2, .. }
   expect read("variant,positions,part,dnp\nfull,,,no\n") == [Variant { name: "full", changes: [] }]
 }
+
+test "only a row that declares a variant may leave its fitted cell blank" {
+  with_fitted = "variant,positions,part,fitted\n"
+  expect read("{with_fitted}full,,,{each("", "yes")}") == [Variant { name: "full", changes: [] }]
+  for row in ["a,R1,10k,", "a,R1,,", "a,,,no", "a,,,maybe"] {
+    expect read(with_fitted + row) fails BadLine { line: 2, .. }
+  }
+}
