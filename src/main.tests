@@ -300,3 +300,24 @@ test "a TB column gives the side" with scenarios {
       and list.ends_with("B,R1,present,10k,101,1,0,top\nB,R2,empty,,101,1,0,bottom\n")
   })
 }
+
+test "a part that the placement file omits is reported, and still checked" with scenarios {
+  with_board(() => {
+    write_file("parts.csv", "part,quantity,positions\n10k,2,R1-R2\nDNP,2,R3-R4\n")
+    write_file(
+      "placements.csv",
+      """
+        position,x,y,units,rotation,dnp
+        R1,1,1,mm,0,
+        R2,2,1,mm,0,yes
+        R3,3,1,mm,0,yes
+        R4,4,1,mm,0,no
+        """,
+    )
+    expect run_command(command)
+      == CommandResult { exit_code: 1, stdout: "base: 4 checks on 1 board\n1 disagreement\n" }
+    expect read_file("out/disagreements.csv")
+      == report_heading + ",omitted_in_placements,R2,placements,3,the parts list gives it a part\n"
+    expect read_file("out/base.inspection.csv") is some(list) and list.contains("1,R2,present,10k")
+  })
+}
