@@ -68,7 +68,7 @@ type SideHeading = side | layer | tb
 data Listed { part: Part, group: Group, quantity: Quantity?, is_marked: Bool }
 data Changed { is_in_first: Bool, part: Part, group: Group, is_marked: Bool }
 data Pose { x: Length, y: Length, angle: Angle, face: Face }
-data Placed { name: Name, pose: Pose, scale: Scale }
+data Placed { name: Name, pose: Pose, scale: Scale, is_marked: Bool }
 data Board { x: Length, y: Length, quarters: Quarters, scale: Scale }
 
 data World {
@@ -160,12 +160,12 @@ fn World.write_files(self) {
   })
 
   has_sides = @placed.any(it => it.pose.face is :bottom)
-  side_column = if has_sides { "{@side_heading.name}," } else { "" }
-  var placements = "{side_column}position,x,y,units,rotation\n"
-  for it in @placed {
-    if has_sides { placements.add("{it.pose.face.name},") }
-    placements.add("{it.name.text()},{it.scale.cells(it.pose.x, it.pose.y)},{it.pose.angle.text}\n")
-  }
+  side_column = if has_sides { ",{@side_heading.name}" } else { "" }
+  placements = @placed.map(it => {
+    side = if has_sides { ",{it.pose.face.name}" } else { "" }
+    pose = "{it.scale.cells(it.pose.x, it.pose.y)},{it.pose.angle.text}"
+    (it.is_marked, "{it.name.text()},{pose}{side}")
+  })
 
   var variants: List<(Bool, Text)> = [(false, "v1,,"), (false, "v2,,")]
   for it in @changes {
@@ -179,7 +179,7 @@ fn World.write_files(self) {
   }
 
   write_file("parts", @with_marks("part,quantity,positions", parts))
-  write_file("placements", placements)
+  write_file("placements", @with_marks("position,x,y,units,rotation{side_column}", placements))
   write_file("variants", @with_marks("variant,positions,part", variants))
   write_file("panel", panel)
 }
@@ -273,6 +273,10 @@ fn World.placement_rows(self) -> List<Text> {
     source = "{it.name.text()},placements,{at + 2}"
     if @listed_claims(it.name).is_empty() {
       rows.push(",not_in_parts,{source},no parts line names it")
+    }
+
+    if it.is_marked and @listed_claims(it.name).any(listed => listed.part is not :omitted) {
+      rows.push(",omitted_in_placements,{source},the parts list gives it a part")
     }
 
     if @placed[..at].find_where(other => other.name == it.name) is some(first) {
@@ -386,7 +390,7 @@ test "the command agrees with a model of the spec" (
   scenarios.run(main.main, autostart: false, () => world.compare_with_command())
 }
 
-// Files that are drawn freely hardly ever agree. These do, until a line is added to one of them.
+// Files that are drawn freely hardly ever agree. These do, until one line is added or changed.
 test "the command agrees with the model on files that are right, or nearly" (
   resistors: (Part, Bool),
   networks: (Part, Bool),
@@ -414,7 +418,7 @@ test "the command agrees with the model on files that are right, or nearly" (
   for at, name in all_names() {
     (angle, face, scale) = poses[at]
     pose = Pose { x: Length.all[at % 5], y: Length.all[4 - at / 5], angle, face }
-    world.placed.push(Placed { name, pose, scale })
+    world.placed.push(Placed { name, pose, scale, is_marked: false })
   }
 
   match slip {
@@ -422,6 +426,7 @@ test "the command agrees with the model on files that are right, or nearly" (
     :listed(it) => world.listed.push(it)
     :placed(it) => world.placed.push(it)
     :placed_again(at, scale) => world.placed.push(Placed { ..world.placed[at], scale })
+    :marked(at) => world.placed[at].is_marked = true
     :changed(it) => world.changes.push(it)
   }
 
@@ -435,4 +440,5 @@ type Slip =
   | listed(Listed)
   | placed(Placed)
   | placed_again(NameIndex, Scale)
+  | marked(NameIndex)
   | changed(Changed)
