@@ -27,7 +27,7 @@
 The owner has settled these:
 - **Other marks for an omission or a side are read.** They're a Fitted or Populate column, an
   omission word among a part's words, and the heading TB. The part `NC` is refused unless it's marked
-  omitted.
+  omitted. The placement file's omissions are reported where a parts line has a part.
 
 ## Rules that must always hold
 1. A parts line whose quantity isn't its count of distinct positions is always reported.
@@ -59,6 +59,8 @@ The owner has settled these:
   part's words, and a backslash doesn't. Only a whole part is taken for `NC`, so `relay NC` is a part.
 - A row that only declares a variant may have a blank mark, or one that means fitted. Any other mark
   with no position is refused.
+- A placement's mark isn't compared with the variants. Nor is it a disagreement if the placement file
+  fits what the parts list omits.
 - An omitted line's quantity also has to equal its count of positions.
 - A parts line with no positions, such as a screw, has a wrong quantity unless that's 0. A placement
   with no parts line, such as a fiducial, is reported like any other.

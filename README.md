@@ -21,7 +21,7 @@ Each file is UTF-8 CSV with a row of headings. Columns may come in any order, an
 | File | Columns | A row |
 |-|-|-|
 | parts | part, quantity, positions, and optionally dnp or fitted | `RC0603-10K,9,"R1-R8, R12"` |
-| placements | position, x, y, units, rotation, and optionally side | `C1,400,500,mil,90,top` |
+| placements | position, x, y, units, rotation, and optionally side, and dnp or fitted | `C1,400,500,mil,90,top` |
 | `--variants` | variant, positions, part, and optionally dnp or fitted | `lite,R3-R4,RC0603-22K` |
 | `--panel` | board, x, y, units, rotation | `B,90,35,mm,180` |
 
@@ -34,6 +34,7 @@ Each file is UTF-8 CSV with a row of headings. Columns may come in any order, an
   `yes`, `y`, `true`, `1` or `x`, and no is `no`, `n`, `false` or `0`, in any case. Under dnp, yes
   omits the part, and no or a blank fits it. Under fitted, yes or `fitted` fits it, no or `not fitted`
   omits it, and a blank is refused. An omission word omits it under either. Other marks are refused.
+  The placement file's marks are only compared with the parts list, and change no list.
 - **Sides** are top or bottom (`T` or `B`), under the heading side, Layer or TB.
 - **Variants.** A row replaces what the parts list says for its positions. A row with only a name,
   such as `full,,`, declares a variant with no changes. With no file there's one variant, `base`.
@@ -63,6 +64,7 @@ Each file is UTF-8 CSV with a row of headings. Columns may come in any order, an
 | placed_twice | Two placement lines for a position agree | checked once |
 | conflicting_placements | Two placement lines for a position differ | not checked |
 | shared_spot | Two positions have the same x, y and side | none |
+| omitted_in_placements | A placement line is marked omitted, but a parts line gives its position a part | none |
 
 **Give each board design its own output folder.** A run first removes every `*.inspection.csv`
 there, so that a blocked or dropped variant can't leave an old list for the line to use.
@@ -86,7 +88,7 @@ files that are accepted, so that valid files are accepted is only tested.
 | **Units.** Each length in the placement and panel files is its row's number in its row's units, to the nearest nanometer. Each rotation is its row's to a thousandth of a degree, apart from whole turns. | The size and the spellings of each unit. |
 | **Checks.** Each variant gets its own. There's one for each position that has a part or an omission and exactly one spot, and there are no others. It asks for what the variant calls for, or else what the parts list does, at that spot. | Reading a part, an omission, a side, a placement's position and the variants file. |
 | **Blocking.** A variant has no list exactly when two different parts, or a part and an omission, claim one position in it, and exactly when the report has a `blocked` row for it. | |
-| **Nothing is missed.** The report has every wrong quantity, every position that's in only one of the parts list and the placement file, every line that repeats a position in either, and every conflict and clash. It has every change to a position that the parts list lacks, and at least one of any two positions at the same spot. | That no row is repeated, and the order of the rows. |
+| **Nothing is missed.** The report has every wrong quantity, every position that's in only one of the parts list and the placement file, every line that repeats a position in either, and every conflict and clash. It has every change to a position that the parts list lacks, every placement that's marked omitted though a parts line fits it, and at least one of any two positions at the same spot. | That no row is repeated, and the order of the rows. |
 | **Nothing is made up.** Each row's problem is true of the variant, position, file and line that it names. | The words in its `detail`. |
 | **No position goes missing.** If the parts list, the placement file or a variant names a position, that variant's list has it, or a row says that it has no part, no placement or different placements. | |
 | **Panel.** A list has one row for each check on each board, moved by an exact turn and shift. | Writing a number as text, and the order of positions. |

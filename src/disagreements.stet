@@ -19,6 +19,7 @@ pub type Problem =
   | conflicting_placements
   | placed_twice
   | shared_spot
+  | omitted_in_placements
   | blocked
 
 pub data Disagreement {
@@ -46,14 +47,16 @@ pub fn find(lines: [PartsLine], placements: [Placement]) -> List<Disagreement> {
   extra = unlisted(listed, placements)
   doubled = repeated_placements(placements)
   crowded = shared_spots(placements)
+  omitted = omitted_placements(listed, placements)
   prove every each in relisted { is_true_of_board(each, lines, placements) }
   prove every each in missing { is_true_of_board(each, lines, placements) }
   prove every each in extra { is_true_of_board(each, lines, placements) }
+  prove every each in omitted { is_true_of_board(each, lines, placements) }
   proof evidence.kinds_cover_board(
-    miscounted, relisted, missing, extra, doubled, crowded, lines, placements,
+    miscounted, relisted, missing, extra, doubled, crowded, omitted, lines, placements,
   )
 
-  var found = miscounted + relisted + missing + extra + doubled + crowded
+  var found = miscounted + relisted + missing + extra + doubled + crowded + omitted
   spec unsorted = found
   found.sort_by(each => (Int(each.file), each.line))
   proof evidence.more_rows_cover(unsorted, found, lines, placements)
@@ -293,6 +296,33 @@ fn shared_spots(placements: [Placement]) -> List<Disagreement> {
         "{first.position} is at the same spot on line {first.line}",
       )
     })
+}
+
+fn omitted_placements(listed: [Assignment], placements: [Placement]) -> List<Disagreement> {
+  claim every each in result {
+    each.is_kind(:omitted_in_placements, :placements) and any it in placements {
+      each.position == it.position
+        and each.line == it.line
+        and it.is_marked_omitted
+        and any other in listed { other.position == it.position and other.contents is :part(_) }
+    }
+  }
+
+  claim every each in placements {
+    every other in listed {
+      if each.is_marked_omitted and other.position == each.position and other.contents is :part(_) {
+        reports(result, none, :omitted_in_placements, each.position, each.line)
+      }
+    }
+  }
+
+  marked = placements.filter(each => each.is_marked_omitted)
+  if marked.is_empty() { return [] }  // Most files have no marks, and needn't pay for the set.
+
+  fitted = Set.of(listed.filter(each => each.contents is :part(_)).map(each => each.position))
+  marked
+    .filter(each => fitted.has(each.position))
+    .map(each => about_placement(:omitted_in_placements, each, "the parts list gives it a part"))
 }
 
 // Returns each item whose key has come up before, after the first item that had that key.

@@ -15,6 +15,13 @@ pub spec fn is_placed(placements: [Placement], position: Position) -> Bool {
   any each in placements { each.position == position }
 }
 
+// The placement is marked omitted, though a parts line gives its position a part.
+pub spec fn omits_a_part(it: Placement, lines: [PartsLine]) -> Bool {
+  it.is_marked_omitted and any line in lines {
+    line.positions.has(it.position) and line.contents is :part(_)
+  }
+}
+
 // The files bear out this disagreement about the whole board, on the line that it names.
 pub spec fn is_true_of_board(
   it: Disagreement,
@@ -65,6 +72,7 @@ pub spec fn is_true_of_placements(
           and (placements[earlier].spot == each.spot) == (it.problem is :placed_twice)
       }
       :shared_spot => any other in placements { share_a_spot(each, other) }
+      :omitted_in_placements => omits_a_part(each, lines)
       else => false
     }
   }
@@ -139,6 +147,7 @@ pub spec fn covers_board(
     and covers_repeated_parts(found, lines)
     and covers_repeated_placements(found, placements)
     and covers_shared_spots(found, placements)
+    and covers_omitted_placements(found, lines, placements)
 }
 
 pub spec fn covers_quantities(found: [Disagreement], lines: [PartsLine]) -> Bool {
@@ -215,6 +224,19 @@ pub spec fn covers_shared_spots(found: [Disagreement], placements: [Placement]) 
         reports(found, none, :shared_spot, a.position, a.line)
           or reports(found, none, :shared_spot, b.position, b.line)
       }
+    }
+  }
+}
+
+pub spec fn covers_omitted_placements(
+  found: [Disagreement],
+  lines: [PartsLine],
+  placements: [Placement],
+) -> Bool {
+  opaque
+  every each in placements {
+    if omits_a_part(each, lines) {
+      reports(found, none, :omitted_in_placements, each.position, each.line)
     }
   }
 }

@@ -15,12 +15,11 @@ import ./variants { Variant }
 // Reconciles a circuit board's parts list with its placements. Writes an inspection list for each
 // variant, and every disagreement between the files.
 data Options {
-  parts: cli.File,  // CSV with the columns part, quantity, positions and optionally dnp or fitted
-  placements: cli.File,  // CSV with the columns position, x, y, units, rotation and optionally side
-  // CSV with the columns variant, positions, part and optionally dnp or fitted
-  variants: cli.File?,
-  panel: cli.File?,  // CSV with the columns board, x, y, units, rotation
-  out: cli.File,     // the folder for the results
+  parts: cli.File,       // CSV of part, quantity, positions, optionally dnp or fitted
+  placements: cli.File,  // CSV of position, x, y, units, rotation, optionally side, dnp or fitted
+  variants: cli.File?,   // CSV of variant, positions, part, optionally dnp or fitted
+  panel: cli.File?,      // CSV of board, x, y, units, rotation
+  out: cli.File,         // the folder for the results
 }
 
 Options is cli.Cli {

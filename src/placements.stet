@@ -1,6 +1,7 @@
 // The placement file, which says where each position is.
 import ./cells { BadCell, is_one_of }
 import ./measures { Coordinate, Rotation, Unit }
+import ./parts
 import ./positions { Position }
 import ./sheet { Row }
 
@@ -12,7 +13,8 @@ pub table Side | spellings: Str {
 // A place on one board. Both sides are measured as seen from the top.
 pub data Spot { x: Coordinate, y: Coordinate, rotation: Rotation, side: Side }
 
-pub data Placement { line: Int, position: Position, spot: Spot }
+// The mark is only compared with the parts list, and never changes a check.
+pub data Placement { line: Int, position: Position, spot: Spot, is_marked_omitted: Bool = false }
 
 pub fn read(text: Str) -> List<Placement> {
   claim if succeeds {
@@ -24,7 +26,7 @@ pub fn read(text: Str) -> List<Placement> {
     }
   }
 
-  sheet.read(text, [:position, :x, :y, :units, :rotation], [:side], parse_placement)
+  sheet.read(text, [:position, :x, :y, :units, :rotation], [:side, :dnp, :fitted], parse_placement)
 }
 
 // These are the row's own numbers, in the row's own units.
@@ -52,6 +54,7 @@ fn parse_placement(row: Row) -> Placement {
       rotation: measures.parse_rotation(row.filled_cell(:rotation)),
       side: if row.has(:side) { parse_side(row.filled_cell(:side)) } else { :top },
     },
+    is_marked_omitted: parts.is_marked_omitted(row),
   }
 }
 

@@ -35,3 +35,12 @@ test "the columns may have their other headings" {
     Placement { line: 2, position: "R1", spot: Spot { x: 1, y: 2, rotation: 90, side: :bottom } },
   ]
 }
+
+test "a mark is read as in the parts list" {
+  (heading, line) = ("position,x,y,units,rotation", "R1,0,0,mm,0")
+  expect read("{heading},Fitted\n{line},Not Fitted")[0].is_marked_omitted
+  expect not read("{heading},dnp\n{line},")[0].is_marked_omitted
+  expect read("{heading},dnp\n{line},maybe") fails BadLine { line: 2, .. }
+  expect read("{heading},Fitted\n{line},") fails BadLine { line: 2, .. }
+  expect read("{heading},dnp,Fitted\n{line},no,yes") fails BadLine { line: 1, .. }
+}

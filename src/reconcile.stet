@@ -167,10 +167,12 @@ pub spec fn files_agree(lines: [PartsLine], placements: [Placement], variants: [
   }
 
   are_placements_sound = every at, each in placements {
-    is_listed(lines, each.position) and every earlier in 0..at {
-      placements[earlier].position != each.position
-        and not evidence.share_a_spot(placements[earlier], each)
-    }
+    is_listed(lines, each.position)
+      and not evidence.omits_a_part(each, lines)
+      and every earlier in 0..at {
+        placements[earlier].position != each.position
+          and not evidence.share_a_spot(placements[earlier], each)
+      }
   }
 
   are_variants_sound = every variant in variants {

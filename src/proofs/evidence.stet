@@ -19,6 +19,9 @@ pub proof fn more_rows_cover(
   }
 
   claim if covers_shared_spots(rows, placements) { covers_shared_spots(report, placements) }
+  claim if covers_omitted_placements(rows, lines, placements) {
+    covers_omitted_placements(report, lines, placements)
+  }
 }
 
 // Rows that each cover one kind of disagreement cover the board once they're joined.
@@ -29,14 +32,20 @@ pub proof fn kinds_cover_board(
   extra: [Disagreement],
   doubled: [Disagreement],
   crowded: [Disagreement],
+  omitted: [Disagreement],
   lines: [PartsLine],
   placements: [Placement],
 ) {
   require covers_quantities(miscounted, lines), covers_repeated_parts(relisted, lines)
   require covers_unplaced(missing, lines, placements), covers_unlisted(extra, lines, placements)
   require covers_repeated_placements(doubled, placements), covers_shared_spots(crowded, placements)
+  require covers_omitted_placements(omitted, lines, placements)
 
-  claim covers_board(miscounted + relisted + missing + extra + doubled + crowded, lines, placements)
+  claim covers_board(
+    miscounted + relisted + missing + extra + doubled + crowded + omitted,
+    lines,
+    placements,
+  )
 }
 
 pub proof fn more_rows_cover_variant(
