@@ -321,3 +321,43 @@ test "a part that the placement file omits is reported, and still checked" with 
     expect read_file("out/base.inspection.csv") is some(list) and list.contains("1,R2,present,10k")
   })
 }
+
+test "an empty check gives way to a part at the same spot" with scenarios {
+  with_board(() => {
+    write_file(
+      "parts.csv",
+      "part,quantity,positions\n10k (dnp),1,R1\nDNP,1,R1\nLM-DNI-4,1,U1\n22k/DNF,1,R2\n",
+    )
+    write_file("placements.csv", two_resistors + "U1,2,1,mm,0\n")
+    expect run_command(command)
+      == CommandResult { exit_code: 1, stdout: "base: 2 checks on 1 board\n3 disagreements\n" }
+    expect read_file("out/base.inspection.csv")
+      == list_heading + "1,R1,empty,,1,1,0,top\n1,U1,present,LM-DNI-4,2,1,0,top\n"
+  })
+}
+
+test "a filled spot is judged for each variant, and reported once for the panel" with scenarios {
+  with_board(() => {
+    write_file("parts.csv", "part,quantity,positions\n10k,1,R1\nDNP,1,R2\n1u,1,C1\n")
+    write_file(
+      "placements.csv",
+      "position,x,y,units,rotation\nR1,25.4,0,mm,0\nR2,1,0,in,90\nC1,5,5,mm,0\n",
+    )
+    write_file(
+      "variants.csv",
+      "variant,positions,part\none,,\nneither,R1,DNP\nboth,R2,22k\nother,R1,DNP\nother,R2,22k\n",
+    )
+    write_file("panel.csv", "board,x,y,units,rotation\nA,0,0,mm,0\nB,100,0,mm,0\n")
+    expect run_command("{command} --variants variants.csv --panel panel.csv") == CommandResult {
+      exit_code: 1,
+      stdout: "one: 4 checks on 2 boards\nneither: 6 checks on 2 boards\n"
+        + "both: 6 checks on 2 boards\nother: 4 checks on 2 boards\n3 disagreements\n",
+    }
+
+    expect read_file("out/disagreements.csv")
+      == report_heading
+        + ",shared_spot,R2,placements,3,R1 is at the same spot on line 2\n"
+        + "one,spot_filled,R2,placements,3,R1 fills the spot\n"
+        + "other,spot_filled,R1,placements,2,R2 fills the spot\n"
+  })
+}
