@@ -213,15 +213,35 @@ fn World.claims(self, is_first: Bool, name: Name) -> Set<Part> {
   Set.of((if own.is_empty() { @listed_claims(name) } else { own }).map(it => it.part))
 }
 
+fn World.is_blocked(self, is_first: Bool) -> Bool {
+  all_names().any(name => @claims(is_first, name).size > 1)
+}
+
+// A position can be checked if it has one part or omission, and one pose.
+fn World.check(self, is_first: Bool, name: Name) -> (Part, Pose)? {
+  [part] = @claims(is_first, name).keys() else return none
+  poses = @placed.filter(it => it.name == name).map(it => it.pose)
+  if Set.of(poses.map(it => it.meaning())).size == 1 { (part, poses[0]) } else { none }
+}
+
+// The first position that's checked as present where this one would be checked as empty.
+fn World.filler(self, is_first: Bool, name: Name) -> Name? {
+  (:omitted, pose) = try @check(is_first, name) else return none
+  all_names().first_where(other => {
+    (part, other_pose) = @check(is_first, other) else return false
+    part is not :omitted and other_pose.place() == pose.place()
+  })
+}
+
 fn World.expected_list(self, is_first: Bool) -> Text? {
-  if all_names().any(name => @claims(is_first, name).size > 1) { return none }
+  if @is_blocked(is_first) { return none }
 
   var list = "board,position,check,part,x_mm,y_mm,rotation,side\n"
   for at, board in @boards {
     for name in all_names() {
-      poses = Set.of(@placed.filter(it => it.name == name).map(it => it.pose.meaning()))
-      ([part], [(right, up, tenths, face)]) =
-        (@claims(is_first, name).keys(), poses.keys()) else continue
+      (part, pose) = @check(is_first, name) else continue
+      if @filler(is_first, name) is not none { continue }
+      (right, up, tenths, face) = pose.meaning()
       var x = right.ticks, y = up.ticks
       for _ in 0..board.quarters + 4 { (x, y) = (-y, x) }
       check = if part is :omitted { "empty," } else { "present,{part.text}" }
@@ -302,6 +322,11 @@ fn World.placement_rows(self) -> List<Text> {
 fn World.variant_rows(self, is_first: Bool) -> List<Text> {
   var rows = List<Text>()
   for name in all_names() {
+    if not @is_blocked(is_first) and @filler(is_first, name) is some(filler) {
+      at = @placed.find_where(it => it.name == name) else panic("it has a pose")
+      rows.push(",spot_filled,{name.text()},placements,{at + 2},{filler.text()} fills the spot")
+    }
+
     (own, listed) = (@own_claims(is_first, name), @listed_claims(name))
     (file, claims) = if own.is_empty() { ("parts", listed) } else { ("variants", own) }
     for it in claims {
@@ -442,3 +467,39 @@ type Slip =
   | placed_again(NameIndex, Scale)
   | marked(NameIndex)
   | changed(Changed)
+
+data Footprint { name: Name, is_right: Bool, is_up: Bool, angle: Angle, face: Face, scale: Scale }
+
+// The board has only four spots on each side, so they are often shared.
+test "the command agrees with the model where footprints share spots" (
+  parts: [Part; 8],
+  footprints: [Footprint; 8],
+  again: NameIndex,
+  changes: (Changed?, Changed?),
+  boards: (Board, Board),
+) with scenarios {
+  var world = World {
+    listed: [],
+    placed: [],
+    changes: [changes.0, changes.1].filter_map(it => it),
+    boards: apart([boards.0, boards.1]),
+    mark_heading: :dnp,
+    side_heading: :side,
+  }
+
+  for at, name in all_names() {
+    Name { prefix, number } = name
+    group = Group { prefix, one_end: number, other_end: number, extra: none, is_terse: false }
+    world.listed.push(Listed { part: parts[at], group, quantity: none, is_marked: false })
+  }
+
+  for it in footprints {
+    x: Length = if it.is_right { :inch } else { :zero }
+    y: Length = if it.is_up { :inch } else { :zero }
+    pose = Pose { x, y, angle: it.angle, face: it.face }
+    world.placed.push(Placed { name: it.name, pose, scale: it.scale, is_marked: false })
+  }
+
+  world.placed.push(world.placed[again])
+  scenarios.run(main.main, autostart: false, () => world.compare_with_command())
+}

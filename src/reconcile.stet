@@ -26,6 +26,9 @@ pub fn reconcile(lines: [PartsLine], placements: [Placement], variants: [Variant
       and are_checks_of(outcome.checks, variants[at], lines, placements)
   }
 
+  // No list asks for one spot to be both filled and empty.
+  claim every outcome in result.outcomes { agree_at_each_spot(outcome.checks) }
+
   // Every disagreement is reported, and nothing false is.
   claim covers_board(result.disagreements, lines, placements)
   claim every variant in variants {
@@ -114,6 +117,19 @@ pub spec fn are_checks_of(
   }
 
   not is_blocked and are_all_right and are_all_there and list.all_distinct(check => check.position)
+}
+
+// Checks at one x, y and side agree on whether there's a part.
+spec fn agree_at_each_spot(checks: List<Check>?) -> Bool {
+  opaque
+  list = checks else return true
+  every a in list {
+    every b in list {
+      if a.spot.x == b.spot.x and a.spot.y == b.spot.y and a.spot.side == b.spot.side {
+        (a.contents is :empty) == (b.contents is :empty)
+      }
+    }
+  }
 }
 
 // A list has each position that a file names for this variant, or else the report says why not.
