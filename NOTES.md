@@ -12,9 +12,6 @@
 - **What is checked where the files disagree?** Nothing is guessed. A position with no part, no
   placement or two different placements is left off the list and reported. So a list can be short,
   or have no checks at all, with exit code 1. The alternative is to block it.
-- **Do two positions at one spot clash?** Only a position's name is taken to be claimed. So with R1
-  fitted and R2 omitted at the same x, y and side, `shared_spot` is reported, and the list has both
-  checks, which no board can pass. The alternatives are to block, or to drop the empty check.
 - **Can a panel have a flipped board?** Boards only turn. A side column in the panel file is ignored
   like any other, so a flipped board gets an unflipped one's checks, with no warning. The
   alternatives are to mirror it, which needs an axis, or to refuse that column.
@@ -28,6 +25,8 @@ The owner has settled these:
 - **Other marks for an omission or a side are read.** They're a Fitted or Populate column, an
   omission word among a part's words, and the heading TB. The part `NC` is refused unless it's marked
   omitted. The placement file's omissions are reported where a parts line has a part.
+- **Two positions at one spot don't clash.** An empty check gives way to a present check there, and
+  is reported. That's a deliberate exception to the spec.
 
 ## Rules that must always hold
 1. A parts line whose quantity isn't its count of distinct positions is always reported.
@@ -42,6 +41,9 @@ The owner has settled these:
    overwritten.
 7. A position that a variant omits, itself or through the parts list, is never checked as present on
    its list.
+8. No list asks for one spot of a board to be both filled and empty.
+9. An omitted position with one placement gets its empty check on every list where no part fills
+   that spot. Where a part does, the report says so.
 
 ## Other rules
 - Positions are compared in capitals, and leading zeros count, so r1 is R1 but R01 isn't. A name has
@@ -49,6 +51,8 @@ The owner has settled these:
 - A position that's repeated within one line counts once, and isn't a disagreement by itself.
 - A line that repeats a position or a spot is compared with the first line that had it. So 10k, 22k
   and 10k at one position give `conflicting_parts` and then `listed_twice`, and still block.
+- Only a present check fills a spot, so a part that's left off for `conflicting_placements` doesn't.
+  If several fill one, `spot_filled` names the first on the list.
 - A range is refused if it runs backward, or its ends differ in prefix or in leading zeros. So is
   one of over 1,000,000 positions, since a slip like that could use up the machine's memory.
 - Spaces of any kind and invisible marks are dropped from both ends of a heading or a cell. Any kind

@@ -51,6 +51,10 @@ Each file is UTF-8 CSV with a row of headings. Columns may come in any order, an
     A,R4,present,RC0603-22K,21,10,0,top
     A,U1,empty,,30.4,24.05,45,top
 
+An empty check is left off a list that has a present check at the same x, y and side of the board,
+whatever their rotations. Two present checks at one spot both stay, and so do two empty ones with
+none present.
+
 `disagreements.csv` gives the file and line of each problem, and the variant if it concerns just one:
 
 | Problem | Meaning | Effect on the lists |
@@ -63,7 +67,8 @@ Each file is UTF-8 CSV with a row of headings. Columns may come in any order, an
 | not_in_parts | No parts line names a position | checked only in variants that name it |
 | placed_twice | Two placement lines for a position agree | checked once |
 | conflicting_placements | Two placement lines for a position differ | not checked |
-| shared_spot | Two positions have the same x, y and side | none |
+| shared_spot | Two positions have the same x, y and side | none by itself |
+| spot_filled | In this variant, a part fills an omitted position's spot | no empty check |
 | omitted_in_placements | A placement line is marked omitted, but a parts line gives its position a part | none |
 
 **Give each board design its own output folder.** A run first removes every `*.inspection.csv`
@@ -86,11 +91,12 @@ files that are accepted, so that valid files are accepted is only tested.
 |-|-|
 | **Shorthand.** Each parts row gives one line, with the quantity that's written and just the positions that its names and ranges stand for. No two numbers in a range give the same name. | Splitting a cell into those names and ranges. |
 | **Units.** Each length in the placement and panel files is its row's number in its row's units, to the nearest nanometer. Each rotation is its row's to a thousandth of a degree, apart from whole turns. | The size and the spellings of each unit. |
-| **Checks.** Each variant gets its own. There's one for each position that has a part or an omission and exactly one spot, and there are no others. It asks for what the variant calls for, or else what the parts list does, at that spot. | Reading a part, an omission, a side, a placement's position and the variants file. |
+| **Checks.** Each variant gets its own. There's one for each position that has a part or an omission and exactly one spot, except an omission whose spot a checked part fills, and there are no others. It asks for what the variant calls for, or else what the parts list does, at that spot. So an omitted position is never checked as present. | Reading a part, a mark, a side, a placement's position and the variants file. |
+| **Shared spots.** No list asks for one spot of a board to be both filled and empty. Each empty check that gives way has a `spot_filled` row for that variant, at the position's first placement line. | That it has just one. |
 | **Blocking.** A variant has no list exactly when two different parts, or a part and an omission, claim one position in it, and exactly when the report has a `blocked` row for it. | |
 | **Nothing is missed.** The report has every wrong quantity, every position that's in only one of the parts list and the placement file, every line that repeats a position in either, and every conflict and clash. It has every change to a position that the parts list lacks, every placement that's marked omitted though a parts line fits it, and at least one of any two positions at the same spot. | That no row is repeated, and the order of the rows. |
 | **Nothing is made up.** Each row's problem is true of the variant, position, file and line that it names. | The words in its `detail`. |
-| **No position goes missing.** If the parts list, the placement file or a variant names a position, that variant's list has it, or a row says that it has no part, no placement or different placements. | |
+| **No position goes missing.** If the parts list, the placement file or a variant names a position, that variant's list has it, or a row says that it has no part, no placement or different placements, or that its spot is filled. | |
 | **Panel.** A list has one row for each check on each board, moved by an exact turn and shift. | Writing a number as text, and the order of positions. |
 | **Exit code.** A run that saves its results exits with 3 exactly when a variant is blocked, and with 0 exactly when the files agree. Otherwise it exits with 1. One that can't read or save exits with 2 or 4. | Which of 2 and 4, wrong arguments, and the printed summary. |
 | **Saving.** The old lists are removed before the report is saved, and the new ones come after it, each under its own variant's name. No file is removed or replaced until the system has said that it isn't an input. | Spelling the files' names, getting the text onto the disk whole, and taking turns with other runs. |

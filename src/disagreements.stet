@@ -20,6 +20,7 @@ pub type Problem =
   | placed_twice
   | shared_spot
   | omitted_in_placements
+  | spot_filled
   | blocked
 
 pub data Disagreement {
@@ -88,6 +89,41 @@ pub fn of_variant(
   }
 
   for_variant(variant.name, clashes + strays)
+}
+
+// Returns a row for each omitted position in `fillers`, at that position's first placement.
+pub fn filled_spots(
+  variant: Text,
+  fillers: Map<Position, Position>,
+  placements: [Placement],
+) -> List<Disagreement> {
+  claim every each in placements {
+    if fillers.has(each.position) { names(result, variant, :spot_filled, each.position) }
+  }
+
+  claim every each in result {
+    each.variant == variant
+      and each.problem is :spot_filled
+      and each.position is some(position)
+      and fillers.has(position)
+      and evidence.is_at_first_placement(each, placements)
+  }
+
+  var found = List<Disagreement>(), reported = Set<Position>()
+  for at, each in placements {
+    invariant every done in placements[..at] {
+      if fillers.has(done.position) { reported.has(done.position) }
+    }
+
+    invariant every position in reported { names(found, variant, :spot_filled, position) }
+
+    if fillers.get(each.position) is some(filler) and reported.add(each.position) {
+      row = about_placement(:spot_filled, each, "{filler} fills the spot")
+      found.push(Disagreement { ..row, variant })
+    }
+  }
+
+  found
 }
 
 fn for_variant(name: Text, found: [Disagreement]) -> List<Disagreement> {
@@ -287,7 +323,7 @@ fn shared_spots(placements: [Placement]) -> List<Disagreement> {
     every lines: List<PartsLine> { is_true_of_board(each, lines, placements) }
   }
 
-  repeats(placements, each => (each.spot.x, each.spot.y, each.spot.side))
+  repeats(placements, each => each.spot.location())
     .filter(((first, later)) => first.position != later.position)
     .map(((first, later)) => {
       about_placement(

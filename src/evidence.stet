@@ -2,7 +2,8 @@
 part proofs/evidence
 
 import ./disagreements { Disagreement, Problem }
-import ./parts { PartsLine }
+import ./inspection { is_only_at }
+import ./parts { Contents, PartsLine }
 import ./placements { Placement }
 import ./positions { Position }
 import ./variants { Variant }
@@ -85,6 +86,37 @@ pub spec fn share_a_spot(a: Placement, b: Placement) -> Bool {
     and a.spot.side == b.spot.side
 }
 
+// The variant has a list and omits this position, whose one spot is also the one spot of a position
+// that gets a part.
+pub spec fn is_spot_filled(
+  position: Position,
+  variant: Variant,
+  lines: [PartsLine],
+  placements: [Placement],
+) -> Bool {
+  opaque
+  is_blocked = any other: Position { variant.has_clash(lines, other) }
+  not is_blocked and variant.calls_for(lines, position, :empty) and any own in placements {
+    own.position == position
+      and is_only_at(placements, position, own.spot)
+      and any other in placements {
+        share_a_spot(own, other)
+          and is_only_at(placements, other.position, other.spot)
+          and any contents: Contents {
+            contents is :part(_) and variant.calls_for(lines, other.position, contents)
+          }
+      }
+  }
+}
+
+pub spec fn is_at_first_placement(it: Disagreement, placements: [Placement]) -> Bool {
+  it.file is :placements and any at, each in placements {
+    each.line == it.line
+      and it.position == each.position
+      and every earlier in 0..at { placements[earlier].position != each.position }
+  }
+}
+
 // The files bear out this disagreement about the variant, on the line that it names.
 pub spec fn is_true_of_variant(
   it: Disagreement,
@@ -94,7 +126,9 @@ pub spec fn is_true_of_variant(
 ) -> Bool {
   opaque
   position = it.position else return false
-  is_on_its_line = if variant.touches(position) {
+  is_on_its_line = if it.problem is :spot_filled {
+    is_at_first_placement(it, placements)
+  } else if variant.touches(position) {
     it.file is :variants
       and any change in variant.changes { change.line == it.line and change.position == position }
   } else {
@@ -103,6 +137,7 @@ pub spec fn is_true_of_variant(
   }
 
   it.variant == variant.name and is_on_its_line and match it.problem {
+    :spot_filled => is_spot_filled(position, variant, lines, placements)
     :blocked => variant.has_clash(lines, position)
     :not_in_parts => not is_listed(lines, position)
     :not_placed => not is_placed(placements, position)
@@ -260,4 +295,19 @@ pub spec fn covers_variant(
             or reports(found, variant.name, :not_placed, it.position, it.line))
       }
     }
+}
+
+// Each empty check that gives way to a part is reported.
+pub spec fn covers_filled_spots(
+  found: [Disagreement],
+  variant: Variant,
+  lines: [PartsLine],
+  placements: [Placement],
+) -> Bool {
+  opaque
+  every position: Position {
+    if is_spot_filled(position, variant, lines, placements) {
+      names(found, variant.name, :spot_filled, position)
+    }
+  }
 }

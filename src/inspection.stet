@@ -1,6 +1,6 @@
 // Joins what belongs at each position with where that position is.
 import ./parts { Assignment, Contents }
-import ./placements { Placement, Spot }
+import ./placements { Location, Placement, Spot }
 import ./positions { Position }
 
 pub data Check { position: Position, contents: Contents, spot: Spot }
@@ -44,7 +44,7 @@ pub fn checks(assignments: [Assignment], placements: [Placement]) -> List<Check>
     }
   }
 
-  // No position is checked twice. Two positions may still share a spot, which the report says.
+  // No position is checked twice. Two positions may still share a spot: see `fillers`.
   claim if result is some(list) { list.all_distinct(check => check.position) }
 
   wanted = try agreed_contents(assignments)
@@ -62,6 +62,57 @@ pub fn checks(assignments: [Assignment], placements: [Placement]) -> List<Check>
 
   found.sort_by(check => positions.order(check.position))
   found
+}
+
+// Maps each omitted position whose spot has a present check to the first such check's position.
+pub fn fillers(checks: [Check]) -> Map<Position, Position> {
+  claim every position, _ in result {
+    any omitted in checks {
+      omitted.position == position and any other in checks { other.fills(omitted) }
+    }
+  }
+
+  claim every omitted in checks {
+    every other in checks {
+      if other.fills(omitted) { result.has(omitted.position) }
+    }
+  }
+
+  var present = Map<Location, Position>()
+  for at, check in checks {
+    invariant every done in checks[..at] {
+      done.contents is :empty or present.has(done.spot.location())
+    }
+
+    invariant every location, _ in present {
+      any done in checks {
+        done.contents is :part(_) and done.spot.location() == location
+      }
+    }
+
+    if check.contents is :part(_) {
+      _ = present.get_or_insert(check.spot.location(), check.position)
+    }
+  }
+
+  var found = Map<Position, Position>()
+  for at, check in checks {
+    invariant every done in checks[..at] {
+      if done.contents is :empty and present.has(done.spot.location()) { found.has(done.position) }
+    }
+
+    if check.contents is :empty and present.get(check.spot.location()) is some(filler) {
+      found[check.position] = filler
+    }
+  }
+
+  found
+}
+
+pub spec fn Check.fills(self, omitted: Check) -> Bool {
+  @contents is :part(_)
+    and omitted.contents is :empty
+    and @spot.location() == omitted.spot.location()
 }
 
 // Returns none if any position is claimed for two different contents.

@@ -361,3 +361,18 @@ test "a filled spot is judged for each variant, and reported once for the panel"
         + "other,spot_filled,R1,placements,2,R2 fills the spot\n"
   })
 }
+
+test "only a part that's on the list fills a spot" with scenarios {
+  with_board(() => {
+    write_file("parts.csv", "part,quantity,positions\n10k,2,R1 R3\nDNP,1,R2\n")
+    write_file("placements.csv", two_resistors + "R3,2,1,mm,0\nR3,3,1,mm,0\n")
+    expect run_command(command).exit_code == 1
+    expect read_file("out/base.inspection.csv")
+      == list_heading + "1,R1,present,10k,1,1,0,top\n1,R2,empty,,2,1,0,top\n"
+
+    write_file("parts.csv", "part,quantity,positions\n10k,2,R1 R3\nDNP,2,R1-R2\n")
+    write_file("placements.csv", two_resistors + "R3,2,1,mm,0\n")
+    expect run_command(command).exit_code == 3
+    expect read_file("out/disagreements.csv") is some(report) and not report.contains("spot_filled")
+  })
+}

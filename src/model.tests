@@ -378,7 +378,14 @@ fn World.compare_with_command(self) {
 fn World.expect_nothing_missing(self, variant: Str, is_first: Bool, list: Str, rows: [Text]) {
   for name in all_names() {
     if @claims(is_first, name).is_empty() or list.contains(",{name.text()},") { continue }
-    reason = if @is_placed(name) { "conflicting_placements" } else { "not_placed" }
+    reason = if @filler(is_first, name) is not none {
+      "spot_filled"
+    } else if @is_placed(name) {
+      "conflicting_placements"
+    } else {
+      "not_placed"
+    }
+
     cells = ",{reason},{name.text()},"
     expect rows.any(row => row.starts_with(cells) or row.starts_with("{variant}{cells}"))
   }

@@ -13,6 +13,11 @@ pub table Side | spellings: Str {
 // A place on one board. Both sides are measured as seen from the top.
 pub data Spot { x: Coordinate, y: Coordinate, rotation: Rotation, side: Side }
 
+// Two footprints share a spot if this is the same for both, whatever their rotations.
+pub type Location = (Coordinate, Coordinate, Side)
+
+pub fn Spot.location(self) -> Location { (@x, @y, @side) }
+
 // The mark is only compared with the parts list, and never changes a check.
 pub data Placement { line: Int, position: Position, spot: Spot, is_marked_omitted: Bool = false }
 

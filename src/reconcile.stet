@@ -3,10 +3,11 @@ part proofs/reconcile
 
 import ./disagreements { Disagreement }
 import ./evidence {
-  covers_board, covers_variant, is_listed, is_placed, is_true_of_board, is_true_of_variant, names,
+  covers_board, covers_filled_spots, covers_variant, is_listed, is_placed, is_spot_filled,
+  is_true_of_board, is_true_of_variant, names,
 }
 import ./inspection { Check }
-import ./parts { Contents, PartsLine }
+import ./parts { Assignment, Contents, PartsLine }
 import ./placements { Placement }
 import ./positions { Position }
 import ./variants { Variant }
@@ -33,6 +34,7 @@ pub fn reconcile(lines: [PartsLine], placements: [Placement], variants: [Variant
   claim covers_board(result.disagreements, lines, placements)
   claim every variant in variants {
     covers_variant(result.disagreements, variant, lines, placements)
+      and covers_filled_spots(result.disagreements, variant, lines, placements)
   }
 
   claim every each in result.disagreements {
@@ -51,27 +53,47 @@ pub fn reconcile(lines: [PartsLine], placements: [Placement], variants: [Variant
 
   claim result.disagreements.is_empty() == files_agree(lines, placements, variants)
 
-  outcomes = variants.map(variant => {
-    Outcome { variant: variant.name, checks: checks_for(variant, lines, placements) }
-  })
-
   of_board = disagreements.find(lines, placements)
   listed = parts.assignments(lines)
-  of_variants =
-    variants.flat_map(variant => disagreements.of_variant(variant, lines, listed, placements))
-  spec all = of_board + of_variants
-  proof evidence.more_rows_cover(of_board, all, lines, placements)
-  prove every variant in variants { covers_variant(of_variants, variant, lines, placements) } by {
-    evidence.more_rows_cover_variant(
-      disagreements.of_variant(variant, lines, listed, placements),
-      of_variants,
-      variant,
-      lines,
-      placements,
-    )
+  var outcomes = List<Outcome>(), of_variants = List<Disagreement>()
+  for at, variant in variants {
+    invariant outcomes.size == at and every done, outcome in outcomes {
+      outcome.variant == variants[done].name
+        and are_checks_of(outcome.checks, variants[done], lines, placements)
+        and agree_at_each_spot(outcome.checks)
+    }
+
+    invariant every done in variants[..at] {
+      covers_variant(of_variants, done, lines, placements)
+        and covers_filled_spots(of_variants, done, lines, placements)
+    }
+
+    invariant every each in of_variants {
+      any it in variants { is_true_of_variant(each, it, lines, placements) }
+    }
+
+    (checks, rows) = reconcile_variant(variant, lines, listed, placements)
+    spec longer = of_variants + rows
+    prove every done in variants[..at + 1] {
+      covers_variant(longer, done, lines, placements)
+        and covers_filled_spots(longer, done, lines, placements)
+    } by {
+      evidence.more_rows_cover_variant(of_variants, longer, done, lines, placements)
+      evidence.more_rows_cover_variant(rows, longer, done, lines, placements)
+    }
+
+    outcomes.push(Outcome { variant: variant.name, checks })
+    of_variants.append(rows)
   }
 
-  prove every variant in variants { covers_variant(all, variant, lines, placements) }
+  spec all = of_board + of_variants
+  proof evidence.more_rows_cover(of_board, all, lines, placements)
+  prove every variant in variants {
+    covers_variant(all, variant, lines, placements)
+      and covers_filled_spots(all, variant, lines, placements)
+  } by {
+    evidence.more_rows_cover_variant(of_variants, all, variant, lines, placements)
+  }
 
   prove every at, outcome in outcomes {
     loses_no_position(outcome.checks, all, variants[at], lines, placements)
@@ -91,7 +113,8 @@ pub fn reconcile(lines: [PartsLine], placements: [Placement], variants: [Variant
 }
 
 // There are no checks exactly if the variant has a clash. Otherwise there's one for each position
-// that has contents in this variant and exactly one spot, and there are no others.
+// that has contents in this variant and exactly one spot, unless it's omitted and a part fills that
+// spot. There are no others.
 pub spec fn are_checks_of(
   checks: List<Check>?,
   variant: Variant,
@@ -105,12 +128,14 @@ pub spec fn are_checks_of(
   are_all_right = every check in list {
     variant.calls_for(lines, check.position, check.contents)
       and inspection.is_only_at(placements, check.position, check.spot)
+      and not is_spot_filled(check.position, variant, lines, placements)
   }
 
   are_all_there = every placement in placements {
     every contents: Contents {
       if variant.calls_for(lines, placement.position, contents)
-          and inspection.is_only_at(placements, placement.position, placement.spot) {
+          and inspection.is_only_at(placements, placement.position, placement.spot)
+          and not is_spot_filled(placement.position, variant, lines, placements) {
         any check in list { check.position == placement.position }
       }
     }
@@ -163,6 +188,8 @@ spec fn explains_absence(
     names(report, none, :not_placed, position) or names(report, variant.name, :not_placed, position)
   } else if not is_listed(lines, position) and not variant.touches(position) {
     names(report, none, :not_in_parts, position)
+  } else if is_spot_filled(position, variant, lines, placements) {
+    names(report, variant.name, :spot_filled, position)
   } else {
     names(report, none, :conflicting_placements, position)
   }
@@ -200,8 +227,37 @@ pub spec fn files_agree(lines: [PartsLine], placements: [Placement], variants: [
   are_parts_sound and are_placements_sound and are_variants_sound
 }
 
-fn checks_for(variant: Variant, lines: [PartsLine], placements: [Placement]) -> List<Check>? {
-  claim are_checks_of(result, variant, lines, placements)
+// Returns the variant's checks, and its rows of the report.
+fn reconcile_variant(
+  variant: Variant,
+  lines: [PartsLine],
+  listed: [Assignment],
+  placements: [Placement],
+) -> (List<Check>?, List<Disagreement>) {
+  proved require parts.are_assignments_of(listed, lines)
+  claim are_checks_of(result.0, variant, lines, placements) and agree_at_each_spot(result.0)
+  claim covers_variant(result.1, variant, lines, placements)
+  claim covers_filled_spots(result.1, variant, lines, placements)
+  claim every each in result.1 { is_true_of_variant(each, variant, lines, placements) }
+
+  (checks, filled) = checks_for(variant, lines, placements)
+  rows = disagreements.of_variant(variant, lines, listed, placements)
+  proof evidence.more_rows_cover_variant(rows, rows + filled, variant, lines, placements)
+  proof evidence.more_rows_cover_variant(filled, rows + filled, variant, lines, placements)
+
+  (checks, rows + filled)
+}
+
+// Returns the variant's checks, and a row for each empty check that gave way to a part.
+fn checks_for(
+  variant: Variant,
+  lines: [PartsLine],
+  placements: [Placement],
+) -> (List<Check>?, List<Disagreement>) {
+  claim are_checks_of(result.0, variant, lines, placements)
+  claim agree_at_each_spot(result.0)
+  claim covers_filled_spots(result.1, variant, lines, placements)
+  claim every each in result.1 { is_true_of_variant(each, variant, lines, placements) }
 
   in_force = variant.apply(parts.assignments(lines))
   prove every each in in_force { variant.calls_for(lines, each.position, each.contents) }
@@ -211,5 +267,15 @@ fn checks_for(variant: Variant, lines: [PartsLine], placements: [Placement]) -> 
     }
   }
 
-  inspection.checks(in_force, placements)
+  var checks = inspection.checks(in_force, placements) else return (none, [])
+  fillers = inspection.fillers(checks)
+  prove checks_every_position(checks, variant, lines, placements)
+  prove every position: Position {
+    fillers.has(position) == is_spot_filled(position, variant, lines, placements)
+  } by {
+    filled_spots_show_in_checks(position, checks, variant, lines, placements)
+  }
+
+  checks.retain(check => not fillers.has(check.position))
+  (checks, disagreements.filled_spots(variant.name, fillers, placements))
 }

@@ -56,7 +56,12 @@ pub proof fn more_rows_cover_variant(
   placements: [Placement],
 ) {
   require every it in rows { report.has(it) }
-  require covers_variant(rows, variant, lines, placements)
 
-  claim covers_variant(report, variant, lines, placements)
+  claim if covers_variant(rows, variant, lines, placements) {
+    covers_variant(report, variant, lines, placements)
+  }
+
+  claim if covers_filled_spots(rows, variant, lines, placements) {
+    covers_filled_spots(report, variant, lines, placements)
+  }
 }

@@ -11,6 +11,7 @@ proof fn nothing_goes_missing(
   require are_checks_of(checks, variant, lines, placements)
   require covers_board(report, lines, placements),
     covers_variant(report, variant, lines, placements)
+  require covers_filled_spots(report, variant, lines, placements)
 
   claim loses_no_position(checks, report, variant, lines, placements)
 
@@ -53,4 +54,49 @@ proof fn only_agreement_is_silent(
   }
 
   claim report.is_empty() == files_agree(lines, placements, variants)
+}
+
+// These are a variant's checks before any empty one gives way to a part.
+spec fn checks_every_position(
+  checks: [Check],
+  variant: Variant,
+  lines: [PartsLine],
+  placements: [Placement],
+) -> Bool {
+  opaque
+  are_all_right = every check in checks {
+    variant.calls_for(lines, check.position, check.contents)
+      and inspection.is_only_at(placements, check.position, check.spot)
+  }
+
+  are_all_there = every placement in placements {
+    every contents: Contents {
+      if variant.calls_for(lines, placement.position, contents)
+          and inspection.is_only_at(placements, placement.position, placement.spot) {
+        any check in checks {
+          check.position == placement.position
+            and check.contents == contents
+            and check.spot == placement.spot
+        }
+      }
+    }
+  }
+
+  are_all_right
+    and are_all_there
+    and every position: Position { not variant.has_clash(lines, position) }
+}
+
+proof fn filled_spots_show_in_checks(
+  position: Position,
+  checks: [Check],
+  variant: Variant,
+  lines: [PartsLine],
+  placements: [Placement],
+) {
+  require checks_every_position(checks, variant, lines, placements)
+
+  claim is_spot_filled(position, variant, lines, placements) == any omitted in checks {
+    omitted.position == position and any other in checks { other.fills(omitted) }
+  }
 }
