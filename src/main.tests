@@ -376,3 +376,14 @@ test "only a part that's on the list fills a spot" with scenarios {
     expect read_file("out/disagreements.csv") is some(report) and not report.contains("spot_filled")
   })
 }
+
+test "a flipped board is refused" with scenarios {
+  with_board(() => {
+    write_file("parts.csv", "part,quantity,positions\n10k,2,R1-R2\n")
+    write_file("placements.csv", two_resistors)
+    write_file("panel.csv", "board,x,y,units,rotation,side\nA,0,0,mm,0,top\nB,100,0,mm,0,bottom\n")
+    expect run_command("{command} --panel panel.csv")
+      == refused("panel.csv:3: a board can't be flipped, so its side has to be top")
+    expect read_file("out/disagreements.csv") is none
+  })
+}
