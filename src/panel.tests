@@ -24,3 +24,36 @@ test "a board that repeats another, or is at a slant, is refused" {
   second = each("A,50,0,mm,0", "B,1,0,in,360", "B,50,0,mm,45", ",50,0,mm,0")
   expect read(heading + "A,25.4,0,mm,0\n{second}") fails BadLine { line: 3, .. }
 }
+
+table Face | text: Str | is_up: Bool {
+  top      | "Top"     | true
+  t        | "T"       | true
+  front    | "front"   | true
+  bottom   | "BOTTOM"  | false
+  b        | "b"       | false
+  back     | "back"    | false
+  blank    | ""        | false
+  unknown  | "flipped" | false
+}
+
+type SideHeading = side | layer | tb
+
+test "a panel is refused at its first board that isn't plainly face up" (
+  first: Face,
+  others: List<Face>,
+  side: SideHeading,
+) {
+  faces = [first] + others
+  var plain = Text(heading), with_sides = "{side.name},{heading}"
+  for at, face in faces {
+    row = "{at},{at},0,mm,0\n"
+    plain.add(row)
+    with_sides.add("{face.text},{row}")
+  }
+
+  if faces.find_where(face => not face.is_up) is some(at) {
+    expect read(with_sides) fails BadLine { line, .. } and line == at + 2
+  } else {
+    expect read(with_sides) == read(plain)
+  }
+}
