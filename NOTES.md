@@ -12,9 +12,6 @@
 - **What is checked where the files disagree?** Nothing is guessed. A position with no part, no
   placement or two different placements is left off the list and reported. So a list can be short,
   or have no checks at all, with exit code 1. The alternative is to block it.
-- **Can a panel have a flipped board?** Boards only turn. A side column in the panel file is ignored
-  like any other, so a flipped board gets an unflipped one's checks, with no warning. The
-  alternatives are to mirror it, which needs an axis, or to refuse that column.
 - **Is there a largest board?** Only a single range is limited. Each million positions that lack a
   placement take about 450 MB, so many huge ranges can use up the memory. The alternative is a limit
   for each file.
@@ -27,6 +24,7 @@ The owner has settled these:
   omitted. The placement file's omissions are reported where a parts line has a part.
 - **Two positions at one spot don't clash.** An empty check gives way to a present check there, and
   is reported. That's a deliberate exception to the spec.
+- **A panel can't have a flipped board.** One whose side is bottom is refused.
 
 ## Rules that must always hold
 1. A parts line whose quantity isn't its count of distinct positions is always reported.
@@ -70,7 +68,7 @@ The owner has settled these:
   with no parts line, such as a fiducial, is reported like any other.
 - Lengths are rounded to the nanometer and rotations to a thousandth of a degree, with halves going
   away from zero. A decimal comma, an exponent or a length beyond 10^12 mm is refused.
-- Without a side column every position is on top. With one, a blank side is refused.
+- Without a side column every position or board is on top. With one, a blank side is refused.
 - A variant's name has letters, digits, `-`, `_` and `.`, and begins with a letter or a digit. Two
   names that differ only in case are refused.
 - Two boards with the same name, or the same origin and rotation, are refused. Other overlaps aren't

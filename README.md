@@ -23,7 +23,7 @@ Each file is UTF-8 CSV with a row of headings. Columns may come in any order, an
 | parts | part, quantity, positions, and optionally dnp or fitted | `RC0603-10K,9,"R1-R8, R12"` |
 | placements | position, x, y, units, rotation, and optionally side, and dnp or fitted | `C1,400,500,mil,90,top` |
 | `--variants` | variant, positions, part, and optionally dnp or fitted | `lite,R3-R4,RC0603-22K` |
-| `--panel` | board, x, y, units, rotation | `B,90,35,mm,180` |
+| `--panel` | board, x, y, units, rotation, and optionally side | `B,90,35,mm,180` |
 
 - **Positions** are names and ranges (`R1-R8` or `R1-8`), separated by commas, semicolons or spaces.
 - **Omissions.** A part with the word DNP, DNF, DNI or OMIT leaves its positions empty on purpose, in
@@ -41,7 +41,8 @@ Each file is UTF-8 CSV with a row of headings. Columns may come in any order, an
 - **Units** are mm, cm, um, mil or in, and each row has its own. Rotations are in degrees
   counterclockwise. Coordinates and rotations are as seen from the top, even for the bottom side.
 - **Panel.** Each board turns about its own origin by a multiple of 90 degrees, and that origin goes
-  to x, y. With no file there's one board, `1`, at the origin.
+  to x, y. With no file there's one board, `1`, at the origin. Boards can't be flipped, so a side
+  other than top is refused.
 
 ## Output
 
@@ -97,7 +98,7 @@ files that are accepted, so that valid files are accepted is only tested.
 | **Nothing is missed.** The report has every wrong quantity, every position that's in only one of the parts list and the placement file, every line that repeats a position in either, and every conflict and clash. It has every change to a position that the parts list lacks, every placement that's marked omitted though a parts line fits it, and at least one of any two positions at the same spot. | That no row is repeated, and the order of the rows. |
 | **Nothing is made up.** Each row's problem is true of the variant, position, file and line that it names. | The words in its `detail`. |
 | **No position goes missing.** If the parts list, the placement file or a variant names a position, that variant's list has it, or a row says that it has no part, no placement or different placements, or that its spot is filled. | |
-| **Panel.** A list has one row for each check on each board, moved by an exact turn and shift. | Writing a number as text, and the order of positions. |
+| **Panel.** A list has one row for each check on each board, moved by an exact turn and shift. | Refusing a flipped board, writing a number as text, and the order of positions. |
 | **Exit code.** A run that saves its results exits with 3 exactly when a variant is blocked, and with 0 exactly when the files agree. Otherwise it exits with 1. One that can't read or save exits with 2 or 4. | Which of 2 and 4, wrong arguments, and the printed summary. |
 | **Saving.** The old lists are removed before the report is saved, and the new ones come after it, each under its own variant's name. No file is removed or replaced until the system has said that it isn't an input. | Spelling the files' names, getting the text onto the disk whole, and taking turns with other runs. |
 

@@ -18,7 +18,7 @@ data Options {
   parts: cli.File,       // CSV of part, quantity, positions, optionally dnp or fitted
   placements: cli.File,  // CSV of position, x, y, units, rotation, optionally side, dnp or fitted
   variants: cli.File?,   // CSV of variant, positions, part, optionally dnp or fitted
-  panel: cli.File?,      // CSV of board, x, y, units, rotation
+  panel: cli.File?,      // CSV of board, x, y, units, rotation, optionally side
   out: cli.File,         // the folder for the results
 }
 

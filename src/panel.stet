@@ -64,7 +64,7 @@ pub fn read(text: Str) -> List<Board> {
   }
 
   var names = Set<Text>(), places = Set<(Millimeters, Millimeters, Turn)>()
-  sheet.read(text, [:board, :x, :y, :units, :rotation], parse: row => {
+  sheet.read(text, [:board, :x, :y, :units, :rotation], [:side], row => {
     board = parse_board(row)
     if not names.add(board.name) {
       fail BadCell { reason: "there's already a board named '{board.name}'" }
@@ -84,6 +84,10 @@ spec fn Board.is_read_from(self, row: Row) -> Bool {
 
 fn parse_board(row: Row) -> Board {
   claim if succeeds { result.is_read_from(row) }
+
+  if placements.side_of(row) is :bottom {
+    fail BadCell { reason: "a board can't be flipped, so its side has to be top" }
+  }
 
   unit = measures.parse_unit(row.filled_cell(:units))
   rotation = measures.parse_rotation(row.filled_cell(:rotation))

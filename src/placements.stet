@@ -57,10 +57,14 @@ fn parse_placement(row: Row) -> Placement {
       x: measures.parse_coordinate(row.filled_cell(:x), unit),
       y: measures.parse_coordinate(row.filled_cell(:y), unit),
       rotation: measures.parse_rotation(row.filled_cell(:rotation)),
-      side: if row.has(:side) { parse_side(row.filled_cell(:side)) } else { :top },
+      side: side_of(row),
     },
     is_marked_omitted: parts.is_marked_omitted(row),
   }
+}
+
+pub fn side_of(row: Row) -> Side {
+  if row.has(:side) { parse_side(row.filled_cell(:side)) } else { :top }
 }
 
 fn parse_side(text: Str) -> Side {
