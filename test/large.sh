@@ -35,3 +35,20 @@ code=0
 [ "$code" -eq 1 ]
 expect_lines range/base.inspection.csv 20001
 expect_lines range/disagreements.csv 980001
+
+# Takes the file and line that go over the limit, and then the command's arguments.
+expect_too_many() {
+  message="boardcheck: $1: the file names over 1,000,000 positions, counting repeats"
+  shift
+  code=0
+  "$PROGRAM" "$@" --out refused > summary 2> err || code=$?
+  [ "$code" -eq 2 ] || { echo "expected exit code 2 and '$message', but got $code"; exit 1; }
+  [ "$(cat err)" = "$message" ] || { echo "expected '$message', but got: $(cat err)"; exit 1; }
+  [ ! -s summary ]
+  [ ! -e refused ]
+}
+
+# A file may name a million positions in all, and a repeat counts.
+printf 'position,x,y,units,rotation\nR1,1,1,mm,0\nR2,2,1,mm,0\n' > placements.csv
+printf 'part,quantity,positions\n10k,600000,R1-R600000\n1u,400000,C1-C400000\n10k,1,R1\n' > over.csv
+expect_too_many over.csv:4 over.csv placements.csv
