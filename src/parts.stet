@@ -74,6 +74,8 @@ pub fn read(text: Str) -> List<PartsLine> {
     }
   }
 
+  claim if succeeds { result.sum(line => line.positions.size) <= 1_000_000 }
+
   sheet.read(text, [:part, :quantity, :positions], [:dnp, :fitted], parse_line)
 }
 

@@ -51,6 +51,7 @@ pub fn Variant.apply(self, listed: [Assignment]) -> List<Assignment> {
 // Returns the variants in the order in which they first appear.
 pub fn read(text: Str) -> List<Variant> {
   claim if succeeds { result.all_distinct(variant => variant.name) }
+  claim if succeeds { result.sum(variant => variant.changes.size) <= 1_000_000 }
 
   var by_name = Map<Text, Variant>()
   _ = sheet.read(text, [:variant, :positions, :part], [:dnp, :fitted], row => {
