@@ -12,9 +12,6 @@
 - **What is checked where the files disagree?** Nothing is guessed. A position with no part, no
   placement or two different placements is left off the list and reported. So a list can be short,
   or have no checks at all, with exit code 1. The alternative is to block it.
-- **Is there a largest board?** Only a single range is limited. Each million positions that lack a
-  placement take about 450 MB, so many huge ranges can use up the memory. The alternative is a limit
-  for each file.
 - **Who reads disagreements.csv?** It has no byte-order mark, which suits programs, but Excel then
   shows a part such as 10µF wrongly. The alternative is to write one.
 
@@ -25,6 +22,8 @@ The owner has settled these:
 - **Two positions at one spot don't clash.** An empty check gives way to a present check there, and
   is reported. That's a deliberate exception to the spec.
 - **A panel can't have a flipped board.** One whose side is bottom is refused.
+- **There's a largest board.** The parts list and the variants file may each name 1,000,000
+  positions, counting repeats.
 
 ## Rules that must always hold
 1. A parts line whose quantity isn't its count of distinct positions is always reported.
@@ -51,8 +50,7 @@ The owner has settled these:
   and 10k at one position give `conflicting_parts` and then `listed_twice`, and still block.
 - Only a present check fills a spot, so a part that's left off for `conflicting_placements` doesn't.
   If several fill one, `spot_filled` names the first on the list.
-- A range is refused if it runs backward, or its ends differ in prefix or in leading zeros. So is
-  one of over 1,000,000 positions, since a slip like that could use up the machine's memory.
+- A range is refused if it runs backward, or its ends differ in prefix or in leading zeros.
 - Spaces of any kind and invisible marks are dropped from both ends of a heading or a cell. Any kind
   of space separates positions. Otherwise parts are compared exactly, so 10m and 10M conflict.
 - DNF, DNI and OMIT mean the same as DNP, as a part or as a heading, in capitals or not. A blank

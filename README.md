@@ -26,6 +26,8 @@ Each file is UTF-8 CSV with a row of headings. Columns may come in any order, an
 | `--panel` | board, x, y, units, rotation, and optionally side | `B,90,35,mm,180` |
 
 - **Positions** are names and ranges (`R1-R8` or `R1-8`), separated by commas, semicolons or spaces.
+  The parts list and the variants file may each name 1,000,000 in all, counting repeats. The line
+  that goes over is refused.
 - **Omissions.** A part with the word DNP, DNF, DNI or OMIT leaves its positions empty on purpose, in
   the parts list or in a variant, whatever its mark. Only spaces, commas, slashes and round brackets
   separate words, so `10k (dnp)` is omitted and `LM-DNI-4` is a part. The part `NC` is refused unless
@@ -91,6 +93,7 @@ files that are accepted, so that valid files are accepted is only tested.
 | Proved | Only tested |
 |-|-|
 | **Shorthand.** Each parts row gives one line, with the quantity that's written and just the positions that its names and ranges stand for. No two numbers in a range give the same name. | Splitting a cell into those names and ranges. |
+| **Size.** The parts list's lines have at most 1,000,000 positions between them, and so do the variants' changes. | That repeats within a line count too, and which line is refused. |
 | **Units.** Each length in the placement and panel files is its row's number in its row's units, to the nearest nanometer. Each rotation is its row's to a thousandth of a degree, apart from whole turns. | The size and the spellings of each unit. |
 | **Checks.** Each variant gets its own. There's one for each position that has a part or an omission and exactly one spot, except an omission whose spot a checked part fills, and there are no others. It asks for what the variant calls for, or else what the parts list does, at that spot. So an omitted position is never checked as present. | Reading a part, a mark, a side, a placement's position and the variants file. |
 | **Shared spots.** No list asks for one spot of a board to be both filled and empty. Each empty check that gives way has a `spot_filled` row for that variant, at the position's first placement line. | That it has just one. |

@@ -1,7 +1,7 @@
 // The parts list, which says what belongs at each position.
 import unicode
 import ./cells { BadCell, is_one_of, omission_words }
-import ./positions { Position }
+import ./positions { Position, Tally }
 import ./sheet { Row }
 
 // What should be at a position. It's `empty` when the part is deliberately left out.
@@ -76,7 +76,12 @@ pub fn read(text: Str) -> List<PartsLine> {
 
   claim if succeeds { result.sum(line => line.positions.size) <= 1_000_000 }
 
-  sheet.read(text, [:part, :quantity, :positions], [:dnp, :fitted], parse_line)
+  var tally = Tally()
+  sheet.read(text, [:part, :quantity, :positions], [:dnp, :fitted], row => {
+    line = parse_line(row, edit tally)
+    prove line.is_read_from(row)
+    line
+  })
 }
 
 spec fn PartsLine.is_read_from(self, row: Row) -> Bool {
@@ -86,8 +91,9 @@ spec fn PartsLine.is_read_from(self, row: Row) -> Bool {
     and positions.is_expansion(@positions, row.cell(:positions))
 }
 
-fn parse_line(row: Row) -> PartsLine {
+fn parse_line(row: Row, edit tally: Tally) -> PartsLine {
   claim if succeeds { result.is_read_from(row) }
+  claim if succeeds { result.positions.size <= tally.named - (old tally).named }
 
   written = row.filled_cell(:quantity)
   quantity = written.parse_digits(10)
@@ -97,7 +103,7 @@ fn parse_line(row: Row) -> PartsLine {
     line: row.line,
     contents: contents_of(row),
     quantity,
-    positions: positions.expand(row.cell(:positions)),
+    positions: positions.expand(row.cell(:positions), edit tally),
   }
 }
 

@@ -5,8 +5,8 @@ import ./cells { BadCell }
 // A name such as R1 or U3A, in capitals.
 pub type Position = Text
 
-// A longer range is a slip of the keyboard, and expanding it could use up the machine's memory.
-const longest_range = 1_000_000
+// The most that one file may name. Expanding any number could use up the machine's memory.
+const most_positions = 1_000_000
 
 const digits = ascii_set("0123456789")
 const separators = ascii_set(",; ")
@@ -27,9 +27,27 @@ pub fn parse(text: Str) -> Position {
   name
 }
 
-// Returns the distinct positions that the shorthand names, in the order written.
-pub fn expand(shorthand: Str) -> Set<Position> {
+// How many positions a file has named so far, counting repeats.
+pub type Tally { pub readonly named: Int }
+  claim 0 <= @named <= most_positions
+
+pub fn Tally.new() -> Tally { Tally { named: 0 } }
+
+fn Tally.add(edit self, count: Size) {
+  if count > most_positions - @named {
+    fail BadCell {
+      reason: "the file names over {most_positions.with_commas()} positions, counting repeats",
+    }
+  }
+
+  @named += count
+}
+
+// Returns the distinct positions that the shorthand names, in the order written. Each range is
+// counted before it's expanded, so one that goes over the file's limit costs nothing.
+pub fn expand(shorthand: Str, edit tally: Tally) -> Set<Position> {
   claim if succeeds { is_expansion(result, shorthand) }
+  claim if succeeds { result.size <= tally.named - (old tally).named }
 
   var expanded = Set<Position>()
   all = groups(shorthand)
@@ -38,9 +56,12 @@ pub fn expand(shorthand: Str) -> Set<Position> {
       expanded.has(position) == any each in all[..done] { stands_for(each, position) }
     }
 
+    invariant expanded.size <= tally.named - (old tally).named
+
     (first, last) = group.cut('-')
     if last is some(end) {
       range = parse_range(first, end)
+      tally.add(range.last - range.first + 1)
       spec before = expanded
       for number in range.first..=range.last {
         invariant every position: Position {
@@ -50,9 +71,12 @@ pub fn expand(shorthand: Str) -> Set<Position> {
             })
         }
 
+        invariant expanded.size <= before.size + number - range.first
+
         expanded.put("{range.prefix}{number.zero_pad(range.width)}")
       }
     } else {
+      tally.add(1)
       expanded.put(parse(first))
     }
   }
@@ -140,9 +164,9 @@ fn parse_range(first_name: Str, last_name: Str) -> Range {
     fail BadCell { reason: "the ends of the range '{written}' have different leading zeros" }
   }
 
-  if last - first >= longest_range {
+  if last - first >= most_positions {
     fail BadCell {
-      reason: "the range '{written}' has over {longest_range.with_commas()} positions",
+      reason: "the range '{written}' has over {most_positions.with_commas()} positions",
     }
   }
 

@@ -1,7 +1,12 @@
-fn expanded(shorthand: Str) -> Text { expand(shorthand).keys().join(" ") }
+fn expand_alone(shorthand: Str) -> Set<Position> {
+  var tally = Tally()
+  expand(shorthand, edit tally)
+}
+
+fn expanded(shorthand: Str) -> Text { expand_alone(shorthand).keys().join(" ") }
 
 fn refusal(shorthand: Str) -> Text {
-  _ = expand(shorthand) catch e { return e.reason }
+  _ = expand_alone(shorthand) catch e { return e.reason }
   "accepted"
 }
 
@@ -59,7 +64,7 @@ test "any text is expanded or refused" (shorthand: Text) { _ = refusal(shorthand
 
 test "a range has every number between its ends, and no other" (first: u8, more: u8) {
   last = Int(first) + more
-  all = expand("R{first}-R{last}")
+  all = expand_alone("R{first}-R{last}")
   expect all.size == Int(more) + 1
   for number in Int(first)..=last { expect all.has("R{number}") }
 }
@@ -103,7 +108,26 @@ test "no group is lost, split or run into the next" (written: List<Written>, lea
     shorthand.add(it.joint.text)
   }
 
-  expect expand(shorthand).keys() == expected.keys()
+  expect expand_alone(shorthand).keys() == expected.keys()
+}
+
+test "shorthand is refused exactly if it takes the file past a million, counting repeats" (
+  written: List<Written>,
+) {
+  shorthand = written
+    .map(it => {
+      if it.range is some((_, more)) { "R{it.first}-R{it.first + more}" } else { "R{it.first}" }
+    })
+    .join(" ")
+  count = written.sum(it => if it.range is some((_, more)) { more + 1 } else { 1 })
+
+  var just_enough = Tally { named: 1_000_000 - count }
+  expect expand(shorthand, edit just_enough) == expand_alone(shorthand)
+  expect expand("R0", edit just_enough) fails BadCell { .. }
+  if count > 0 {
+    var one_short = Tally { named: 1_000_001 - count }
+    expect expand(shorthand, edit one_short) fails BadCell { .. }
+  }
 }
 
 test "positions sort by their numbers" {

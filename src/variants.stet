@@ -1,7 +1,7 @@
 // Product variants, each of which substitutes or omits some of the parts list's parts.
 import ./cells { BadCell }
 import ./parts { Assignment, Contents, PartsLine }
-import ./positions { Position }
+import ./positions { Position, Tally }
 import ./sheet { Row }
 
 pub data Variant { name: Text, changes: List<Assignment> }
@@ -53,9 +53,10 @@ pub fn read(text: Str) -> List<Variant> {
   claim if succeeds { result.all_distinct(variant => variant.name) }
   claim if succeeds { result.sum(variant => variant.changes.size) <= 1_000_000 }
 
-  var by_name = Map<Text, Variant>()
+  var by_name = Map<Text, Variant>(), tally = Tally()
   _ = sheet.read(text, [:variant, :positions, :part], [:dnp, :fitted], row => {
     invariant every key, variant in by_name { key == variant.name.lower_ascii() }
+    invariant by_name.values().sum(variant => variant.changes.size) <= tally.named
 
     name = parse_name(row.filled_cell(:variant))
 
@@ -65,7 +66,7 @@ pub fn read(text: Str) -> List<Variant> {
       fail BadCell { reason: "the variants '{variant.name}' and '{name}' differ only in case" }
     }
 
-    variant.changes.append(parse_changes(row))
+    variant.changes.append(parse_changes(row, edit tally))
   })
 
   by_name.values()
@@ -92,10 +93,12 @@ fn only_declares(row: Row) -> Bool {
     and (is_unmarked or not parts.is_marked_omitted(row))
 }
 
-fn parse_changes(row: Row) -> List<Assignment> {
+fn parse_changes(row: Row, edit tally: Tally) -> List<Assignment> {
+  claim if succeeds { result.size <= tally.named - (old tally).named }
+
   if only_declares(row) { return [] }
 
-  changed = positions.expand(row.cell(:positions))
+  changed = positions.expand(row.cell(:positions), edit tally)
   if changed.is_empty() { fail BadCell { reason: "the change names no position" } }
 
   parts.assign(parts.contents_of(row), changed, row.line)

@@ -52,3 +52,12 @@ expect_too_many() {
 printf 'position,x,y,units,rotation\nR1,1,1,mm,0\nR2,2,1,mm,0\n' > placements.csv
 printf 'part,quantity,positions\n10k,600000,R1-R600000\n1u,400000,C1-C400000\n10k,1,R1\n' > over.csv
 expect_too_many over.csv:4 over.csv placements.csv
+
+# The variants share one limit, which is apart from the parts list's.
+printf 'part,quantity,positions\n10k,2,R1-R2\n' > parts.csv
+printf 'variant,positions,part\na,R1-R500000,1k\nb,R1-R500000,DNP\nc,,\nc,R1,1k\n' > over.csv
+expect_too_many over.csv:5 parts.csv placements.csv --variants over.csv
+
+# Five ranges of a million in one cell.
+printf 'part,quantity,positions\n10k,1,%s\n' "$(printf '%s1-1000000 ' A B C D E)" > over.csv
+expect_too_many over.csv:2 over.csv placements.csv
