@@ -12,8 +12,6 @@
 - **What is checked where the files disagree?** Nothing is guessed. A position with no part, no
   placement or two different placements is left off the list and reported. So a list can be short,
   or have no checks at all, with exit code 1. The alternative is to block it.
-- **Who reads disagreements.csv?** It has no byte-order mark, which suits programs, but Excel then
-  shows a part such as 10µF wrongly. The alternative is to write one.
 
 The owner has settled these:
 - **Other marks for an omission or a side are read.** They're a Fitted or Populate column, an
@@ -24,6 +22,7 @@ The owner has settled these:
 - **A panel can't have a flipped board.** One whose side is bottom is refused.
 - **There's a largest board.** The parts list and the variants file may each name 1,000,000
   positions, counting repeats.
+- **People read disagreements.csv in spreadsheets,** so it has a byte-order mark. The lists have none.
 
 ## Rules that must always hold
 1. A parts line whose quantity isn't its count of distinct positions is always reported.

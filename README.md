@@ -58,7 +58,8 @@ An empty check is left off a list that has a present check at the same x, y and 
 whatever their rotations. Two present checks at one spot both stay, and so do two empty ones with
 none present.
 
-`disagreements.csv` gives the file and line of each problem, and the variant if it concerns just one:
+`disagreements.csv` is for spreadsheets, so unlike the lists it begins with a byte-order mark. It
+gives the file and line of each problem, and the variant if it concerns just one:
 
 | Problem | Meaning | Effect on the lists |
 |-|-|-|

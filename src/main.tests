@@ -13,7 +13,7 @@ const placements_file = """
 
 const command = "parts.csv placements.csv --out out"
 const list_heading = "board,position,check,part,x_mm,y_mm,rotation,side\n"
-const report_heading = "variant,problem,position,file,line,detail\n"
+const report_heading = "\u{feff}variant,problem,position,file,line,detail\n"
 
 fn with_board(scene: fn()) {
   files = [("parts.csv", parts_file), ("placements.csv", placements_file)]

@@ -89,6 +89,9 @@ fn list_row(check: Check, board: Board) -> List<Text> {
 
 fn number<D: Decimal>(value: D) -> Text { value.text().without_trailing_zeros() }
 
+// Without this, a spreadsheet may show a part such as 10µF wrongly.
+const byte_order_mark = "\u{feff}"
+
 // A person reads this, most likely in a spreadsheet, so no cell may run as a formula.
 pub fn report(found: [Disagreement]) -> Text {
   // After the headings, each disagreement in turn gets a row.
@@ -99,12 +102,12 @@ pub fn report(found: [Disagreement]) -> Text {
 
   claim csv.Writer.write_row.calls.size == 1 + found.size
 
-  // The result is the writer's text once it has them all.
+  // The result is the mark, and the writer's text once it has them all.
   claim before csv.Writer.take_text(_) {
     csv.Writer.write_row.calls.size == 1 + found.size and not csv.Writer.take_text called
   }
 
-  claim any csv.Writer.take_text(_) returned text { result == text }
+  claim any csv.Writer.take_text(_) returned text { result == byte_order_mark.bytes + text.bytes }
 
   var out = csv.Writer.for_people(',', line_ending: :lf)
   out.write_row(["variant", "problem", "position", "file", "line", "detail"])
@@ -119,7 +122,7 @@ pub fn report(found: [Disagreement]) -> Text {
     ])
   }
 
-  out.take_text()
+  byte_order_mark + out.take_text()
 }
 
 spec fn is_row_of(cells: [Text], it: Disagreement) -> Bool {
