@@ -1,19 +1,15 @@
 # Notes
 
 ## Open questions about the spec
-- **Does a wrong quantity block a list?** The spec says that a quantity "must equal" the count of
-  positions, but names only a clash as blocking. So a wrong quantity is reported, the run exits
-  with 1, and the lists are still written from the positions.
-- **Can a variant settle a clash in the parts list?** The spec blocks "that variant's output", so a
-  clash is judged after the variant's changes. A variant that substitutes or omits the position
-  gets its list, and the clash in the parts list is still reported.
-- **Is a part against an omission a clash?** It's taken as one, since nobody could say whether the
-  spot should be filled.
-- **What is checked where the files disagree?** Nothing is guessed. A position with no part, no
-  placement or two different placements is left off the list and reported. So a list can be short,
-  or have no checks at all, with exit code 1. The alternative is to block it.
-
-The owner has settled these:
+None is open. The owner has settled all nine:
+- **A wrong quantity doesn't block a list.** It's reported, the run exits with 1, and the lists are
+  still written from the positions.
+- **A variant can settle a clash in the parts list.** One that substitutes or omits the position gets
+  its list, and the clash in the parts list is still reported.
+- **A part against an omission is a clash.**
+- **Where the files disagree, nothing is guessed.** A position with no part, no placement or two
+  different placements is left off the list and reported. So a list can be short, or have no checks
+  at all, with exit code 1.
 - **Other marks for an omission or a side are read.** They're a Fitted or Populate column, an
   omission word among a part's words, and the heading TB. The part `NC` is refused unless it's marked
   omitted. The placement file's omissions are reported where a parts line has a part.
