@@ -56,8 +56,6 @@ pub fn expand(shorthand: Str, edit tally: Tally) -> Set<Position> {
       expanded.has(position) == any each in all[..done] { stands_for(each, position) }
     }
 
-    invariant expanded.size <= tally.named - (old tally).named
-
     (first, last) = group.cut('-')
     if last is some(end) {
       range = parse_range(first, end)

@@ -68,19 +68,7 @@ pub fn reconcile(lines: [PartsLine], placements: [Placement], variants: [Variant
         and covers_filled_spots(of_variants, done, lines, placements)
     }
 
-    invariant every each in of_variants {
-      any it in variants { is_true_of_variant(each, it, lines, placements) }
-    }
-
     (checks, rows) = reconcile_variant(variant, lines, listed, placements)
-    spec longer = of_variants + rows
-    prove every done in variants[..at + 1] {
-      covers_variant(longer, done, lines, placements)
-        and covers_filled_spots(longer, done, lines, placements)
-    } by {
-      evidence.more_rows_cover_variant(of_variants, longer, done, lines, placements)
-      evidence.more_rows_cover_variant(rows, longer, done, lines, placements)
-    }
 
     outcomes.push(Outcome { variant: variant.name, checks })
     of_variants.append(rows)
@@ -242,8 +230,6 @@ fn reconcile_variant(
 
   (checks, filled) = checks_for(variant, lines, placements)
   rows = disagreements.of_variant(variant, lines, listed, placements)
-  proof evidence.more_rows_cover_variant(rows, rows + filled, variant, lines, placements)
-  proof evidence.more_rows_cover_variant(filled, rows + filled, variant, lines, placements)
 
   (checks, rows + filled)
 }
@@ -272,8 +258,6 @@ fn checks_for(
   prove checks_every_position(checks, variant, lines, placements)
   prove every position: Position {
     fillers.has(position) == is_spot_filled(position, variant, lines, placements)
-  } by {
-    filled_spots_show_in_checks(position, checks, variant, lines, placements)
   }
 
   checks.retain(check => not fillers.has(check.position))

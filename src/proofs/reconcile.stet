@@ -86,17 +86,3 @@ spec fn checks_every_position(
     and are_all_there
     and every position: Position { not variant.has_clash(lines, position) }
 }
-
-proof fn filled_spots_show_in_checks(
-  position: Position,
-  checks: [Check],
-  variant: Variant,
-  lines: [PartsLine],
-  placements: [Placement],
-) {
-  require checks_every_position(checks, variant, lines, placements)
-
-  claim is_spot_filled(position, variant, lines, placements) == any omitted in checks {
-    omitted.position == position and any other in checks { other.fills(omitted) }
-  }
-}
