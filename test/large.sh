@@ -61,3 +61,16 @@ expect_too_many over.csv:5 parts.csv placements.csv --variants over.csv
 # Five ranges of a million in one cell.
 printf 'part,quantity,positions\n10k,1,%s\n' "$(printf '%s1-1000000 ' A B C D E)" > over.csv
 expect_too_many over.csv:2 over.csv placements.csv
+
+# A million footprints share one spot. Half are fitted, and the placement file omits them all.
+printf 'part,quantity,positions\n10k,500000,R1-500000\nDNP,500000,R500001-1000000\n' > parts.csv
+awk 'BEGIN {
+  print "position,x,y,units,rotation,dnp"
+  for (i = 1; i <= 1000000; i++) printf "R%d,0,0,mm,0,yes\n", i
+}' > placements.csv
+code=0
+"$PROGRAM" parts.csv placements.csv --out crowded > summary || code=$?
+[ "$code" -eq 1 ]
+expect_lines crowded/base.inspection.csv 500001
+[ "$(grep -c ,spot_filled, crowded/disagreements.csv)" -eq 500000 ]
+[ "$(grep -c ,omitted_in_placements, crowded/disagreements.csv)" -eq 500000 ]
