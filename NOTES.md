@@ -4,21 +4,22 @@
 None is open. The owner has settled all nine:
 - **A wrong quantity doesn't block a list.** It's reported, the run exits with 1, and the lists are
   still written from the positions.
-- **A variant can settle a clash in the parts list.** One that substitutes or omits the position gets
-  its list, and the clash in the parts list is still reported.
+- **A variant can settle a clash in the parts list.** One that substitutes or omits the position
+  gets its list, and the clash in the parts list is still reported.
 - **A part against an omission is a clash.**
 - **Where the files disagree, nothing is guessed.** A position with no part, no placement or two
   different placements is left off the list and reported. So a list can be short, or have no checks
   at all, with exit code 1.
 - **Other marks for an omission or a side are read.** They're a Fitted or Populate column, an
-  omission word among a part's words, and the heading TB. The part `NC` is refused unless it's marked
-  omitted. The placement file's omissions are reported where a parts line has a part.
+  omission word among a part's words, and the heading TB. The part `NC` is refused unless it's
+  marked omitted. The placement file's omissions are reported where a parts line has a part.
 - **Two positions at one spot don't clash.** An empty check gives way to a present check there, and
   is reported. That's a deliberate exception to the spec.
 - **A panel can't have a flipped board.** One whose side is bottom is refused.
 - **There's a largest board.** The parts list and the variants file may each name 1,000,000
   positions, counting repeats.
-- **People read disagreements.csv in spreadsheets,** so it has a byte-order mark. The lists have none.
+- **People read disagreements.csv in spreadsheets,** so it has a byte-order mark. The lists have
+  none.
 
 ## Rules that must always hold
 1. A parts line whose quantity isn't its count of distinct positions is always reported.
@@ -51,11 +52,12 @@ None is open. The owner has settled all nine:
 - DNF, DNI and OMIT mean the same as DNP, as a part or as a heading, in capitals or not. A blank
   part is refused, unless its row is marked as omitted.
 - A mark that can't be read is refused, even beside the part DNP. Any kind of space separates a
-  part's words, and a backslash doesn't. Only a whole part is taken for `NC`, so `relay NC` is a part.
+  part's words, and a backslash doesn't. Only a whole part is taken for `NC`, so `relay NC` is a
+  part.
 - A row that only declares a variant may have a blank mark, or one that means fitted. Any other mark
   with no position is refused.
-- A placement's mark isn't compared with the variants. Nor is it a disagreement if the placement file
-  fits what the parts list omits.
+- A placement's mark isn't compared with the variants. Nor is it a disagreement if the placement
+  file fits what the parts list omits.
 - An omitted line's quantity also has to equal its count of positions.
 - A parts line with no positions, such as a screw, has a wrong quantity unless that's 0. A placement
   with no parts line, such as a fiducial, is reported like any other.

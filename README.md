@@ -28,15 +28,15 @@ Each file is UTF-8 CSV with a row of headings. Columns may come in any order, an
 - **Positions** are names and ranges (`R1-R8` or `R1-8`), separated by commas, semicolons or spaces.
   The parts list and the variants file may each name 1,000,000 in all, counting repeats. The line
   that goes over is refused.
-- **Omissions.** A part with the word DNP, DNF, DNI or OMIT leaves its positions empty on purpose, in
-  the parts list or in a variant, whatever its mark. Only spaces, commas, slashes and round brackets
-  separate words, so `10k (dnp)` is omitted and `LM-DNI-4` is a part. The part `NC` is refused unless
-  its row is marked omitted, since it may mean not connected or normally closed.
+- **Omissions.** A part with the word DNP, DNF, DNI or OMIT leaves its positions empty on purpose,
+  in the parts list or in a variant, whatever its mark. Only spaces, commas, slashes and round
+  brackets separate words, so `10k (dnp)` is omitted and `LM-DNI-4` is a part. The part `NC` is
+  refused unless its row is marked omitted, since it may mean not connected or normally closed.
 - **Marks.** A file may have a dnp column or a fitted (or Populate) column, but not both. Yes is
   `yes`, `y`, `true`, `1` or `x`, and no is `no`, `n`, `false` or `0`, in any case. Under dnp, yes
-  omits the part, and no or a blank fits it. Under fitted, yes or `fitted` fits it, no or `not fitted`
-  omits it, and a blank is refused. An omission word omits it under either. Other marks are refused.
-  The placement file's marks are only compared with the parts list, and change no list.
+  omits the part, and no or a blank fits it. Under fitted, yes or `fitted` fits it, no or
+  `not fitted` omits it, and a blank is refused. An omission word omits it under either. Other marks
+  are refused. The placement file's marks are only compared with the parts list, and change no list.
 - **Sides** are top or bottom (`T` or `B`), under the heading side, Layer or TB.
 - **Variants.** A row replaces what the parts list says for its positions. A row with only a name,
   such as `full,,`, declares a variant with no changes. With no file there's one variant, `base`.

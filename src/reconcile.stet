@@ -69,7 +69,6 @@ pub fn reconcile(lines: [PartsLine], placements: [Placement], variants: [Variant
     }
 
     (checks, rows) = reconcile_variant(variant, lines, listed, placements)
-
     outcomes.push(Outcome { variant: variant.name, checks })
     of_variants.append(rows)
   }
