@@ -15,7 +15,8 @@ None is open. The owner has settled all nine:
   marked omitted. The placement file's omissions are reported where a parts line has a part.
 - **Two positions at one spot don't clash.** An empty check gives way to a present check there, and
   is reported. That's a deliberate exception to the spec.
-- **A panel can't have a flipped board.** One whose side is bottom is refused.
+- **A panel can have a flipped board.** One whose side is bottom is turned over about its own origin
+  before it turns and moves, so a list's side column is the panel's side.
 - **There's a largest board.** The parts list and the variants file may each name 1,000,000
   positions, counting repeats.
 - **People read disagreements.csv in spreadsheets,** so it has a byte-order mark. The lists have
@@ -24,19 +25,26 @@ None is open. The owner has settled all nine:
 ## Rules that must always hold
 1. A parts line whose quantity isn't its count of distinct positions is always reported.
 2. A variant in which two different parts claim a position gets no list, and every other variant
-   gets one.
+   gets one, or with `--flip` one for each side.
 3. A check asks for exactly what the variant calls for: its own substitution or omission, or else
    the parts list's part. A spot is checked as empty only if its part was deliberately omitted.
 4. No position goes missing silently: it's on the list, or it's among the disagreements.
 5. Every board of the panel gets every check once, at the right place and rotation, whatever units
    the files use.
-6. A list from an earlier run is never left beside this run's disagreements, and no input is ever
-   overwritten.
+6. A list from an earlier run, whether single or for a side, is never left beside this run's
+   disagreements, and no input is ever overwritten.
 7. A position that a variant omits, itself or through the parts list, is never checked as present on
    its list.
 8. No list asks for one spot of a board to be both filled and empty.
-9. An omitted position with one placement gets its empty check on every list where no part fills
-   that spot. Where a part does, the report says so.
+9. An omitted position with one placement gets its empty check in every unblocked variant where no
+   part fills that spot. Where a part does, the report says so.
+10. Between them, a variant's two side lists have each check of its single list exactly once, and
+    nothing else. Turning the panel back gives that check's exact place and rotation.
+11. With `--size`, a placement line is reported as `off_panel` exactly when it lands outside the
+    panel on some board.
+12. `--size` by itself changes no list, and `--flip` changes no disagreement.
+13. Without `--size` and `--flip`, files that were accepted before those options came get the same
+    answers.
 
 ## Other rules
 - Positions are compared in capitals, and leading zeros count, so r1 is R1 but R01 isn't. A name has
@@ -66,8 +74,13 @@ None is open. The owner has settled all nine:
 - Without a side column every position or board is on top. With one, a blank side is refused.
 - A variant's name has letters, digits, `-`, `_` and `.`, and begins with a letter or a digit. Two
   names that differ only in case are refused.
-- Two boards with the same name, or the same origin and rotation, are refused. Other overlaps aren't
-  noticed, since no file gives a board's outline.
+- Two boards with the same name, or the same origin, rotation and side, are refused. Other overlaps
+  aren't noticed, since no file gives a board's outline.
+- A size has a small `x`, no spaces, and just one unit, which may be in capitals. It's checked
+  before any file is read.
+- `off_panel` goes by a placement's x and y alone, since no file gives a part's outline. It comes
+  after the line's other rows about the whole board.
+- A bottom check that's off the panel is mirrored like any other, so its x or y may be negative.
 - Cells may be separated by commas, semicolons, tabs or bars. Headings ignore case, and some have
   other usual spellings, such as Qty and Designator. Two headings for one column are refused.
 - Blank rows are skipped, even above the headings. Any other row needs a cell for each heading.
