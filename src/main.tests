@@ -377,13 +377,40 @@ test "only a part that's on the list fills a spot" with scenarios {
   })
 }
 
-test "a flipped board is refused" with scenarios {
+test "a flipped board's checks are mirrored, and on the panel's other side" with scenarios {
   with_board(() => {
     write_file("parts.csv", "part,quantity,positions\n10k,2,R1-R2\n")
     write_file("placements.csv", two_resistors)
     write_file("panel.csv", "board,x,y,units,rotation,side\nA,0,0,mm,0,top\nB,100,0,mm,0,bottom\n")
     expect run_command("{command} --panel panel.csv")
-      == refused("panel.csv:3: a board can't be flipped, so its side has to be top")
+      == CommandResult { stdout: "base: 4 checks on 2 boards\n0 disagreements\n" }
+    expect read_file("out/base.inspection.csv")
+      == list_heading
+        + "A,R1,present,10k,1,1,0,top\n"
+        + "A,R2,present,10k,2,1,0,top\n"
+        + "B,R1,present,10k,99,1,180,bottom\n"
+        + "B,R2,present,10k,98,1,180,bottom\n"
+  })
+}
+
+const placements_heading = "position,x,y,units,rotation,side\n"
+const panel_heading = "board,x,y,units,rotation,side\n"
+
+fn write_two_sided_board() {
+  write_file("parts.csv", "part,quantity,positions\n10k,1,R1\n1u,1,C1\n")
+  write_file("placements.csv", placements_heading + "R1,10,5,mm,0,top\nC1,20,8,mm,30,bottom\n")
+}
+
+test "boards with the same origin and rotation are refused only if their sides match"
+    with scenarios {
+  with_board(() => {
+    write_two_sided_board()
+    write_file(
+      "panel.csv",
+      panel_heading + "A,25.4,0,mm,0,top\nB,25.4,0,mm,0,bottom\nC,1,0,in,360,B\n",
+    )
+    expect run_command("{command} --panel panel.csv")
+      == refused("panel.csv:4: board 'C' lies exactly on an earlier board")
     expect read_file("out/disagreements.csv") is none
   })
 }

@@ -39,8 +39,11 @@ pub fn parse_coordinate(text: Str, unit: Unit) -> Coordinate {
 pub fn parse_rotation(text: Str) -> Rotation {
   claim if succeeds { is_angle(result, text) }
 
-  Degrees.units(parse_scaled(text, 1000).floor_mod(360_000))
+  rotation_of(Degrees.units(parse_scaled(text, 1000)))
 }
+
+// Adds or takes away whole turns.
+pub fn rotation_of(angle: Degrees) -> Rotation { Degrees.units(angle.units.floor_mod(360_000)) }
 
 // The two differ only by whole turns.
 pub spec fn is_angle(rotation: Rotation, text: [u8]) -> Bool {

@@ -69,7 +69,7 @@ data Listed { part: Part, group: Group, quantity: Quantity?, is_marked: Bool }
 data Changed { is_in_first: Bool, part: Part, group: Group, is_marked: Bool }
 data Pose { x: Length, y: Length, angle: Angle, face: Face }
 data Placed { name: Name, pose: Pose, scale: Scale, is_marked: Bool }
-data Board { x: Length, y: Length, quarters: Quarters, scale: Scale }
+data Board { x: Length, y: Length, quarters: Quarters, face: Face, scale: Scale }
 
 data World {
   listed: List<Listed>,
@@ -173,9 +173,11 @@ fn World.write_files(self) {
     variants.push((it.is_marked, "{name},{it.group.text()},{it.part.text}"))
   }
 
-  var panel = "board,x,y,units,rotation\n"
+  has_flipped = @boards.any(it => it.face is :bottom)
+  var panel = "board,x,y,units,rotation{if has_flipped { ",{@side_heading.name}" } else { "" }}\n"
   for at, it in @boards {
-    panel.add("{at},{it.scale.cells(it.x, it.y)},{it.quarters * 90}\n")
+    side = if has_flipped { ",{it.face.name}" } else { "" }
+    panel.add("{at},{it.scale.cells(it.x, it.y)},{it.quarters * 90}{side}\n")
   }
 
   write_file("parts", @with_marks("part,quantity,positions", parts))
@@ -233,6 +235,26 @@ fn World.filler(self, is_first: Bool, name: Name) -> Name? {
   })
 }
 
+// Where a pose is on the panel, in ticks and tenths of a degree. It may have whole turns to spare.
+data Landing { x: Int, y: Int, tenths: Int, face: Face }
+
+fn Board.landing(self, pose: Pose) -> Landing {
+  var x = pose.x.ticks, y = pose.y.ticks, tenths = pose.angle.tenths, face = pose.face
+  if @face is :bottom {
+    x = -x
+    tenths = 1800 - tenths
+    face = if face is :top { :bottom } else { :top }
+  }
+
+  for _ in 0..@quarters + 4 { (x, y, tenths) = (-y, x, tenths + 900) }
+
+  Landing { x: @x.ticks + x, y: @y.ticks + y, tenths, face }
+}
+
+fn Landing.cells(self) -> Text {
+  "{Scale.millimeters.point(@x, @y)},{decimal_text(@tenths.floor_mod(3600), 1)},{@face.name}"
+}
+
 fn World.expected_list(self, is_first: Bool) -> Text? {
   if @is_blocked(is_first) { return none }
 
@@ -241,13 +263,8 @@ fn World.expected_list(self, is_first: Bool) -> Text? {
     for name in all_names() {
       (part, pose) = @check(is_first, name) else continue
       if @filler(is_first, name) is not none { continue }
-      (right, up, tenths, face) = pose.meaning()
-      var x = right.ticks, y = up.ticks
-      for _ in 0..board.quarters + 4 { (x, y) = (-y, x) }
       check = if part is :omitted { "empty," } else { "present,{part.text}" }
-      place = Scale.millimeters.point(board.x.ticks + x, board.y.ticks + y)
-      rotation = decimal_text((tenths + (board.quarters + 4) * 900) % 3600, 1)
-      list.add("{at},{name.text()},{check},{place},{rotation},{face.name}\n")
+      list.add("{at},{name.text()},{check},{board.landing(pose).cells()}\n")
     }
   }
 
@@ -391,11 +408,11 @@ fn World.expect_nothing_missing(self, variant: Str, is_first: Bool, list: Str, r
   }
 }
 
-// Two boards with the same origin and turn would be refused.
+// Two boards with the same origin, turn and face would be refused.
 fn apart(boards: [Board]) -> List<Board> {
-  var places = Set<(Length, Length, Int)>(), kept = List<Board>()
+  var places = Set<(Length, Length, Int, Face)>(), kept = List<Board>()
   for it in boards {
-    if places.add((it.x, it.y, (it.quarters + 4) % 4)) { kept.push(it) }
+    if places.add((it.x, it.y, (it.quarters + 4) % 4, it.face)) { kept.push(it) }
   }
 
   kept

@@ -1,4 +1,4 @@
-// The panel: several copies of the board, each moved and perhaps turned.
+// The panel: several copies of the board, each moved, and perhaps turned or lying face down.
 import ./cells { BadCell }
 import ./measures { Coordinate, Degrees, Millimeters, Rotation }
 import ./placements { Side, Spot }
@@ -12,33 +12,47 @@ pub table Turn   | degrees: Rotation {
   three_quarters | 270
 }
 
-// The board turns counterclockwise about its own origin, and that origin goes to (x, y).
-pub data Board { name: Text, x: Coordinate, y: Coordinate, turn: Turn }
+// A board whose side is bottom is first turned over about its own y axis. Then it turns
+// counterclockwise about its own origin, and that origin goes to (x, y).
+pub data Board { name: Text, x: Coordinate, y: Coordinate, turn: Turn, side: Side = :top }
 
-// A place on the panel.
+// A place on the panel. Its side is the panel's, which isn't a flipped board's own.
 pub data PanelSpot { x: Millimeters, y: Millimeters, rotation: Rotation, side: Side }
 
 // The only board when there's no panel file.
 pub fn single_board() -> Board { Board { name: "1", x: 0, y: 0, turn: :upright } }
 
 pub fn Board.place(self, spot: Spot) -> PanelSpot {
+  spec x = if @side is :top { spot.x.units } else { -spot.x.units }
+  spec angle = if @side is :top { spot.rotation.units } else { 180_000 - spot.rotation.units }
+
   // This is the usual rotation matrix.
-  claim result.x.units == @x.units + spot.x.units * cosine(@turn) - spot.y.units * sine(@turn)
-  claim result.y.units == @y.units + spot.x.units * sine(@turn) + spot.y.units * cosine(@turn)
-  claim (result.rotation.units - spot.rotation.units - @turn.degrees.units) % 360_000 == 0
-  claim result.side == spot.side
+  claim result.x.units == @x.units + x * cosine(@turn) - spot.y.units * sine(@turn)
+  claim result.y.units == @y.units + x * sine(@turn) + spot.y.units * cosine(@turn)
+  claim (result.rotation.units - angle - @turn.degrees.units) % 360_000 == 0
+  claim (result.side == spot.side) == (@side is :top)
   claim never panics
 
+  laid = if @side is :top { spot } else { turned_over(spot) }
   (right, up) = match @turn {
-    :upright => (spot.x, spot.y)
-    :quarter => (-spot.y, spot.x)
-    :half => (-spot.x, -spot.y)
-    :three_quarters => (spot.y, -spot.x)
+    :upright => (laid.x, laid.y)
+    :quarter => (-laid.y, laid.x)
+    :half => (-laid.x, -laid.y)
+    :three_quarters => (laid.y, -laid.x)
   }
 
-  turned: Degrees = spot.rotation + @turn.degrees
+  rotation = measures.rotation_of(laid.rotation + @turn.degrees)
 
-  PanelSpot { x: @x + right, y: @y + up, rotation: turned % 360, side: spot.side }
+  PanelSpot { x: @x + right, y: @y + up, rotation, side: laid.side }
+}
+
+fn turned_over(spot: Spot) -> Spot {
+  Spot {
+    x: -spot.x,
+    y: spot.y,
+    rotation: measures.rotation_of(180 - spot.rotation),
+    side: if spot.side is :top { :bottom } else { :top },
+  }
 }
 
 spec fn sine(turn: Turn) -> Int {
@@ -63,14 +77,14 @@ pub fn read(text: Str) -> List<Board> {
     }
   }
 
-  var names = Set<Text>(), places = Set<(Millimeters, Millimeters, Turn)>()
+  var names = Set<Text>(), places = Set<(Millimeters, Millimeters, Turn, Side)>()
   sheet.read(text, [:board, :x, :y, :units, :rotation], [:side], row => {
     board = parse_board(row)
     if not names.add(board.name) {
       fail BadCell { reason: "there's already a board named '{board.name}'" }
     }
 
-    if not places.add((board.x, board.y, board.turn)) {
+    if not places.add((board.x, board.y, board.turn, board.side)) {
       fail BadCell { reason: "board '{board.name}' lies exactly on an earlier board" }
     }
 
@@ -85,10 +99,7 @@ spec fn Board.is_read_from(self, row: Row) -> Bool {
 fn parse_board(row: Row) -> Board {
   claim if succeeds { result.is_read_from(row) }
 
-  if placements.side_of(row) is :bottom {
-    fail BadCell { reason: "a board can't be flipped, so its side has to be top" }
-  }
-
+  side = placements.side_of(row)
   unit = measures.parse_unit(row.filled_cell(:units))
   rotation = measures.parse_rotation(row.filled_cell(:rotation))
   Board {
@@ -97,5 +108,6 @@ fn parse_board(row: Row) -> Board {
     y: measures.parse_coordinate(row.filled_cell(:y), unit),
     turn: Turn.all.first_where(turn => turn.degrees == rotation)
       else fail BadCell { reason: "a board's rotation has to be a multiple of 90" },
+    side,
   }
 }

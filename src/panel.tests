@@ -25,20 +25,32 @@ test "a board that repeats another, or is at a slant, is refused" {
   expect read(heading + "A,25.4,0,mm,0\n{second}") fails BadLine { line: 3, .. }
 }
 
-table Face | text: Str | is_up: Bool {
-  top      | "Top"     | true
-  t        | "T"       | true
-  front    | "front"   | true
-  bottom   | "BOTTOM"  | false
-  b        | "b"       | false
-  back     | "back"    | false
-  blank    | ""        | false
-  unknown  | "flipped" | false
+const heading_with_side = "board,x,y,units,rotation,side\n"
+
+test "a flipped board is turned over before it turns and moves" {
+  boards = read(heading_with_side + "A,100,50,mm,0,B\nB,100,50,mm,90,B\nC,100,50,mm,270,B")
+  spot = Spot { x: 3, y: 1, rotation: 200, side: :bottom }
+  expect boards.map(board => board.place(spot)) == [
+    PanelSpot { x: 97, y: 51, rotation: 340, side: :top },
+    PanelSpot { x: 99, y: 47, rotation: 70, side: :top },
+    PanelSpot { x: 101, y: 53, rotation: 250, side: :top },
+  ]
+}
+
+table Face | text: Str | side: Side? {
+  top      | "Top"     | :top
+  t        | "T"       | :top
+  front    | "front"   | :top
+  bottom   | "BOTTOM"  | :bottom
+  b        | "b"       | :bottom
+  back     | "back"    | :bottom
+  blank    | ""        | none
+  unknown  | "flipped" | none
 }
 
 type SideHeading = side | layer | tb
 
-test "a panel is refused at its first board that isn't plainly face up" (
+test "each board gets its side, and a panel is refused at the first that can't be read" (
   first: Face,
   others: List<Face>,
   side: SideHeading,
@@ -51,9 +63,11 @@ test "a panel is refused at its first board that isn't plainly face up" (
     with_sides.add("{face.text},{row}")
   }
 
-  if faces.find_where(face => not face.is_up) is some(at) {
+  if faces.find_where(face => face.side is none) is some(at) {
     expect read(with_sides) fails BadLine { line, .. } and line == at + 2
   } else {
-    expect read(with_sides) == read(plain)
+    boards = read(with_sides)
+    expect boards.map(board => board.side) == faces.filter_map(face => face.side)
+    expect boards.map(board => Board { ..board, side: :top }) == read(plain)
   }
 }
