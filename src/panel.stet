@@ -1,6 +1,6 @@
 // The panel: several copies of the board, each moved, and perhaps turned or lying face down.
 import ./cells { BadCell }
-import ./measures { Coordinate, Degrees, Millimeters, Rotation }
+import ./measures { Coordinate, Millimeters, Rotation, Unit }
 import ./placements { Side, Spot }
 import ./sheet { Row }
 
@@ -15,6 +15,11 @@ pub table Turn   | degrees: Rotation {
 // A board whose side is bottom is first turned over about its own y axis. Then it turns
 // counterclockwise about its own origin, and that origin goes to (x, y).
 pub data Board { name: Text, x: Coordinate, y: Coordinate, turn: Turn, side: Side = :top }
+
+pub type Extent = Coordinate where it > 0
+
+// The panel runs from (0, 0) to (width, height), edges included.
+pub data PanelSize { width: Extent, height: Extent }
 
 // A place on the panel. Its side is the panel's, which isn't a flipped board's own.
 pub data PanelSpot { x: Millimeters, y: Millimeters, rotation: Rotation, side: Side }
@@ -110,4 +115,25 @@ fn parse_board(row: Row) -> Board {
       else fail BadCell { reason: "a board's rotation has to be a multiple of 90" },
     side,
   }
+}
+
+const number_chars = ascii_set("+-.0123456789")
+
+// Reads a size such as 160x100mm.
+pub fn parse_size(text: Str) -> PanelSize {
+  (width, some(rest)) = text.cut('x') else fail not_a_size(text)
+  unit_at = rest.skip(0, number_chars)
+  if unit_at == 0 or unit_at == rest.size { fail not_a_size(text) }
+
+  unit = measures.parse_unit(rest[unit_at..])
+  PanelSize { width: parse_extent(width, unit), height: parse_extent(rest[..unit_at], unit) }
+}
+
+fn parse_extent(text: Str, unit: Unit) -> Extent {
+  Extent.of(measures.parse_coordinate(text, unit))
+    else fail BadCell { reason: "'{text}' isn't above zero, to the nearest nanometer" }
+}
+
+fn not_a_size(text: Str) -> BadCell {
+  BadCell { reason: "'{text}' isn't a width, a height and a unit, such as 160x100mm" }
 }

@@ -71,3 +71,39 @@ test "each board gets its side, and a panel is refused at the first that can't b
     expect boards.map(board => Board { ..board, side: :top }) == read(plain)
   }
 }
+
+test "a size may be in any unit that the files accept" {
+  text = each("101.6x50.8mm", "10.16x5.08CM", "101600x50800µm", "4000x2000thou", "+4.x+2.0inches")
+  expect parse_size(text) == PanelSize { width: 101.6, height: 50.8 }
+}
+
+test "a size is rounded like a coordinate, and then has to be above zero" {
+  expect parse_size(".0000005x1000000000000mm")
+    == PanelSize { width: 0.000001, height: 1_000_000_000_000 }
+
+  number = each("0", "-1", "0.0000004", "1000000000000.000001")
+  expect parse_size(each("{number}x100mm", "160x{number}mm")) fails BadCell { .. }
+}
+
+test "what isn't two numbers joined by x and then a unit is refused" {
+  text = each(
+    "",
+    "x",
+    "160mm",
+    "160x100",
+    "160xmm",
+    "x100mm",
+    "160x100m",
+    "160mmx100mm",
+    "160x100x2mm",
+    "160X100mm",
+    "160×100mm",
+    "160x100 mm",
+    "1e2x1mm",
+    "1x1e2mm",
+    "1x1,5mm",
+    "1x1.2.3mm",
+    "1x-mm",
+  )
+  expect parse_size(text) fails BadCell { .. }
+}
