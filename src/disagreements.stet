@@ -3,6 +3,7 @@ import ./evidence {
   covers_board, covers_quantities, covers_repeated_placements, covers_shared_spots, covers_variant,
   is_placed, is_true_of_board, is_true_of_variant, names, reports,
 }
+import ./panel { Panel }
 import ./parts { Assignment, PartsLine }
 import ./placements { Placement }
 import ./positions { Position }
@@ -20,6 +21,7 @@ pub type Problem =
   | placed_twice
   | shared_spot
   | omitted_in_placements
+  | off_panel
   | spot_filled
   | blocked
 
@@ -37,9 +39,9 @@ spec fn Disagreement.is_kind(self, problem: Problem, file: File) -> Bool {
 }
 
 // Returns the disagreements of the parts list and then of the placement file, by line.
-pub fn find(lines: [PartsLine], placements: [Placement]) -> List<Disagreement> {
-  claim covers_board(result, lines, placements)
-  claim every each in result { is_true_of_board(each, lines, placements) }
+pub fn find(lines: [PartsLine], placements: [Placement], panel: Panel) -> List<Disagreement> {
+  claim covers_board(result, lines, placements, panel)
+  claim every each in result { is_true_of_board(each, lines, placements, panel) }
 
   listed = parts.assignments(lines)
   miscounted = wrong_quantities(lines)
@@ -49,18 +51,20 @@ pub fn find(lines: [PartsLine], placements: [Placement]) -> List<Disagreement> {
   doubled = repeated_placements(placements)
   crowded = shared_spots(placements)
   omitted = omitted_placements(listed, placements)
-  prove every each in relisted { is_true_of_board(each, lines, placements) }
-  prove every each in missing { is_true_of_board(each, lines, placements) }
-  prove every each in extra { is_true_of_board(each, lines, placements) }
-  prove every each in omitted { is_true_of_board(each, lines, placements) }
+  outside = off_panel(placements, panel)
+  prove every each in relisted { is_true_of_board(each, lines, placements, panel) }
+  prove every each in missing { is_true_of_board(each, lines, placements, panel) }
+  prove every each in extra { is_true_of_board(each, lines, placements, panel) }
+  prove every each in omitted { is_true_of_board(each, lines, placements, panel) }
   proof evidence.kinds_cover_board(
-    miscounted, relisted, missing, extra, doubled, crowded, omitted, lines, placements,
+    miscounted, relisted, missing, extra, doubled, crowded, omitted, outside, lines, placements,
+    panel,
   )
 
-  var found = miscounted + relisted + missing + extra + doubled + crowded + omitted
+  var found = miscounted + relisted + missing + extra + doubled + crowded + omitted + outside
   spec unsorted = found
   found.sort_by(each => (Int(each.file), each.line))
-  proof evidence.more_rows_cover(unsorted, found, lines, placements)
+  proof evidence.more_rows_cover(unsorted, found, lines, placements, panel)
   found
 }
 
@@ -305,7 +309,7 @@ fn unlisted(listed: [Assignment], placements: [Placement]) -> List<Disagreement>
 fn repeated_placements(placements: [Placement]) -> List<Disagreement> {
   claim covers_repeated_placements(result, placements)
   claim every each in result {
-    every lines: List<PartsLine> { is_true_of_board(each, lines, placements) }
+    every lines: List<PartsLine>, panel: Panel { is_true_of_board(each, lines, placements, panel) }
   }
 
   repeats(placements, each => each.position).map(((first, later)) => {
@@ -320,7 +324,7 @@ fn repeated_placements(placements: [Placement]) -> List<Disagreement> {
 fn shared_spots(placements: [Placement]) -> List<Disagreement> {
   claim covers_shared_spots(result, placements)
   claim every each in result {
-    every lines: List<PartsLine> { is_true_of_board(each, lines, placements) }
+    every lines: List<PartsLine>, panel: Panel { is_true_of_board(each, lines, placements, panel) }
   }
 
   repeats(placements, each => each.spot.location())
@@ -359,6 +363,18 @@ fn omitted_placements(listed: [Assignment], placements: [Placement]) -> List<Dis
   marked
     .filter(each => fitted.has(each.position))
     .map(each => about_placement(:omitted_in_placements, each, "the parts list gives it a part"))
+}
+
+fn off_panel(placements: [Placement], panel: Panel) -> List<Disagreement> {
+  claim evidence.covers_off_panel(result, placements, panel)
+  claim every each in result {
+    every lines: List<PartsLine> { is_true_of_board(each, lines, placements, panel) }
+  }
+
+  placements.filter_map(each => {
+    board = try panel.first_board_outside(each.spot)
+    about_placement(:off_panel, each, "it lands outside the panel on board {board.name}")
+  })
 }
 
 // Returns each item whose key has come up before, after the first item that had that key.

@@ -4,7 +4,7 @@ import ./variants
 fn found_in(parts_rows: Str, placement_rows: Str) -> List<Text> {
   lines = parts.read("part,quantity,positions\n{parts_rows}")
   placed = placements.read("position,x,y,units,rotation,side\n{placement_rows}")
-  find(lines, placed).map(described)
+  find(lines, placed, Panel { boards: [panel.single_board()], size: none }).map(described)
 }
 
 fn described(it: Disagreement) -> Text {

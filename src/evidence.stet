@@ -3,6 +3,7 @@ part proofs/evidence
 
 import ./disagreements { Disagreement, Problem }
 import ./inspection { is_only_at }
+import ./panel { Panel }
 import ./parts { Contents, PartsLine }
 import ./placements { Placement }
 import ./positions { Position }
@@ -28,11 +29,12 @@ pub spec fn is_true_of_board(
   it: Disagreement,
   lines: [PartsLine],
   placements: [Placement],
+  panel: Panel,
 ) -> Bool {
   opaque
   it.variant is none and match it.file {
     :parts => is_true_of_parts(it, lines, placements)
-    :placements => is_true_of_placements(it, lines, placements)
+    :placements => is_true_of_placements(it, lines, placements, panel)
     :variants => false
   }
 }
@@ -64,6 +66,7 @@ pub spec fn is_true_of_placements(
   it: Disagreement,
   lines: [PartsLine],
   placements: [Placement],
+  panel: Panel,
 ) -> Bool {
   any at, each in placements {
     each.line == it.line and it.position == each.position and match it.problem {
@@ -74,6 +77,7 @@ pub spec fn is_true_of_placements(
       }
       :shared_spot => any other in placements { share_a_spot(each, other) }
       :omitted_in_placements => omits_a_part(each, lines)
+      :off_panel => panel.is_ever_outside(each.spot)
       else => false
     }
   }
@@ -175,6 +179,7 @@ pub spec fn covers_board(
   found: [Disagreement],
   lines: [PartsLine],
   placements: [Placement],
+  panel: Panel,
 ) -> Bool {
   covers_quantities(found, lines)
     and covers_unplaced(found, lines, placements)
@@ -183,6 +188,7 @@ pub spec fn covers_board(
     and covers_repeated_placements(found, placements)
     and covers_shared_spots(found, placements)
     and covers_omitted_placements(found, lines, placements)
+    and covers_off_panel(found, placements, panel)
 }
 
 pub spec fn covers_quantities(found: [Disagreement], lines: [PartsLine]) -> Bool {
@@ -272,6 +278,15 @@ pub spec fn covers_omitted_placements(
   every each in placements {
     if omits_a_part(each, lines) {
       reports(found, none, :omitted_in_placements, each.position, each.line)
+    }
+  }
+}
+
+pub spec fn covers_off_panel(found: [Disagreement], placements: [Placement], panel: Panel) -> Bool {
+  opaque
+  every each in placements {
+    if panel.is_ever_outside(each.spot) {
+      reports(found, none, :off_panel, each.position, each.line)
     }
   }
 }

@@ -4,7 +4,7 @@ import io
 import system
 import ./folder
 import ./output
-import ./panel
+import ./panel { Panel, PanelSize }
 import ./parts { PartsLine }
 import ./placements { Placement }
 import ./positions { Position }
@@ -19,11 +19,12 @@ data Options {
   placements: cli.File,  // CSV of position, x, y, units, rotation, optionally side, dnp or fitted
   variants: cli.File?,   // CSV of variant, positions, part, optionally dnp or fitted
   panel: cli.File?,      // CSV of board, x, y, units, rotation, optionally side
+  size: Text?,           // the panel's width and height, such as 160x100mm
   out: cli.File,         // the folder for the results
 }
 
 Options is cli.Cli {
-  parts as "PARTS", placements as "PLACEMENTS", out as "-o --out FOLDER"
+  parts as "PARTS", placements as "PLACEMENTS", size as "--size SIZE", out as "-o --out FOLDER"
 }
 
 fn Options.inputs(self) -> List<Path> {
@@ -53,10 +54,16 @@ fn read_input<T: Owned>(file: cli.File, parse: fn(Str) -> T fails BadLine) -> T 
   }
 }
 
+fn Options.panel_size(self) -> PanelSize? {
+  panel.parse_size(try @size) catch e {
+    fail Failure { exit: :bad_input, message: "--size: {e.reason}" }
+  }
+}
+
 fn run(options: Options) -> Exit {
   // The results come from what the readers returned, and the exit code is for the results that
   // were saved.
-  claim before reconcile(lines, placed, wanted) {
+  claim before reconcile(lines, placed, wanted, _) {
     (any parts.read(_) returned read { identical(read, lines) })
       and (any placements.read(_) returned read { read == placed })
       and if options.variants is none {
@@ -66,13 +73,21 @@ fn run(options: Options) -> Exit {
       }
   }
 
-  claim before folder.save(_, saved, boards, _) {
-    (any reconcile(_, _, _) returned results { results == saved })
+  claim before reconcile(_, _, _, layout) {
+    (if options.size is some(given) {
+      any panel.parse_size(text) returned read { text == given and layout.size == read }
+    } else {
+      layout.size is none
+    })
       and if options.panel is none {
-        boards == [panel.single_board()]
+        layout.boards == [panel.single_board()]
       } else {
-        any panel.read(_) returned read { read == boards }
+        any panel.read(_) returned read { read == layout.boards }
       }
+  }
+
+  claim before folder.save(_, saved, boards, _) {
+    any reconcile(_, _, _, layout) returned results { results == saved and layout.boards == boards }
   }
 
   // Files are changed only by the save, which is told of each file that was read.
@@ -82,8 +97,8 @@ fn run(options: Options) -> Exit {
   }
 
   claim if succeeds {
-    folder.save returned _ and any reconcile(lines, placed, wanted) returned results {
-      result.code == code_for(lines, placed, wanted)
+    folder.save returned _ and any reconcile(lines, placed, wanted, layout) returned results {
+      result.code == code_for(lines, placed, wanted, layout)
         and (result.code == 3) == any each in results.disagreements { each.problem is :blocked }
     }
   }
@@ -92,6 +107,7 @@ fn run(options: Options) -> Exit {
   claim reconcile.reconcile.calls.size <= 1
   claim if fails failure { failure.exit.code is 2 | 4 }
 
+  size = options.panel_size()
   lines = read_input(options.parts, parts.read)
   placed = read_input(options.placements, placements.read)
   wanted = if options.variants is some(file) {
@@ -106,7 +122,7 @@ fn run(options: Options) -> Exit {
     [panel.single_board()]
   }
 
-  results = reconcile(lines, placed, wanted)
+  results = reconcile(lines, placed, wanted, Panel { boards, size })
 
   folder.save(options.out.path(), results, boards, options.inputs()) catch e {
     fail match e {
@@ -135,12 +151,12 @@ fn print_summary(lines: [Text]) {
 }
 
 // The exit code that README.md promises for these files.
-spec fn code_for(lines: [PartsLine], placed: [Placement], wanted: [Variant]) -> Int {
+spec fn code_for(lines: [PartsLine], placed: [Placement], wanted: [Variant], layout: Panel) -> Int {
   is_any_blocked = any variant in wanted {
     any position: Position { variant.has_clash(lines, position) }
   }
 
-  if is_any_blocked { 3 } else if files_agree(lines, placed, wanted) { 0 } else { 1 }
+  if is_any_blocked { 3 } else if files_agree(lines, placed, wanted, layout) { 0 } else { 1 }
 }
 
 fn exit_for(results: Results) -> Exit {

@@ -414,3 +414,51 @@ test "boards with the same origin and rotation are refused only if their sides m
     expect read_file("out/disagreements.csv") is none
   })
 }
+
+test "each placement line that lands off the panel is reported, and changes no list"
+    with scenarios {
+  with_board(() => {
+    write_file("parts.csv", "part,quantity,positions\n10k,4,R1-R4\n")
+    write_file(
+      "placements.csv",
+      """
+        position,x,y,units,rotation,side
+        R1,0,0,mm,0,top
+        R2,1000,1000,mil,0,top
+        R3,25.400001,5,mm,0,top
+        R4,5,-1,mm,0,bottom
+        FID1,5,30,mm,0,top
+        """,
+    )
+    write_file("panel.csv", panel_heading + "A,0,0,mm,0,top\nB,1,0,in,0,top\n")
+    expect run_command("{command} --panel panel.csv")
+      == CommandResult { exit_code: 1, stdout: "base: 8 checks on 2 boards\n1 disagreement\n" }
+    list = read_file("out/base.inspection.csv")
+
+    expect run_command("{command} --panel panel.csv --size 50.8x25.4mm")
+      == CommandResult { exit_code: 1, stdout: "base: 8 checks on 2 boards\n4 disagreements\n" }
+    expect read_file("out/base.inspection.csv") == list
+    expect read_file("out/disagreements.csv")
+      == report_heading
+        + ",off_panel,R3,placements,4,it lands outside the panel on board B\n"
+        + ",off_panel,R4,placements,5,it lands outside the panel on board A\n"
+        + ",not_in_parts,FID1,placements,6,no parts line names it\n"
+        + ",off_panel,FID1,placements,6,it lands outside the panel on board A\n"
+  })
+}
+
+test "a bad size is refused, and changes no file" with scenarios {
+  (size, reason) = each(
+    ("160x0.0000004mm", "'0.0000004' isn't above zero, to the nearest nanometer"),
+    ("-160x100mm", "'-160' isn't above zero, to the nearest nanometer"),
+    ("160x100", "'160x100' isn't a width, a height and a unit, such as 160x100mm"),
+    ("160x100px", "'px' isn't one of the units mm, cm, um, mil and in"),
+  )
+  with_board(() => {
+    write_two_sided_board()
+    write_file("out/base.inspection.csv", "earlier")
+    expect run_command("{command} --size {size}") == refused("--size: {reason}")
+    expect read_file("out/base.inspection.csv") == "earlier"
+    expect read_file("out/disagreements.csv") is none
+  })
+}

@@ -71,11 +71,23 @@ data Pose { x: Length, y: Length, angle: Angle, face: Face }
 data Placed { name: Name, pose: Pose, scale: Scale, is_marked: Bool }
 data Board { x: Length, y: Length, quarters: Quarters, face: Face, scale: Scale }
 
+// These are sums of lengths, or a tick less, so that spots often land on an edge or just past it.
+table Span   | ticks: Int {
+  under_inch | 9_999
+  inch       | 10_000
+  two_inches | 20_000
+  far        | 30_007
+  widest     | 60_014
+}
+
+data Outline { width: Span, height: Span, scale: Scale }
+
 data World {
   listed: List<Listed>,
   placed: List<Placed>,
   changes: List<Changed>,
   boards: List<Board>,
+  outline: Outline?,
   mark_heading: MarkHeading,
   side_heading: SideHeading,
 }
@@ -304,6 +316,11 @@ fn World.parts_rows(self) -> List<Text> {
   rows
 }
 
+fn World.is_outside(self, it: Landing) -> Bool {
+  outline = @outline else return false
+  min(it.x, it.y) < 0 or it.x > outline.width.ticks or it.y > outline.height.ticks
+}
+
 fn World.placement_rows(self) -> List<Text> {
   var rows = List<Text>()
   for at, it in @placed {
@@ -314,6 +331,10 @@ fn World.placement_rows(self) -> List<Text> {
 
     if it.is_marked and @listed_claims(it.name).any(listed => listed.part is not :omitted) {
       rows.push(",omitted_in_placements,{source},the parts list gives it a part")
+    }
+
+    if @boards.find_where(board => @is_outside(board.landing(it.pose))) is some(first) {
+      rows.push(",off_panel,{source},it lands outside the panel on board {first}")
     }
 
     if @placed[..at].find_where(other => other.name == it.name) is some(first) {
@@ -362,9 +383,14 @@ fn World.variant_rows(self, is_first: Bool) -> List<Text> {
   rows
 }
 
+fn World.options(self) -> Text {
+  Outline { width, height, scale } = @outline else return ""
+  " --size {scale.point(width.ticks, height.ticks).replace(",", "x")}{scale.units}"
+}
+
 fn World.compare_with_command(self) {
   @write_files()
-  result = run_command("parts placements --variants variants --panel panel --out out")
+  result = run_command("parts placements --variants variants --panel panel --out out{@options()}")
 
   var rows = @parts_rows() + @placement_rows(), summary = "", is_blocked = false
   for (variant, is_first) in [("v1", true), ("v2", false)] {
@@ -424,6 +450,7 @@ test "the command agrees with a model of the spec" (
   placed: (Placed, List<Placed>),
   changes: (Changed?, Changed?, Changed?),
   boards: (Board, List<Board>),
+  outline: Outline?,
   mark_heading: MarkHeading,
   side_heading: SideHeading,
 ) with scenarios {
@@ -432,6 +459,7 @@ test "the command agrees with a model of the spec" (
     placed: [placed.0] + placed.1.first_items(9),
     changes: [changes.0, changes.1, changes.2].filter_map(it => it),
     boards: apart([boards.0] + boards.1.first_items(3)),
+    outline,
     mark_heading,
     side_heading,
   }
@@ -447,6 +475,7 @@ test "the command agrees with the model on files that are right, or nearly" (
   slip: Slip,
   change: Changed,
   boards: (Board, Board),
+  outline: Outline?,
   mark_heading: MarkHeading,
   side_heading: SideHeading,
 ) with scenarios {
@@ -455,6 +484,7 @@ test "the command agrees with the model on files that are right, or nearly" (
     placed: [],
     changes: [change],
     boards: apart([boards.0, boards.1]),
+    outline,
     mark_heading,
     side_heading,
   }
@@ -501,12 +531,14 @@ test "the command agrees with the model where footprints share spots" (
   again: NameIndex,
   changes: (Changed?, Changed?),
   boards: (Board, Board),
+  outline: Outline?,
 ) with scenarios {
   var world = World {
     listed: [],
     placed: [],
     changes: [changes.0, changes.1].filter_map(it => it),
     boards: apart([boards.0, boards.1]),
+    outline,
     mark_heading: :dnp,
     side_heading: :side,
   }

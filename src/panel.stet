@@ -21,6 +21,9 @@ pub type Extent = Coordinate where it > 0
 // The panel runs from (0, 0) to (width, height), edges included.
 pub data PanelSize { width: Extent, height: Extent }
 
+// `size` is none if the user didn't give one.
+pub data Panel { boards: List<Board>, size: PanelSize? }
+
 // A place on the panel. Its side is the panel's, which isn't a flipped board's own.
 pub data PanelSpot { x: Millimeters, y: Millimeters, rotation: Rotation, side: Side }
 
@@ -71,6 +74,34 @@ spec fn cosine(turn: Turn) -> Int {
 // Two checks never land on one place, unless they were at one place on the board.
 pub proof fn spots_stay_apart(board: Board, a: Spot, b: Spot) {
   claim if board.place(a) == board.place(b) { a == b }
+}
+
+// Returns the first board on which the spot lands outside the panel.
+pub fn Panel.first_board_outside(self, spot: Spot) -> read Board? {
+  claim (result is not none) == @is_ever_outside(spot)
+  claim if result is some(first) {
+    any at, board in @boards {
+      board == first
+        and @is_outside(board, spot)
+        and every earlier in 0..at { not @is_outside(@boards[earlier], spot) }
+    }
+  }
+
+  size = try @size
+  @boards.first_where(board => not size.has(board.place(spot)))
+}
+
+fn PanelSize.has(self, spot: PanelSpot) -> Bool { 0 <= spot.x <= @width and 0 <= spot.y <= @height }
+
+pub spec fn Panel.is_outside(self, board: Board, spot: Spot) -> Bool {
+  place = board.place(spot)
+  @size is some(size)
+    and (place.x < 0 or place.y < 0 or place.x > size.width or place.y > size.height)
+}
+
+pub spec fn Panel.is_ever_outside(self, spot: Spot) -> Bool {
+  opaque
+  any board in @boards { @is_outside(board, spot) }
 }
 
 pub fn read(text: Str) -> List<Board> {

@@ -7,6 +7,7 @@ import ./evidence {
   is_true_of_board, is_true_of_variant, names,
 }
 import ./inspection { Check }
+import ./panel { Panel }
 import ./parts { Assignment, Contents, PartsLine }
 import ./placements { Placement }
 import ./positions { Position }
@@ -17,7 +18,12 @@ pub data Outcome { variant: Text, checks: List<Check>? }
 
 pub data Results { outcomes: List<Outcome>, disagreements: List<Disagreement> }
 
-pub fn reconcile(lines: [PartsLine], placements: [Placement], variants: [Variant]) -> Results {
+pub fn reconcile(
+  lines: [PartsLine],
+  placements: [Placement],
+  variants: [Variant],
+  panel: Panel,
+) -> Results {
   // The report and the output files know a variant by its name.
   proved require variants.all_distinct(variant => variant.name)
 
@@ -31,14 +37,14 @@ pub fn reconcile(lines: [PartsLine], placements: [Placement], variants: [Variant
   claim every outcome in result.outcomes { agree_at_each_spot(outcome.checks) }
 
   // Every disagreement is reported, and nothing false is.
-  claim covers_board(result.disagreements, lines, placements)
+  claim covers_board(result.disagreements, lines, placements, panel)
   claim every variant in variants {
     covers_variant(result.disagreements, variant, lines, placements)
       and covers_filled_spots(result.disagreements, variant, lines, placements)
   }
 
   claim every each in result.disagreements {
-    is_true_of_board(each, lines, placements)
+    is_true_of_board(each, lines, placements, panel)
       or any variant in variants { is_true_of_variant(each, variant, lines, placements) }
   }
 
@@ -51,9 +57,9 @@ pub fn reconcile(lines: [PartsLine], placements: [Placement], variants: [Variant
     (outcome.checks is none) == has_blocked_row(result.disagreements, outcome.variant)
   }
 
-  claim result.disagreements.is_empty() == files_agree(lines, placements, variants)
+  claim result.disagreements.is_empty() == files_agree(lines, placements, variants, panel)
 
-  of_board = disagreements.find(lines, placements)
+  of_board = disagreements.find(lines, placements, panel)
   listed = parts.assignments(lines)
   var outcomes = List<Outcome>(), of_variants = List<Disagreement>()
   for at, variant in variants {
@@ -74,7 +80,7 @@ pub fn reconcile(lines: [PartsLine], placements: [Placement], variants: [Variant
   }
 
   spec all = of_board + of_variants
-  proof evidence.more_rows_cover(of_board, all, lines, placements)
+  proof evidence.more_rows_cover(of_board, all, lines, placements, panel)
   prove every variant in variants {
     covers_variant(all, variant, lines, placements)
       and covers_filled_spots(all, variant, lines, placements)
@@ -85,16 +91,16 @@ pub fn reconcile(lines: [PartsLine], placements: [Placement], variants: [Variant
   prove every at, outcome in outcomes {
     loses_no_position(outcome.checks, all, variants[at], lines, placements)
   } by {
-    nothing_goes_missing(outcome.checks, all, variants[at], lines, placements)
+    nothing_goes_missing(outcome.checks, all, variants[at], lines, placements, panel)
   }
 
   prove every at, outcome in outcomes {
     (outcome.checks is none) == has_blocked_row(all, outcome.variant)
   } by {
-    blocked_row_means_clash(all, at, variants, lines, placements)
+    blocked_row_means_clash(all, at, variants, lines, placements, panel)
   }
 
-  proof only_agreement_is_silent(all, variants, lines, placements)
+  proof only_agreement_is_silent(all, variants, lines, placements, panel)
 
   Results { outcomes, disagreements: of_board + of_variants }
 }
@@ -187,7 +193,12 @@ pub spec fn has_blocked_row(report: [Disagreement], variant: Text) -> Bool {
 }
 
 // What a user expects of files that raise no disagreement, said without the kinds of row.
-pub spec fn files_agree(lines: [PartsLine], placements: [Placement], variants: [Variant]) -> Bool {
+pub spec fn files_agree(
+  lines: [PartsLine],
+  placements: [Placement],
+  variants: [Variant],
+  panel: Panel,
+) -> Bool {
   opaque
   are_parts_sound = every at, line in lines {
     line.quantity == line.positions.size and every position in line.positions {
@@ -199,6 +210,7 @@ pub spec fn files_agree(lines: [PartsLine], placements: [Placement], variants: [
   are_placements_sound = every at, each in placements {
     is_listed(lines, each.position)
       and not evidence.omits_a_part(each, lines)
+      and not panel.is_ever_outside(each.spot)
       and every earlier in 0..at {
         placements[earlier].position != each.position
           and not evidence.share_a_spot(placements[earlier], each)

@@ -7,6 +7,7 @@ pub proof fn more_rows_cover(
   report: [Disagreement],
   lines: [PartsLine],
   placements: [Placement],
+  panel: Panel,
 ) {
   require every it in rows { report.has(it) }
 
@@ -22,6 +23,8 @@ pub proof fn more_rows_cover(
   claim if covers_omitted_placements(rows, lines, placements) {
     covers_omitted_placements(report, lines, placements)
   }
+
+  claim if covers_off_panel(rows, placements, panel) { covers_off_panel(report, placements, panel) }
 }
 
 // Rows that each cover one kind of disagreement cover the board once they're joined.
@@ -33,18 +36,22 @@ pub proof fn kinds_cover_board(
   doubled: [Disagreement],
   crowded: [Disagreement],
   omitted: [Disagreement],
+  outside: [Disagreement],
   lines: [PartsLine],
   placements: [Placement],
+  panel: Panel,
 ) {
   require covers_quantities(miscounted, lines), covers_repeated_parts(relisted, lines)
   require covers_unplaced(missing, lines, placements), covers_unlisted(extra, lines, placements)
   require covers_repeated_placements(doubled, placements), covers_shared_spots(crowded, placements)
   require covers_omitted_placements(omitted, lines, placements)
+  require covers_off_panel(outside, placements, panel)
 
   claim covers_board(
-    miscounted + relisted + missing + extra + doubled + crowded + omitted,
+    miscounted + relisted + missing + extra + doubled + crowded + omitted + outside,
     lines,
     placements,
+    panel,
   )
 }
 

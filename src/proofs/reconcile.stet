@@ -7,9 +7,10 @@ proof fn nothing_goes_missing(
   variant: Variant,
   lines: [PartsLine],
   placements: [Placement],
+  panel: Panel,
 ) {
   require are_checks_of(checks, variant, lines, placements)
-  require covers_board(report, lines, placements),
+  require covers_board(report, lines, placements, panel),
     covers_variant(report, variant, lines, placements)
   require covers_filled_spots(report, variant, lines, placements)
 
@@ -28,11 +29,12 @@ proof fn blocked_row_means_clash(
   variants: [Variant],
   lines: [PartsLine],
   placements: [Placement],
+  panel: Panel,
 ) {
   require 0 <= at < variants.size, variants.all_distinct(variant => variant.name)
   require covers_variant(report, variants[at], lines, placements)
   require every each in report {
-    is_true_of_board(each, lines, placements)
+    is_true_of_board(each, lines, placements, panel)
       or any variant in variants { is_true_of_variant(each, variant, lines, placements) }
   }
 
@@ -45,15 +47,16 @@ proof fn only_agreement_is_silent(
   variants: [Variant],
   lines: [PartsLine],
   placements: [Placement],
+  panel: Panel,
 ) {
-  require covers_board(report, lines, placements)
+  require covers_board(report, lines, placements, panel)
   require every variant in variants { covers_variant(report, variant, lines, placements) }
   require every each in report {
-    is_true_of_board(each, lines, placements)
+    is_true_of_board(each, lines, placements, panel)
       or any variant in variants { is_true_of_variant(each, variant, lines, placements) }
   }
 
-  claim report.is_empty() == files_agree(lines, placements, variants)
+  claim report.is_empty() == files_agree(lines, placements, variants, panel)
 }
 
 // These are a variant's checks before any empty one gives way to a part.
