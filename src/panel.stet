@@ -91,7 +91,9 @@ pub fn Panel.first_board_outside(self, spot: Spot) -> read Board? {
   @boards.first_where(board => not size.has(board.place(spot)))
 }
 
-fn PanelSize.has(self, spot: PanelSpot) -> Bool { 0 <= spot.x <= @width and 0 <= spot.y <= @height }
+pub fn PanelSize.has(self, spot: PanelSpot) -> Bool {
+  0 <= spot.x <= @width and 0 <= spot.y <= @height
+}
 
 pub spec fn Panel.is_outside(self, board: Board, spot: Spot) -> Bool {
   place = board.place(spot)
