@@ -4,6 +4,7 @@ import ./inspection { Check }
 import ./output
 import ./panel { Board }
 import ./reconcile { Results }
+import ./views { View }
 
 const report_name = "disagreements.csv"
 const list_ending = ".inspection.csv"
@@ -12,7 +13,7 @@ pub data WouldReplaceInput { name: Text }
 
 // Every old list goes first, and the report comes before the new ones. So wherever this stops, each
 // list in the folder belongs to the report beside it.
-pub fn save(folder: Path, results: Results, boards: [Board], inputs: [Path]) {
+pub fn save(folder: Path, results: Results, boards: [Board], views: [View], inputs: [Path]) {
   // No input is ever removed or replaced.
   claim before io.remove(path, _) { is_no_input(path, inputs) }
   claim before io.save(path, _, _) { is_no_input(path, inputs) }
@@ -41,11 +42,11 @@ pub fn save(folder: Path, results: Results, boards: [Board], inputs: [Path]) {
 
   claim before io.remove(_, _) { not io.sync called }
 
-  // Then each variant that has checks gets them in its own file, and no other does.
+  // Then each variant that has checks gets them in its own file for each view, and no other does.
   claim never uses io.save_with except [save_list]
-  claim before save_list(path, checks, panel) {
-    io.save returned _ and panel == boards and any outcome in results.outcomes {
-      path == path_in(folder, list_name(outcome.variant))
+  claim before save_list(path, checks, panel, view) {
+    io.save returned _ and panel == boards and views.has(view) and any outcome in results.outcomes {
+      path == path_in(folder, list_name(outcome.variant, view))
         and outcome.checks is some(own)
         and own == checks
     }
@@ -53,7 +54,9 @@ pub fn save(folder: Path, results: Results, boards: [Board], inputs: [Path]) {
 
   claim if succeeds {
     io.save returned _ and every outcome in results.outcomes {
-      outcome.checks is none or save_list(path_in(folder, list_name(outcome.variant))) returned _
+      outcome.checks is none or every view in views {
+        save_list(path_in(folder, list_name(outcome.variant, view)), _, _, view) returned _
+      }
     }
   }
 
@@ -62,7 +65,9 @@ pub fn save(folder: Path, results: Results, boards: [Board], inputs: [Path]) {
   old_lists = io.list_names(folder).filter(name => name.ends_with(list_ending))
 
   // The new names count too, since a disk that ignores case may list them under other spellings.
-  new_lists = results.outcomes.map(outcome => list_name(outcome.variant))
+  new_lists =
+    results.outcomes.flat_map(outcome => { views.map(view => list_name(outcome.variant, view)) })
+
   refuse_inputs(folder, old_lists + new_lists + [report_name], inputs)
 
   for at, name in old_lists {
@@ -73,8 +78,11 @@ pub fn save(folder: Path, results: Results, boards: [Board], inputs: [Path]) {
 
   io.sync(folder)
   io.save(path_in(folder, report_name), output.report(results.disagreements))
-  for at, outcome in results.outcomes {
-    if outcome.checks is some(checks) { save_list(path_in(folder, new_lists[at]), checks, boards) }
+  for outcome in results.outcomes {
+    checks = outcome.checks else continue
+    for view in views {
+      save_list(path_in(folder, list_name(outcome.variant, view)), checks, boards, view)
+    }
   }
 }
 
@@ -93,15 +101,21 @@ fn refuse_inputs(folder: Path, names: [Text], inputs: [Path]) {
   }
 }
 
-fn save_list(path: Path, checks: [Check], boards: [Board]) {
+fn save_list(path: Path, checks: [Check], boards: [Board], view: View) {
   claim before io.save_with(saved, _, _) { saved == path }
-  claim before output.write_list(written, panel, _) { written == checks and panel == boards }
+  claim before output.write_list(written, panel, seen, _) {
+    written == checks and panel == boards and seen == view
+  }
+
   claim if succeeds { io.save_with returned _ and output.write_list returned _ }
 
-  io.save_with(path, add => output.write_list(checks, boards, add))
+  io.save_with(path, add => output.write_list(checks, boards, view, add))
 }
 
-fn list_name(variant: Str) -> Text { variant + list_ending }
+fn list_name(variant: Str, view: View) -> Text {
+  side = view.side() else return variant + list_ending
+  "{variant}.{side.name}{list_ending}"
+}
 
 fn path_in(folder: Path, name: Str) -> Path { "{folder}/{name}" }
 

@@ -11,6 +11,7 @@ import ./positions { Position }
 import ./reconcile { Results, files_agree, reconcile }
 import ./sheet { BadLine }
 import ./variants { Variant }
+import ./views { Flip, View }
 
 // Reconciles a circuit board's parts list with its placements. Writes an inspection list for each
 // variant, and every disagreement between the files.
@@ -20,11 +21,16 @@ data Options {
   variants: cli.File?,   // CSV of variant, positions, part, optionally dnp or fitted
   panel: cli.File?,      // CSV of board, x, y, units, rotation, optionally side
   size: Text?,           // the panel's width and height, such as 160x100mm
+  flip: Text?,           // left-right or front-back, for a list of each side; needs --size
   out: cli.File,         // the folder for the results
 }
 
 Options is cli.Cli {
-  parts as "PARTS", placements as "PLACEMENTS", size as "--size SIZE", out as "-o --out FOLDER"
+  parts as "PARTS",
+  placements as "PLACEMENTS",
+  size as "--size SIZE",
+  flip as "--flip WAY",
+  out as "-o --out FOLDER"
 }
 
 fn Options.inputs(self) -> List<Path> {
@@ -60,6 +66,14 @@ fn Options.panel_size(self) -> PanelSize? {
   }
 }
 
+fn Options.views(self, size: PanelSize?) -> List<View> {
+  given = @flip else return [:whole]
+  flip = Flip.all.first_where(each => each.spelling == given)
+    else fail Failure { exit: :bad_input, message: "--flip has to be left-right or front-back" }
+  known = size else fail Failure { exit: :bad_input, message: "--flip needs --size" }
+  [:top, :bottom(flip, known)]
+}
+
 fn run(options: Options) -> Exit {
   // The results come from what the readers returned, and the exit code is for the results that
   // were saved.
@@ -86,13 +100,23 @@ fn run(options: Options) -> Exit {
       }
   }
 
-  claim before folder.save(_, saved, boards, _) {
-    any reconcile(_, _, _, layout) returned results { results == saved and layout.boards == boards }
+  claim before folder.save(_, saved, boards, views, _) {
+    any reconcile(_, _, _, layout) returned results {
+      results == saved
+        and layout.boards == boards
+        and if options.flip is some(given) {
+          layout.size is some(size) and any flip in Flip.all {
+            flip.spelling == given and views == [View.top, View.bottom(flip, size)]
+          }
+        } else {
+          views == [View.whole]
+        }
+    }
   }
 
   // Files are changed only by the save, which is told of each file that was read.
   claim never uses files except [files.read, folder.save]
-  claim before folder.save(_, _, _, inputs) {
+  claim before folder.save(_, _, _, _, inputs) {
     every io.read_text(path, _) returned _ { inputs.has(path) }
   }
 
@@ -108,6 +132,7 @@ fn run(options: Options) -> Exit {
   claim if fails failure { failure.exit.code is 2 | 4 }
 
   size = options.panel_size()
+  views = options.views(size)
   lines = read_input(options.parts, parts.read)
   placed = read_input(options.placements, placements.read)
   wanted = if options.variants is some(file) {
@@ -124,7 +149,7 @@ fn run(options: Options) -> Exit {
 
   results = reconcile(lines, placed, wanted, Panel { boards, size })
 
-  folder.save(options.out.path(), results, boards, options.inputs()) catch e {
+  folder.save(options.out.path(), results, boards, views, options.inputs()) catch e {
     fail match e {
       folder.WouldReplaceInput(input) => Failure {
         exit: :bad_input,
@@ -137,7 +162,7 @@ fn run(options: Options) -> Exit {
     }
   }
 
-  print_summary(output.summary(results, boards))
+  print_summary(output.summary(results, boards, views))
   exit_for(results)
 }
 

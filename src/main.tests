@@ -462,3 +462,96 @@ test "a bad size is refused, and changes no file" with scenarios {
     expect read_file("out/disagreements.csv") is none
   })
 }
+
+test "a left-right flip gives a list for each side" with scenarios {
+  with_board(() => {
+    write_two_sided_board()
+    write_file("panel.csv", panel_heading + "A,0,0,mm,0,top\nB,160,0,mm,0,bottom\n")
+    expect run_command("{command} --panel panel.csv --size 160x100mm --flip left-right")
+      == CommandResult {
+        stdout: "base top: 2 checks on 2 boards\nbase bottom: 2 checks on 2 boards\n0 disagreements\n",
+      }
+
+    expect read_file("out/base.top.inspection.csv")
+      == list_heading + "A,R1,present,10k,10,5,0,top\nB,C1,present,1u,140,8,150,top\n"
+    expect read_file("out/base.bottom.inspection.csv")
+      == list_heading + "A,C1,present,1u,140,8,150,bottom\nB,R1,present,10k,10,5,0,bottom\n"
+  })
+}
+
+test "a front-back flip mirrors y" with scenarios {
+  with_board(() => {
+    write_file("parts.csv", "part,quantity,positions\n10k,1,R1\n1u,1,C1\nDNP,1,R2\n")
+    write_file(
+      "placements.csv",
+      placements_heading + "R1,10,5,mm,0,top\nC1,20,8,mm,30,bottom\nR2,20,5,mm,45,top\n",
+    )
+    write_file("panel.csv", panel_heading + "A,50,40,mm,90,bottom\n")
+    expect run_command("{command} --panel panel.csv --size 4x2in --flip front-back")
+      == CommandResult {
+        stdout: "base top: 1 check on 1 board\nbase bottom: 2 checks on 1 board\n0 disagreements\n",
+      }
+
+    expect read_file("out/base.top.inspection.csv")
+      == list_heading + "A,C1,present,1u,42,20,240,top\n"
+    expect read_file("out/base.bottom.inspection.csv")
+      == list_heading + "A,R1,present,10k,45,20.8,90,bottom\nA,R2,empty,,45,30.8,135,bottom\n"
+  })
+}
+
+test "a clash on one side blocks both lists" with scenarios {
+  with_board(() => {
+    write_file(
+      "parts.csv",
+      "part,quantity,positions\n10k,1,R1\nDNP,1,R2\n22k,1,R3\n1u,1,C1\n2u,1,C1\n",
+    )
+    write_file(
+      "placements.csv",
+      placements_heading
+        + "R1,10,5,mm,0,top\nR2,10,5,mm,90,top\nR3,15,5,mm,0,top\nC1,10,5,mm,0,bottom\n",
+    )
+    write_file("variants.csv", "variant,positions,part\nfull,,\nlite,C1,DNP\n")
+    write_file(
+      "panel.csv",
+      panel_heading + "A,50,0,mm,0,top\nB,50,0,mm,0,bottom\nC,50,40,mm,180,top\n",
+    )
+    options = "--variants variants.csv --panel panel.csv --size 10x4cm --flip left-right"
+    expect run_command("{command} {options}") == CommandResult {
+      exit_code: 3,
+      stdout: "full: blocked\nlite top: 5 checks on 3 boards\n"
+        + "lite bottom: 4 checks on 3 boards\n4 disagreements\n",
+    }
+
+    expect read_file("out/full.top.inspection.csv") is none
+    expect read_file("out/full.bottom.inspection.csv") is none
+  })
+}
+
+test "a side with no checks gets a list with only headings" with scenarios {
+  with_board(() => {
+    write_file("parts.csv", "part,quantity,positions\n10k,2,R1-R2\n")
+    write_file("placements.csv", placements_heading + "R1,10,5,mm,0,top\nR2,400,200,mm,0,top\n")
+    expect run_command("{command} --size 2000x1000mil --flip front-back") == CommandResult {
+      exit_code: 1,
+      stdout: "base top: 2 checks on 1 board\nbase bottom: 0 checks on 1 board\n1 disagreement\n",
+    }
+
+    expect read_file("out/base.bottom.inspection.csv") == list_heading
+    expect read_file("out/disagreements.csv")
+      == report_heading + ",off_panel,R2,placements,3,it lands outside the panel on board 1\n"
+  })
+}
+
+test "a bad flip, or one without a size, is refused, and changes no file" with scenarios {
+  with_board(() => {
+    write_two_sided_board()
+    write_file("out/base.top.inspection.csv", "earlier")
+    expect run_command("{command} --flip left-right") == refused("--flip needs --size")
+
+    flip = each("sideways", "left_right", "left", "")
+    expect run_command("{command} --size 160x100mm --flip={flip}")
+      == refused("--flip has to be left-right or front-back")
+    expect read_file("out/base.top.inspection.csv") == "earlier"
+    expect read_file("out/disagreements.csv") is none
+  })
+}

@@ -2,16 +2,17 @@
 import csv
 import ./disagreements { Disagreement }
 import ./inspection { Check }
-import ./panel { Board }
+import ./panel { Board, PanelSpot }
 import ./reconcile { Results }
+import ./views { View }
 
 // Passes a list to `add` one board at a time. A machine reads it, so each part is written exactly
 // as it was given.
-pub fn write_list<E>(checks: [Check], boards: [Board], add: fn([u8]) fails E) {
-  // After the headings, each board in turn gets a row for every check.
+pub fn write_list<E>(checks: [Check], boards: [Board], view: View, add: fn([u8]) fails E) {
+  // After the headings, each board in turn gets a row for every check that's in view.
   claim before pass_on(piece, _) {
     done = pass_on.calls.size
-    done == 0 or (done <= boards.size and piece == rows_for(checks, boards[done - 1]))
+    done == 0 or (done <= boards.size and piece == rows_for(checks, boards[done - 1], view))
   }
 
   claim if succeeds { pass_on.calls.size == 1 + boards.size }
@@ -24,9 +25,11 @@ pub fn write_list<E>(checks: [Check], boards: [Board], add: fn([u8]) fails E) {
     invariant out.pending_text() == "" and is_plain(out)
 
     for at, check in checks {
-      invariant out.pending_text() == rows_for(checks[..at], board) and is_plain(out)
+      invariant out.pending_text() == rows_for(checks[..at], board, view) and is_plain(out)
 
-      out.write_row(list_row(check, board))
+      if view.locate(board, check.spot) is some(spot) {
+        out.write_row(list_row(check, board, spot))
+      }
     }
 
     pass_on(out.take_text(), add)
@@ -40,12 +43,13 @@ spec fn is_plain(out: csv.Writer) -> Bool {
   not out.escapes_formulas() and out.separator_byte() == ',' and out.row_ending() is :lf
 }
 
-spec fn rows_for(checks: [Check], board: Board) -> [u8] {
-  checks.flat_map(check => row_for(check, board))
+spec fn rows_for(checks: [Check], board: Board, view: View) -> [u8] {
+  checks.flat_map(check => {
+    if view.locate(board, check.spot) is some(spot) { row_for(check, board, spot) } else { [] }
+  })
 }
 
-spec fn row_for(check: Check, board: Board) -> [u8] {
-  spot = board.place(check.spot)
+spec fn row_for(check: Check, board: Board, spot: PanelSpot) -> [u8] {
   (kind, part): (Text, Text) = if check.contents is :part(name) {
     ("present", name)
   } else {
@@ -65,15 +69,13 @@ spec fn row_for(check: Check, board: Board) -> [u8] {
   csv.format_row(cells, 8, ',') + "\n"
 }
 
-fn list_row(check: Check, board: Board) -> List<Text> {
-  claim result.size == 8 and csv.format_row(result, 8, ',') + "\n" == row_for(check, board)
+fn list_row(check: Check, board: Board, spot: PanelSpot) -> List<Text> {
+  claim result.size == 8 and csv.format_row(result, 8, ',') + "\n" == row_for(check, board, spot)
 
   (kind, part) = match check.contents {
     :part(name) => ("present", name[..])
     :empty => ("empty", "")
   }
-
-  spot = board.place(check.spot)
 
   [
     board.name,
@@ -135,13 +137,22 @@ spec fn is_row_of(cells: [Text], it: Disagreement) -> Bool {
     and detail == it.detail
 }
 
-// A line for each variant, and then the count of disagreements.
-pub fn summary(results: Results, boards: [Board]) -> List<Text> {
-  lines = results.outcomes.map(outcome => {
-    checks = outcome.checks else return "{outcome.variant}: blocked"
-    total = (checks.size * boards.size).with_noun("check", "checks")
-    "{outcome.variant}: {total} on {boards.size.with_noun("board", "boards")}"
-  })
+// A line for each list and each blocked variant, and then the count of disagreements.
+pub fn summary(results: Results, boards: [Board], views: [View]) -> List<Text> {
+  var lines = List<Text>()
+  for outcome in results.outcomes {
+    if outcome.checks is some(checks) {
+      lines.append(views.map(view => list_summary(outcome.variant, checks, boards, view)))
+    } else {
+      lines.push("{outcome.variant}: blocked")
+    }
+  }
 
   lines + [results.disagreements.size.with_noun("disagreement", "disagreements")]
+}
+
+fn list_summary(variant: Text, checks: [Check], boards: [Board], view: View) -> Text {
+  title = if view.side() is some(side) { "{variant} {side.name}" } else { variant }
+  total = boards.sum(board => checks.count(check => view.locate(board, check.spot) is not none))
+  "{title}: {total.with_noun("check", "checks")} on {boards.size.with_noun("board", "boards")}"
 }

@@ -4,7 +4,10 @@ import ./panel { Board, PanelSize, PanelSpot }
 import ./placements { Side, Spot }
 
 // How the line turns the panel over.
-pub type Flip = left_right | front_back
+pub table Flip | spelling: Str {
+  left_right   | "left-right"
+  front_back   | "front-back"
+}
 
 // `whole` has both sides, as seen from the top.
 pub type View = whole | top | bottom(Flip, PanelSize)
