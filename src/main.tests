@@ -12,6 +12,7 @@ const placements_file = """
   """
 
 const command = "parts.csv placements.csv --out out"
+const by_side = " --size 160x100mm --flip left-right"
 const list_heading = "board,position,check,part,x_mm,y_mm,rotation,side\n"
 const report_heading = "\u{feff}variant,problem,position,file,line,detail\n"
 
@@ -149,11 +150,31 @@ test "the list of a variant that's gone is removed, and other files are left" wi
   })
 }
 
+test "no earlier run's list survives, whether single or for a side" with scenarios {
+  with_board(() => {
+    expect run_command(command).exit_code == 0
+    expect run_command(command + by_side).exit_code == 1
+    expect lists_of("base") is [none, some(_), some(_)]
+    expect run_command(command).exit_code == 0
+    expect lists_of("base") is [some(_), none, none]
+  })
+}
+
+fn lists_of(variant: Str) -> List<Text?> {
+  ["", ".top", ".bottom"].map(side => read_file("out/{variant}{side}.inspection.csv"))
+}
+
 test "an input is never replaced or removed" with scenarios {
-  name = each("disagreements.csv", "base.inspection.csv", "other.inspection.csv")
+  name = each(
+    "disagreements.csv",
+    "base.inspection.csv",
+    "base.top.inspection.csv",
+    "other.inspection.csv",
+  )
   (arguments, contents) = each(
     ("{name} placements.csv", parts_file),
     ("parts.csv {name}", placements_file),
+    ("parts.csv {name}{by_side}", placements_file),
     ("parts.csv placements.csv --variants {name}", "variant,positions,part\na,,"),
     ("parts.csv placements.csv --panel {name}", "board,x,y,units,rotation\na,0,0,mm,0"),
   )
@@ -176,26 +197,26 @@ fn write_two_sets_of_variants() {
 
 test "two runs at once act as if one ran after the other" with scenarios {
   (one, other) = each((first_run, second_run), (second_run, first_run))
+  options = each("", by_side)
   with_board(() => {
     write_two_sets_of_variants()
-    check_concurrent(one, other)
+    check_concurrent(one, other + options)
   })
 }
 
-fn saved_lists() -> List<Text?> {
-  ["a", "b", "c"].map(variant => read_file("out/{variant}.inspection.csv"))
-}
+fn saved_lists() -> List<Text?> { ["a", "b", "c"].flat_map(lists_of) }
 
 test "whatever fails, each list is whole and belongs to the report beside it" with scenarios {
+  later_run = second_run + each("", by_side)
   with_board(() => {
     write_two_sets_of_variants()
-    expect run_command(second_run).exit_code == 3
+    expect run_command(later_run).exit_code == 3
     (new_report, new_lists) = (read_file("out/disagreements.csv"), saved_lists())
     expect run_command(first_run).exit_code == 0
     (old_report, old_lists) = (read_file("out/disagreements.csv"), saved_lists())
 
     var finished = false
-    simulate(() => { finished = run_command(second_run).exit_code == 3 })
+    simulate(() => { finished = run_command(later_run).exit_code == 3 })
     power_loss()
 
     report = read_file("out/disagreements.csv")

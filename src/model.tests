@@ -80,7 +80,12 @@ table Span   | ticks: Int {
   widest     | 60_014
 }
 
-data Outline { width: Span, height: Span, scale: Scale }
+table Turnover | text: Str {
+  sideways     | "left-right"
+  forward      | "front-back"
+}
+
+data Outline { width: Span, height: Span, scale: Scale, turnover: Turnover? }
 
 data World {
   listed: List<Listed>,
@@ -267,7 +272,18 @@ fn Landing.cells(self) -> Text {
   "{Scale.millimeters.point(@x, @y)},{decimal_text(@tenths.floor_mod(3600), 1)},{@face.name}"
 }
 
-fn World.expected_list(self, is_first: Bool) -> Text? {
+fn World.as_camera_sees(self, it: Landing) -> Landing {
+  if it.face is :top { return it }
+
+  Outline { width, height, turnover: some(turnover), .. } = @outline else return it
+  match turnover {
+    :sideways => Landing { ..it, x: width.ticks - it.x, tenths: 1800 - it.tenths }
+    :forward => Landing { ..it, y: height.ticks - it.y, tenths: -it.tenths }
+  }
+}
+
+// `face` is none for the single list.
+fn World.expected_list(self, is_first: Bool, face: Face?) -> Text? {
   if @is_blocked(is_first) { return none }
 
   var list = "board,position,check,part,x_mm,y_mm,rotation,side\n"
@@ -275,8 +291,10 @@ fn World.expected_list(self, is_first: Bool) -> Text? {
     for name in all_names() {
       (part, pose) = @check(is_first, name) else continue
       if @filler(is_first, name) is not none { continue }
+      landing = board.landing(pose)
+      if face is some(only) and only != landing.face { continue }
       check = if part is :omitted { "empty," } else { "present,{part.text}" }
-      list.add("{at},{name.text()},{check},{board.landing(pose).cells()}\n")
+      list.add("{at},{name.text()},{check},{@as_camera_sees(landing).cells()}\n")
     }
   }
 
@@ -384,24 +402,32 @@ fn World.variant_rows(self, is_first: Bool) -> List<Text> {
 }
 
 fn World.options(self) -> Text {
-  Outline { width, height, scale } = @outline else return ""
-  " --size {scale.point(width.ticks, height.ticks).replace(",", "x")}{scale.units}"
+  Outline { width, height, scale, turnover } = @outline else return ""
+  flip = if turnover is some(way) { " --flip {way.text}" } else { "" }
+  " --size {scale.point(width.ticks, height.ticks).replace(",", "x")}{scale.units}{flip}"
 }
 
 fn World.compare_with_command(self) {
   @write_files()
   result = run_command("parts placements --variants variants --panel panel --out out{@options()}")
 
+  faces: List<Face?> = if @outline?.turnover is none { [none] } else { [:top, :bottom] }
   var rows = @parts_rows() + @placement_rows(), summary = "", is_blocked = false
   for (variant, is_first) in [("v1", true), ("v2", false)] {
     rows.append(@variant_rows(is_first).map(row => "{variant}{row}"))
-    expected = @expected_list(is_first)
-    expect read_file("out/{variant}.inspection.csv") == expected
+    for face in faces {
+      words: List<Str> = if face is some(side) { [variant, side.name] } else { [variant] }
+      saved = read_file("out/{words.join(".")}.inspection.csv")
+      expect saved == @expected_list(is_first, face)
+      list = saved else continue
+      checks = (list.count("\n") - 1).with_noun("check", "checks")
+      summary.add("{words.join(" ")}: {checks} on {@boards.size.with_noun("board", "boards")}\n")
+    }
+
+    expected = @expected_list(is_first, none)
     expect rows.any(row => row.starts_with("{variant},blocked,")) == (expected is none)
     if expected is some(list) {
       @expect_nothing_missing(variant, is_first, list, rows)
-      checks = (list.count("\n") - 1).with_noun("check", "checks")
-      summary.add("{variant}: {checks} on {@boards.size.with_noun("board", "boards")}\n")
     } else {
       summary.add("{variant}: blocked\n")
       is_blocked = true
