@@ -28,6 +28,17 @@ expect_lines panel/disagreements.csv 1
 [ "$(grep -c ,empty, panel/lite.inspection.csv)" -eq 250000 ]
 [ "$(tail -n 1 panel/lite.inspection.csv)" = 50,R20000,present,P1999,15000,127,90,top ]
 
+# The same with every second board face down, on a panel that's too low for R20000.
+awk '{ print $0 "," (NR == 1 ? "side" : NR % 2 ? "bottom" : "top") }' panel.csv > flipped.csv
+code=0
+"$PROGRAM" parts.csv placements.csv --panel flipped.csv --size 15010x126mm --flip left-right \
+  --out sides > summary || code=$?
+[ "$code" -eq 1 ]
+expect_lines sides/base.top.inspection.csv 500001
+expect_lines sides/base.bottom.inspection.csv 500001
+expect_lines sides/disagreements.csv 2
+[ "$(tail -n 1 sides/base.bottom.inspection.csv)" = 50,R20000,present,P1999,10,127,90,bottom ]
+
 # The longest range, nearly all of which has no placement.
 printf 'part,quantity,positions\n10k,1000000,R1-R1000000\n' > parts.csv
 code=0
