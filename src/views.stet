@@ -32,6 +32,15 @@ pub fn View.locate(self, board: Board, spot: Spot) -> PanelSpot? {
 
 // The side stays, since it says which of the panel's sides the spot is on.
 fn Flip.turn_over(self, spot: PanelSpot, size: PanelSize) -> PanelSpot {
+  // The two places are equally far from the line that the panel turns about.
+  claim match self {
+    :left_right => result.x.units + spot.x.units == size.width.units and result.y == spot.y
+    :front_back => result.y.units + spot.y.units == size.height.units and result.x == spot.x
+  }
+
+  claim (result.rotation.units + spot.rotation.units) % 360_000
+    == if self is :left_right { 180_000 } else { 0 }
+
   match self {
     :left_right => PanelSpot {
       ..spot,
@@ -59,7 +68,7 @@ pub proof fn sides_make_up_the_whole(board: Board, spot: Spot, flip: Flip, size:
   claim if bottom is some(seen) { seen.side is :bottom and whole == flip.turn_over(seen, size) }
 }
 
-// No list sends the camera off the panel for a spot that isn't reported as off_panel.
+// Turning the panel over moves no spot onto it or off it, so off_panel needn't know of the flip.
 pub proof fn camera_stays_on_the_panel(board: Board, spot: Spot, flip: Flip, size: PanelSize) {
   claim if View.bottom(flip, size).locate(board, spot) is some(seen) {
     size.has(seen) == size.has(board.place(spot))
