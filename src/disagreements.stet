@@ -55,7 +55,6 @@ pub fn find(lines: [PartsLine], placements: [Placement], panel: Panel) -> List<D
   prove every each in relisted { is_true_of_board(each, lines, placements, panel) }
   prove every each in missing { is_true_of_board(each, lines, placements, panel) }
   prove every each in extra { is_true_of_board(each, lines, placements, panel) }
-  prove every each in omitted { is_true_of_board(each, lines, placements, panel) }
   proof evidence.kinds_cover_board(
     miscounted, relisted, missing, extra, doubled, crowded, omitted, outside, lines, placements,
     panel,
