@@ -14,6 +14,26 @@ The example's parts list forgets C3, so it exits with 1 and prints:
     lite: 16 checks on 2 boards
     2 disagreements
 
+## A two-sided job
+
+For a line that inspects the top, turns the panel over and inspects the bottom, give the panel's
+size and how it's turned. In this panel, board B lies face down:
+
+    out/boardcheck example/parts.csv example/placements.csv \
+      --panel example/two-sided.csv --size 95x40mm --flip left-right --out tmp/results
+
+It prints:
+
+    base top: 8 checks on 2 boards
+    base bottom: 8 checks on 2 boards
+    2 disagreements
+
+A's R1 is in `base.top.inspection.csv`, and B's is in `base.bottom.inspection.csv`. Once the panel
+is turned over, B is just where A was:
+
+    A,R1,present,RC0603-10K,15,10,0,top
+    B,R1,present,RC0603-10K,15,10,0,bottom
+
 ## Input
 
 Each file is UTF-8 CSV with a row of headings. Columns may come in any order, and others are ignored.
@@ -43,8 +63,14 @@ Each file is UTF-8 CSV with a row of headings. Columns may come in any order, an
 - **Units** are mm, cm, um, mil or in, and each row has its own. Rotations are in degrees
   counterclockwise. Coordinates and rotations are as seen from the top, even for the bottom side.
 - **Panel.** Each board turns about its own origin by a multiple of 90 degrees, and that origin goes
-  to x, y. With no file there's one board, `1`, at the origin. Boards can't be flipped, so a side
-  other than top is refused.
+  to x, y. With no file there's one board, `1`, at the origin. A board whose side is bottom is first
+  turned over about its origin: x becomes -x, each rotation r becomes 180 - r, and top and bottom
+  swap.
+- **`--size 160x100mm`** gives the panel's width and height, in any of those units. Both have to be
+  above zero. The panel runs from 0,0 to width,height, edges included. With no panel file, it's the
+  single board's size.
+- **`--flip left-right`** or **`--flip front-back`** says how the line turns the panel over, and
+  needs `--size`.
 
 ## Output
 
@@ -53,6 +79,16 @@ Each file is UTF-8 CSV with a row of headings. Columns may come in any order, an
     board,position,check,part,x_mm,y_mm,rotation,side
     A,R4,present,RC0603-22K,21,10,0,top
     A,U1,empty,,30.4,24.05,45,top
+
+The side is the panel's. With `--flip`, each variant gets `VARIANT.top.inspection.csv` and
+`VARIANT.bottom.inspection.csv` instead, even if one has only headings. A clash on either side
+blocks both. The top list has the top checks unchanged, and the bottom list has the bottom checks as
+the camera sees them:
+
+| `--flip` | x | y | rotation, from 0 to below 360 |
+|-|-|-|-|
+| left-right | width - x | y | 180 - r |
+| front-back | x | height - y | -r |
 
 An empty check is left off a list that has a present check at the same x, y and side of the board,
 whatever their rotations. Two present checks at one spot both stay, and so do two empty ones with
@@ -74,6 +110,7 @@ gives the file and line of each problem, and the variant if it concerns just one
 | shared_spot | Two positions have the same x, y and side | none by itself |
 | spot_filled | In this variant, a part fills an omitted position's spot | no empty check |
 | omitted_in_placements | A placement line is marked omitted, but a parts line gives its position a part | none |
+| off_panel | With `--size`, a placement line lands outside the panel, whether or not it's checked. The detail names the first such board | none |
 
 **Give each board design its own output folder.** A run first removes every `*.inspection.csv`
 there, so that a blocked or dropped variant can't leave an old list for the line to use.
@@ -102,9 +139,11 @@ files that are accepted, so that valid files are accepted is only tested.
 | **Nothing is missed.** The report has every wrong quantity, every position that's in only one of the parts list and the placement file, every line that repeats a position in either, and every conflict and clash. It has every change to a position that the parts list lacks, every placement that's marked omitted though a parts line fits it, and at least one of any two positions at the same spot. | That no row is repeated, and the order of the rows. |
 | **Nothing is made up.** Each row's problem is true of the variant, position, file and line that it names. | The words in its `detail`. |
 | **No position goes missing.** If the parts list, the placement file or a variant names a position, that variant's list has it, or a row says that it has no part, no placement or different placements, or that its spot is filled. | |
-| **Panel.** A list has one row for each check on each board, moved by an exact turn and shift. | Refusing a flipped board, writing a number as text, and the order of positions. |
+| **Panel.** A single list has one row for each check on each board, turned over if the board lies face down, and moved by an exact turn and shift. | Reading a board's side, refusing a repeated board, writing a number as text, and the order of positions. |
+| **Side lists.** Between them, a variant's two side lists have each check of its single list exactly once, and nothing else. Top checks are unchanged, and bottom ones are mirrored as above, so turning the panel back gives the exact place and rotation. The disagreements are worked out without `--flip`. | Which spelling of `--flip` means which turn. |
+| **Off the panel.** A placement line is reported as `off_panel` exactly when there's a size and the line lands outside it on some board. | Reading the size, that a line has just one such row, and the board in its `detail`. |
 | **Exit code.** A run that saves its results exits with 3 exactly when a variant is blocked, and with 0 exactly when the files agree. Otherwise it exits with 1. One that can't read or save exits with 2 or 4. | Which of 2 and 4, wrong arguments, and the printed summary. |
-| **Saving.** The old lists are removed before the report is saved, and the new ones come after it, each under its own variant's name. No file is removed or replaced until the system has said that it isn't an input. | Spelling the files' names, getting the text onto the disk whole, and taking turns with other runs. |
+| **Saving.** The old lists are removed before the report is saved, and the new ones come after it, each under the name for its own variant and side. No file is removed or replaced until the system has said that it isn't an input. | Spelling the files' names, getting the text onto the disk whole, and taking turns with other runs. |
 
 Splitting CSV into cells, skipping blank rows, dropping spaces, finding the columns, giving each
 file to the right reader, and the default variant and board are only tested too.

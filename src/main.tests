@@ -265,6 +265,22 @@ test "the example does what README.md says" with scenarios {
   })
 }
 
+test "the two-sided example does what README.md says" with scenarios {
+  scenarios.run(main, autostart: false, () => {
+    for (name, contents) in example { write_file(name, contents) }
+    options = "--panel two-sided.csv --size 95x40mm --flip left-right"
+    expect run_command("{command} {options}") == CommandResult {
+      exit_code: 1,
+      stdout: "base top: 8 checks on 2 boards\nbase bottom: 8 checks on 2 boards\n2 disagreements\n",
+    }
+
+    expect read_file("out/base.top.inspection.csv") is some(top)
+      and top.contains("\nA,R1,present,RC0603-10K,15,10,0,top\n")
+    expect read_file("out/base.bottom.inspection.csv") is some(bottom)
+      and bottom.contains("\nB,R1,present,RC0603-10K,15,10,0,bottom\n")
+  })
+}
+
 const two_resistors = "position,x,y,units,rotation\nR1,1,1,mm,0\nR2,2,1,mm,0\n"
 
 test "a Fitted or Populate column says which parts are omitted" with scenarios {
