@@ -66,8 +66,7 @@ pub fn save(folder: Path, results: Results, boards: [Board], views: [View], inpu
 
   // The new names count too, since a disk that ignores case may list them under other spellings.
   new_lists =
-    results.outcomes.flat_map(outcome => { views.map(view => list_name(outcome.variant, view)) })
-
+    results.outcomes.flat_map(outcome => views.map(view => list_name(outcome.variant, view)))
   refuse_inputs(folder, old_lists + new_lists + [report_name], inputs)
 
   for at, name in old_lists {

@@ -271,7 +271,8 @@ test "the two-sided example does what README.md says" with scenarios {
     options = "--panel two-sided.csv --size 95x40mm --flip left-right"
     expect run_command("{command} {options}") == CommandResult {
       exit_code: 1,
-      stdout: "base top: 8 checks on 2 boards\nbase bottom: 8 checks on 2 boards\n2 disagreements\n",
+      stdout: "base top: 8 checks on 2 boards\n"
+        + "base bottom: 8 checks on 2 boards\n2 disagreements\n",
     }
 
     expect read_file("out/base.top.inspection.csv") is some(top)
@@ -506,7 +507,8 @@ test "a left-right flip gives a list for each side" with scenarios {
     write_file("panel.csv", panel_heading + "A,0,0,mm,0,top\nB,160,0,mm,0,bottom\n")
     expect run_command("{command} --panel panel.csv --size 160x100mm --flip left-right")
       == CommandResult {
-        stdout: "base top: 2 checks on 2 boards\nbase bottom: 2 checks on 2 boards\n0 disagreements\n",
+        stdout: "base top: 2 checks on 2 boards\n"
+          + "base bottom: 2 checks on 2 boards\n0 disagreements\n",
       }
 
     expect read_file("out/base.top.inspection.csv")
