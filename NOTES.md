@@ -1,7 +1,13 @@
 # Notes
 
 ## Open questions about the spec
-None is open. The owner has settled all nine:
+One is open:
+- **Does a unit in a heading, as in `Center-X(mil)`, count as the file's own?** For now it doesn't,
+  so a file with no units column always needs `--units`. If `--units` names a different unit from
+  the heading's, the file is refused, since a wrong guess would misplace every check (rule 5). With
+  a units column, the brackets aren't looked at.
+
+The owner has settled nine:
 - **A wrong quantity doesn't block a list.** It's reported, the run exits with 1, and the lists are
   still written from the positions.
 - **A variant can settle a clash in the parts list.** One that substitutes or omits the position
@@ -45,6 +51,9 @@ None is open. The owner has settled all nine:
 12. `--size` by itself changes no list, and `--flip` changes no disagreement.
 13. Without `--size` and `--flip`, files that were accepted before those options came get the same
     answers.
+14. Files that were accepted before `--units` and the design tools' headings came get the same
+    answers, with or without a valid `--units`.
+15. `--units` never changes how the panel file or `--size` is read.
 
 ## Other rules
 - Positions are compared in capitals, and leading zeros count, so r1 is R1 but R01 isn't. A name has
@@ -82,7 +91,11 @@ None is open. The owner has settled all nine:
   after the line's other rows about the whole board.
 - A bottom check that's off the panel is mirrored like any other, so its x or y may be negative.
 - Cells may be separated by commas, semicolons, tabs or bars. Headings ignore case, and some have
-  other usual spellings, such as Qty and Designator. Two headings for one column are refused.
+  other usual spellings, such as Qty and Designator. Two headings for one column are refused, except
+  that a plain x or y wins over a design tool's heading.
+- The brackets after an x or y heading run from its first `(` to a `)` at its end, and may hold
+  anything or nothing. They name a unit only if it's all that a pair holds, so `(in mm)` names none.
+- `--units` may be in capitals, and is checked before any file is read.
 - Blank rows are skipped, even above the headings. Any other row needs a cell for each heading.
 - A file with no rows is refused. The first line that can't be read stops the run.
 - A list is in the panel file's order of boards, and then by position, with each number in a name
