@@ -108,7 +108,7 @@ pub spec fn Panel.is_ever_outside(self, spot: Spot) -> Bool {
 
 pub fn read(text: Str) -> List<Board> {
   claim if succeeds {
-    any sheet.read_rows(source, _, _) returned rows {
+    any sheet.read_rows(source, _, _, _) returned rows {
       source == text
         and result.size == rows.size
         and every at, board in result { board.is_read_from(rows[at]) }

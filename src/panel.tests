@@ -107,3 +107,9 @@ test "what isn't two numbers joined by x and then a unit is refused" {
   )
   expect parse_size(text) fails BadCell { .. }
 }
+
+test "the panel file doesn't take a design tool's headings" {
+  expect read(
+    "board,{each("PosX", "Mid X", "Center-X", "x (mm)")},y,units,rotation\nA,0,0,mm,0\n"
+  ) fails BadLine { line: 1, reason: "there's no x column" }
+}

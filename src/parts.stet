@@ -67,7 +67,7 @@ fn parse_fitted(mark: Str) -> Bool {
 pub fn read(text: Str) -> List<PartsLine> {
   // Each row gives one line, so none can escape the check of its quantity.
   claim if succeeds {
-    any sheet.read_rows(source, _, _) returned rows {
+    any sheet.read_rows(source, _, _, _) returned rows {
       source == text
         and result.size == rows.size
         and every at, line in result { line.is_read_from(rows[at]) }

@@ -3,7 +3,7 @@ import ./cells { BadCell, is_one_of }
 import ./measures { Coordinate, Rotation, Unit }
 import ./parts
 import ./positions { Position }
-import ./sheet { Row }
+import ./sheet { Column, Row }
 
 pub table Side | spellings: Str {
   top          | "top t toplayer front f"
@@ -21,9 +21,12 @@ pub fn Spot.location(self) -> Location { (@x, @y, @side) }
 // The mark is only compared with the parts list, and never changes a check.
 pub data Placement { line: Int, position: Position, spot: Spot, is_marked_omitted: Bool = false }
 
+const required: List<Column> = [:position, :x, :y, :units, :rotation]
+const optional: List<Column> = [:side, :dnp, :fitted]
+
 pub fn read(text: Str) -> List<Placement> {
   claim if succeeds {
-    any sheet.read_rows(source, _, _) returned rows {
+    any sheet.read_rows(source, _, _, _) returned rows {
       source == text and result.size == rows.size and every at, each in result {
         each.line == rows[at].line
           and has_pose(rows[at], each.spot.x, each.spot.y, each.spot.rotation)
@@ -31,7 +34,7 @@ pub fn read(text: Str) -> List<Placement> {
     }
   }
 
-  sheet.read(text, [:position, :x, :y, :units, :rotation], [:side, :dnp, :fitted], parse_placement)
+  sheet.read(text, required, optional, :plain_or_exported, parse_placement)
 }
 
 // These are the row's own numbers, in the row's own units.

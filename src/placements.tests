@@ -44,3 +44,48 @@ test "a mark is read as in the parts list" {
   expect read("{heading},Fitted\n{line},") fails BadLine { line: 2, .. }
   expect read("{heading},dnp,Fitted\n{line},no,yes") fails BadLine { line: 1, .. }
 }
+
+// Reads a line whose cells under these headings are 1, 2 and so on. Returns its x and y, or why
+// it's refused.
+fn point_under(headings: [Str], separator: Str = ",") -> Text {
+  above = ["ref", "units", "rot", headings.join(separator)].join(separator)
+  var line = ["R1", "mm", "0"].join(separator)
+  for number in 1..=headings.size { line.add("{separator}{number}") }
+  placed = read("{above}\n{line}\n") catch e { return e.reason }
+  [placed[0].spot.x, placed[0].spot.y].map(it => it.text().without_trailing_zeros()).join(",")
+}
+
+test "x and y may have a design tool's headings, with or without brackets" {
+  (x, y) = each(("X", "Y"), ("PosX", "posy"), ("Mid X", "MID Y"), ("Center-X", "center-Y"))
+  ending = each("", "(mm)", " (mm)", "\u{a0}(pad (1)) ", "()")
+  expect point_under(["{y}{ending}", "{x}{ending}"], each(",", ";", "\t", "|")) == "2,1"
+}
+
+test "a heading that's only like a design tool's is ignored" {
+  other = each("MidX", "Mid", "Pad X", "PosX2", "X (mm", "X mm)", "X (mm) old", "(X)", "X [mm]")
+  expect point_under([other, "y"]) == "there's no x column"
+  expect point_under([other, "PosX", "y"]) == "2,3"
+}
+
+test "only the headings for x and y may have brackets" {
+  expect read("ref,x,y,units,rot (deg)\nR1,1,2,mm,0\n") fails BadLine {
+    line: 1,
+    reason: "there's no rotation column",
+  }
+}
+
+test "a plain x or y wins, for its own column" {
+  expect point_under(["PosX", "Mid X", "X", "X (old)", "y", "Mid Y"]) == "3,5"
+  expect point_under(["PosX", "x", "PosY"]) == "2,3"
+}
+
+test "otherwise two headings for x or y are refused" {
+  expect point_under(["PosX", "Mid X", "y"]) == "'PosX' and 'Mid X' could each be the x column"
+  expect point_under(["x", "Y(mm)", "Y(in)"]) == "'Y(mm)' and 'Y(in)' could each be the y column"
+  expect point_under(["PosX", "x", "X", "y"]) == "'x' and 'X' could each be the x column"
+}
+
+test "what looks like headings inside an ignored one doesn't change the separator" {
+  expect point_under(["x", "y", "was,ref,PosX,PosY,units,rot,side"], ";") == "1,2"
+  expect point_under(["PosX", "PosY", "offset, x, y, rot, side"], ";") == "1,2"
+}

@@ -22,6 +22,41 @@ pub table Column | headings: Str {
 
 fn Column.has_heading(self, cell: Str) -> Bool { is_one_of(visible(cell), @headings) }
 
+// Whether a file may also have the headings that design tools export for x and y.
+pub type Spellings = plain | plain_or_exported
+
+// Each of these may also end with something in round brackets.
+const exported_headings: List<(Column, Text)> = [
+  (:x, "x"),
+  (:x, "posx"),
+  (:x, "mid x"),
+  (:x, "center-x"),
+  (:y, "y"),
+  (:y, "posy"),
+  (:y, "mid y"),
+  (:y, "center-y"),
+]
+
+fn Column.has_exported_heading(self, cell: Str) -> Bool {
+  heading = visible(cell)
+  name = if heading.ends_with(")") { visible(heading.cut('(').0) } else { heading }
+  exported_headings.has((self, name.lower_ascii()))
+}
+
+// Returns the index of each heading that could be this column's. A plain one hides exported ones.
+fn Column.candidates(self, headings: [Text], spellings: Spellings) -> List<Int> {
+  var plain = List<Int>(), exported = List<Int>()
+  for index, heading in headings {
+    if @has_heading(heading) {
+      plain.push(index)
+    } else if spellings is :plain_or_exported and @has_exported_heading(heading) {
+      exported.push(index)
+    }
+  }
+
+  if plain.is_empty() { exported } else { plain }
+}
+
 // What makes a file unreadable, and where.
 pub data BadLine { line: Int, reason: Text }
 
@@ -46,9 +81,10 @@ pub fn read<T: Owned>(
   text: Str,
   required: [Column],
   optional: [Column] = [],
+  spellings: Spellings = :plain,
   parse: fn(Row) -> T fails BadCell,
 ) -> List<T> {
-  rows = read_rows(text, required, optional) catch csv.ParseError(e) {
+  rows = read_rows(text, required, optional, spellings) catch csv.ParseError(e) {
     fail BadLine { line: e.line, reason: "{e.kind.message()}" }
   }
 
@@ -59,12 +95,12 @@ pub fn read<T: Owned>(
   rows.map(row => parse(row) catch e { fail BadLine { line: row.line, reason: e.reason } })
 }
 
-fn read_rows(text: Str, required: [Column], optional: [Column]) -> List<Row> {
-  var reader = csv.reader(text, separator_for(text, required + optional))
+fn read_rows(text: Str, required: [Column], optional: [Column], spellings: Spellings) -> List<Row> {
+  var reader = csv.reader(text, separator_for(text, required, optional, spellings))
   headings: List<Text> = if next_filled_row(edit reader) { reader.row } else { [] }
   var indexes = Map<Column, Int>()
   for column in required + optional {
-    if find_column(headings, reader.line, column) is some(index) {
+    if find_column(headings, reader.line, column, spellings) is some(index) {
       indexes[column] = index
     } else if required.has(column) {
       fail BadLine { line: reader.line, reason: "there's no {column.name} column" }
@@ -91,13 +127,22 @@ fn read_rows(text: Str, required: [Column], optional: [Column]) -> List<Row> {
 
 const separators: List<csv.Separator> = [',', ';', '\t', '|']
 
-// The separator is the one that finds the most columns. Counting cells would go wrong, since any
-// other heading or cell may be full of commas.
-fn separator_for(text: Str, columns: [Column]) -> csv.Separator {
+// The separator is the one that finds every required column, and then the most plain headings, so
+// an exported heading that's ignored never sways it. Counting cells would go wrong, since any other
+// heading or cell may be full of commas.
+fn separator_for(
+  text: Str,
+  required: [Column],
+  optional: [Column],
+  spellings: Spellings,
+) -> csv.Separator {
   separators.max_by(separator => {
     var reader = csv.reader(text, separator)
     has_headings = next_filled_row(edit reader) catch _ { false }  // Its quotes don't fit.
-    columns.count(column => has_headings and reader.row.any(cell => column.has_heading(cell)))
+    headings: List<Text> = if has_headings { reader.row } else { [] }
+    has_required = required.all(column => not column.candidates(headings, spellings).is_empty())
+    plain = (required + optional).count(column => headings.any(cell => column.has_heading(cell)))
+    (has_required, plain)
   }) else panic("there are separators")
 }
 
@@ -115,18 +160,12 @@ fn visible(cell: Str) -> Str {
   unicode.trim_where(cell, c => c.is_space() or unicode.is_default_ignorable(c))
 }
 
-fn find_column(headings: [Text], line: Int, column: Column) -> Int? {
-  var found: Int? = none
-  for index, heading in headings {
-    if not column.has_heading(heading) { continue }
-
-    if found is some(earlier) {
-      both = "'{headings[earlier]}' and '{heading}'"
-      fail BadLine { line, reason: "{both} could each be the {column.name} column" }
-    }
-
-    found = index
+fn find_column(headings: [Text], line: Int, column: Column, spellings: Spellings) -> Int? {
+  found = column.candidates(headings, spellings)
+  if found is [first, second, ..] {
+    both = "'{headings[first]}' and '{headings[second]}'"
+    fail BadLine { line, reason: "{both} could each be the {column.name} column" }
   }
 
-  found
+  found.first()
 }
