@@ -2,7 +2,9 @@
 import cli
 import io
 import system
+import ./cells { is_one_of }
 import ./folder
+import ./measures { Unit }
 import ./output
 import ./panel { Panel, PanelSize }
 import ./parts { PartsLine }
@@ -20,6 +22,7 @@ data Options {
   placements: cli.File,  // CSV of position, x, y, units, rotation, optionally side, dnp or fitted
   variants: cli.File?,   // CSV of variant, positions, part, optionally dnp or fitted
   panel: cli.File?,      // CSV of board, x, y, units, rotation, optionally side
+  units: Text?,          // mm, cm, um, mil or in, for a placement file with no units column
   size: Text?,           // the panel's width and height, such as 160x100mm
   flip: Text?,           // left-right or front-back, for a list of each side; needs --size
   out: cli.File,         // the folder for the results
@@ -28,6 +31,7 @@ data Options {
 Options is cli.Cli {
   parts as "PARTS",
   placements as "PLACEMENTS",
+  units as "--units UNIT",
   size as "--size SIZE",
   flip as "--flip WAY",
   out as "-o --out FOLDER"
@@ -60,6 +64,12 @@ fn read_input<T: Owned>(file: cli.File, parse: fn(Str) -> T fails BadLine) -> T 
   }
 }
 
+fn Options.placement_unit(self) -> Unit? {
+  measures.parse_unit(try @units) catch e {
+    fail Failure { exit: :bad_input, message: "--units: {e.reason}" }
+  }
+}
+
 fn Options.panel_size(self) -> PanelSize? {
   panel.parse_size(try @size) catch e {
     fail Failure { exit: :bad_input, message: "--size: {e.reason}" }
@@ -79,12 +89,20 @@ fn run(options: Options) -> Exit {
   // were saved.
   claim before reconcile(lines, placed, wanted, _) {
     (any parts.read(_) returned read { identical(read, lines) })
-      and (any placements.read(_) returned read { read == placed })
+      and (any placements.read(_, _) returned read { read == placed })
       and if options.variants is none {
         wanted == [variants.base()]
       } else {
         any variants.read(_) returned read { read == wanted }
       }
+  }
+
+  claim before placements.read(_, given) {
+    if options.units is some(text) {
+      given is some(unit) and is_one_of(text, unit.spellings)
+    } else {
+      given is none
+    }
   }
 
   claim before reconcile(_, _, _, layout) {
@@ -131,10 +149,11 @@ fn run(options: Options) -> Exit {
   claim reconcile.reconcile.calls.size <= 1
   claim if fails failure { failure.exit.code is 2 | 4 }
 
+  unit = options.placement_unit()
   size = options.panel_size()
   views = options.views(size)
   lines = read_input(options.parts, parts.read)
-  placed = read_input(options.placements, placements.read)
+  placed = read_input(options.placements, text => placements.read(text, unit))
   wanted = if options.variants is some(file) {
     read_input(file, variants.read)
   } else {

@@ -131,7 +131,7 @@ pub fn read(text: Str) -> List<Board> {
 }
 
 spec fn Board.is_read_from(self, row: Row) -> Bool {
-  @name == row.cell(:board) and placements.has_pose(row, @x, @y, @turn.degrees)
+  @name == row.cell(:board) and placements.has_pose(row, none, @x, @y, @turn.degrees)
 }
 
 fn parse_board(row: Row) -> Board {

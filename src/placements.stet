@@ -3,7 +3,7 @@ import ./cells { BadCell, is_one_of }
 import ./measures { Coordinate, Rotation, Unit }
 import ./parts
 import ./positions { Position }
-import ./sheet { Column, Row }
+import ./sheet { BadLine, Column, Row }
 
 pub table Side | spellings: Str {
   top          | "top t toplayer front f"
@@ -21,38 +21,55 @@ pub fn Spot.location(self) -> Location { (@x, @y, @side) }
 // The mark is only compared with the parts list, and never changes a check.
 pub data Placement { line: Int, position: Position, spot: Spot, is_marked_omitted: Bool = false }
 
-const required: List<Column> = [:position, :x, :y, :units, :rotation]
-const optional: List<Column> = [:side, :dnp, :fitted]
+const required: List<Column> = [:position, :x, :y, :rotation]
+const optional: List<Column> = [:units, :side, :dnp, :fitted]
 
-pub fn read(text: Str) -> List<Placement> {
+// `given` is the unit for a file with no units column.
+pub fn read(text: Str, given: Unit? = none) -> List<Placement> {
   claim if succeeds {
     any sheet.read_rows(source, _, _, _) returned rows {
       source == text and result.size == rows.size and every at, each in result {
         each.line == rows[at].line
-          and has_pose(rows[at], each.spot.x, each.spot.y, each.spot.rotation)
+          and has_pose(rows[at], given, each.spot.x, each.spot.y, each.spot.rotation)
       }
     }
   }
 
-  sheet.read(text, required, optional, :plain_or_exported, parse_placement)
+  check_units(sheet.read_headings(text, required, optional, :plain_or_exported), given)
+  sheet.read(text, required, optional, :plain_or_exported, row => parse_placement(row, given))
 }
 
-// These are the row's own numbers, in the row's own units.
-pub spec fn has_pose(row: Row, x: Coordinate, y: Coordinate, rotation: Rotation) -> Bool {
+// Refuses a file whose units aren't known.
+fn check_units(headings: Row, given: Unit?) {
+  if not headings.has(:units) and given is none {
+    fail BadLine { line: headings.line, reason: "there's no units column, so give --units" }
+  }
+}
+
+// These are the row's own numbers, in the row's own units, or the given ones if it has no such
+// cell.
+pub spec fn has_pose(
+  row: Row,
+  given: Unit?,
+  x: Coordinate,
+  y: Coordinate,
+  rotation: Rotation,
+) -> Bool {
   opaque
   measures.is_angle(rotation, row.cell(:rotation)) and any unit in Unit.all {
-    is_one_of(row.cell(:units), unit.spellings)
+    (if row.has(:units) { is_one_of(row.cell(:units), unit.spellings) } else { given == unit })
       and x.units == measures.scaled(row.cell(:x), unit.nanometers)
       and y.units == measures.scaled(row.cell(:y), unit.nanometers)
   }
 }
 
-fn parse_placement(row: Row) -> Placement {
+fn parse_placement(row: Row, given: Unit?) -> Placement {
   claim if succeeds {
-    result.line == row.line and has_pose(row, result.spot.x, result.spot.y, result.spot.rotation)
+    result.line == row.line
+      and has_pose(row, given, result.spot.x, result.spot.y, result.spot.rotation)
   }
 
-  unit = measures.parse_unit(row.filled_cell(:units))
+  unit = unit_of(row, given)
   Placement {
     line: row.line,
     position: positions.parse(row.filled_cell(:position)),
@@ -64,6 +81,12 @@ fn parse_placement(row: Row) -> Placement {
     },
     is_marked_omitted: parts.is_marked_omitted(row),
   }
+}
+
+fn unit_of(row: Row, given: Unit?) -> Unit {
+  if not row.has(:units) and given is some(unit) { return unit }
+
+  measures.parse_unit(row.filled_cell(:units))
 }
 
 pub fn side_of(row: Row) -> Side {

@@ -1,5 +1,3 @@
-import ./sheet { BadLine }
-
 test "each line has its own units" {
   expect read("position,x,y,units,rotation,side\nr1,1.5,-2,mm,-90,Top\nC1,100,50,mil,45,B\n") == [
     Placement { line: 2, position: "R1", spot: Spot { x: 1.5, y: -2, rotation: 270, side: :top } },
@@ -87,5 +85,25 @@ test "otherwise two headings for x or y are refused" {
 
 test "what looks like headings inside an ignored one doesn't change the separator" {
   expect point_under(["x", "y", "was,ref,PosX,PosY,units,rot,side"], ";") == "1,2"
+  expect point_under(["x", "y", "was,ref,x,y,rot"], ";") == "1,2"
   expect point_under(["PosX", "PosY", "offset, x, y, rot, side"], ";") == "1,2"
+}
+
+test "a file with no units column is in the given unit" {
+  (unit, length) = each(
+    (Unit.micrometer, "25400"),
+    (Unit.millimeter, "25.4"),
+    (Unit.centimeter, "2.54"),
+    (Unit.mil, "1000"),
+    (Unit.inch, "1"),
+  )
+  expect read("ref,x,y,rot\nR1,{length},-{length},90\n", unit)[0].spot
+    == Spot { x: 25.4, y: -25.4, rotation: 90, side: :top }
+}
+
+test "the given unit doesn't fill in a blank units cell" {
+  expect read("ref,x,y,units,rot\nR1,1,1,mm,0\nR2,2,1,,0\n", :millimeter) fails BadLine {
+    line: 3,
+    reason: "the units cell is blank",
+  }
 }

@@ -84,9 +84,7 @@ pub fn read<T: Owned>(
   spellings: Spellings = :plain,
   parse: fn(Row) -> T fails BadCell,
 ) -> List<T> {
-  rows = read_rows(text, required, optional, spellings) catch csv.ParseError(e) {
-    fail BadLine { line: e.line, reason: "{e.kind.message()}" }
-  }
+  rows = read_rows(text, required, optional, spellings) catch csv.ParseError(e) { fail bad_line(e) }
 
   if rows.is_empty() {
     fail BadLine { line: 1, reason: "there are no rows below the headings" }
@@ -95,8 +93,53 @@ pub fn read<T: Owned>(
   rows.map(row => parse(row) catch e { fail BadLine { line: row.line, reason: e.reason } })
 }
 
+// Returns a row whose cells are the headings of the columns that `read` would use.
+pub fn read_headings(
+  text: Str,
+  required: [Column],
+  optional: [Column],
+  spellings: Spellings,
+) -> Row {
+  var reader = csv.reader(text, separator_for(text, required, optional, spellings))
+  indexes = find_columns(edit reader, required, optional, spellings) catch csv.ParseError(e) {
+    fail bad_line(e)
+  }
+
+  current_row(reader, indexes)
+}
+
+fn bad_line(error: csv.ParseError) -> BadLine {
+  BadLine { line: error.line, reason: "{error.kind.message()}" }
+}
+
 fn read_rows(text: Str, required: [Column], optional: [Column], spellings: Spellings) -> List<Row> {
   var reader = csv.reader(text, separator_for(text, required, optional, spellings))
+  indexes = find_columns(edit reader, required, optional, spellings)
+  width = reader.row.size
+  var rows = List<Row>()
+  while next_filled_row(edit reader) {
+    if reader.row.size != width {
+      fail csv.ParseError { line: reader.line, kind: :wrong_cell_count }
+    }
+
+    rows.push(current_row(reader, indexes))
+  }
+
+  rows
+}
+
+fn current_row(reader: csv.Reader, indexes: Map<Column, Int>) -> Row {
+  cells = indexes.map((column, index) => (column, Text(visible(reader.row[index]))))
+  Row { line: reader.line, cells: Map.of_pairs(cells) }
+}
+
+// Moves to the row of headings, and returns the index of each column that it has.
+fn find_columns(
+  edit reader: csv.Reader,
+  required: [Column],
+  optional: [Column],
+  spellings: Spellings,
+) -> Map<Column, Int> {
   headings: List<Text> = if next_filled_row(edit reader) { reader.row } else { [] }
   var indexes = Map<Column, Int>()
   for column in required + optional {
@@ -112,17 +155,7 @@ fn read_rows(text: Str, required: [Column], optional: [Column], spellings: Spell
     fail BadLine { line: reader.line, reason: "{both} could each say which parts are omitted" }
   }
 
-  var rows = List<Row>()
-  while next_filled_row(edit reader) {
-    if reader.row.size != headings.size {
-      fail csv.ParseError { line: reader.line, kind: :wrong_cell_count }
-    }
-
-    cells = indexes.map((column, index) => (column, Text(visible(reader.row[index]))))
-    rows.push(Row { line: reader.line, cells: Map.of_pairs(cells) })
-  }
-
-  rows
+  indexes
 }
 
 const separators: List<csv.Separator> = [',', ';', '\t', '|']
