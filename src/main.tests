@@ -627,6 +627,16 @@ test "an export with no units column is read in the units of --units" with scena
   })
 }
 
+test "an export in mils isn't read as millimeters, or without --units" with scenarios {
+  with_placements(export_in_mils, () => {
+    expect run_command("{command} --units mm")
+      == refused("placements.csv:1: 'Center-X(mil)' and --units name different units")
+    expect run_command(command)
+      == refused("placements.csv:1: there's no units column, so give --units")
+    expect read_file("out/disagreements.csv") is none
+  })
+}
+
 test "--size has its own unit, whatever --units says" with scenarios {
   with_placements(export_in_mils, () => {
     expect run_command("{command} --units mil --size 25.4x12.7mm")

@@ -39,11 +39,24 @@ pub fn read(text: Str, given: Unit? = none) -> List<Placement> {
   sheet.read(text, required, optional, :plain_or_exported, row => parse_placement(row, given))
 }
 
-// Refuses a file whose units aren't known.
+// Refuses a file whose units aren't known. They aren't if a heading contradicts the given unit, and
+// a wrong guess would misplace every check.
 fn check_units(headings: Row, given: Unit?) {
-  if not headings.has(:units) and given is none {
-    fail BadLine { line: headings.line, reason: "there's no units column, so give --units" }
+  if headings.has(:units) { return }
+
+  line = headings.line
+  unit = given else fail BadLine { line, reason: "there's no units column, so give --units" }
+  for heading in [headings.cell(:x), headings.cell(:y)] {
+    if names_other_unit(heading, unit) {
+      fail BadLine { line, reason: "'{heading}' and --units name different units" }
+    }
   }
+}
+
+fn names_other_unit(heading: Str, unit: Unit) -> Bool {
+  sheet.in_brackets(heading).any(text => {
+    Unit.all.any(other => other != unit and is_one_of(text, other.spellings))
+  })
 }
 
 // These are the row's own numbers, in the row's own units, or the given ones if it has no such

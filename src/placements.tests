@@ -107,3 +107,25 @@ test "the given unit doesn't fill in a blank units cell" {
     reason: "the units cell is blank",
   }
 }
+
+test "a heading that names another unit than the given one is refused" {
+  (other, heading) = each(
+    ("y", "X (mil)"),
+    ("y", "PosX( INCH )"),
+    ("X (mm)", "Center-Y(µm)"),
+    ("x", "Mid Y (pad) (cm)"),
+  )
+  expect read("\nref,{other},{heading},rot\nR1,1,1,0\n", :millimeter) fails BadLine { line: 2, .. }
+}
+
+test "brackets that agree, name no unit or aren't read leave the given unit alone" {
+  headings = each("X (thou),Y (MILS),note", "X (pad),Y (),note", "x,y,X (mm)", "x,y,Height (mm)")
+  expect read("ref,rot,{headings}\nR1,0,1000,500,1\n", :mil)[0].spot
+    == Spot { x: 25.4, y: 12.7, rotation: 0, side: :top }
+}
+
+test "a units column wins over a heading's brackets" {
+  given: Unit? = each(none, some(Unit.inch))
+  expect read("ref,X (mm),Y (mm),units,rot\nR1,1000,500,mil,0\n", given)[0].spot
+    == Spot { x: 25.4, y: 12.7, rotation: 0, side: :top }
+}
