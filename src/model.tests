@@ -87,6 +87,24 @@ table Turnover | text: Str {
 
 data Outline { width: Span, height: Span, scale: Scale, turnover: Turnover? }
 
+// What comes before the X or the Y in a placement file's heading.
+table Lead | text: Str {
+  nothing  | ""
+  pos      | "Pos"
+  mid      | "MID "
+  center   | "center-"
+}
+
+type Brackets = nothing | remark | units
+
+// A plain heading with a decoy has a design tool's beside it, over cells that aren't numbers.
+data AxisHeading { lead: Lead, brackets: Brackets, has_decoy: Bool }
+
+// Where the placement file's units come from. With `both`, --units isn't needed.
+type UnitsSource = column | option(Scale) | both(Scale)
+
+data Export { x: AxisHeading, y: AxisHeading, units: UnitsSource }
+
 data World {
   listed: List<Listed>,
   placed: List<Placed>,
@@ -95,6 +113,7 @@ data World {
   outline: Outline?,
   mark_heading: MarkHeading,
   side_heading: SideHeading,
+  export: Export,
 }
 
 // In the order of a list.
@@ -155,6 +174,47 @@ fn Scale.point(self, x: Int, y: Int) -> Text {
 
 fn Scale.cells(self, x: Length, y: Length) -> Text { "{@point(x.ticks, y.ticks)},{@units}" }
 
+fn Export.heading(self, it: AxisHeading, axis: Str) -> Text {
+  brackets: Text = match it.brackets {
+    :nothing => ""
+    :remark => " (center)"
+    :units => if @units is :option(scale) { "({scale.units})" } else { "(mm)" }
+  }
+
+  "{it.lead.text}{axis}{brackets}"
+}
+
+fn Export.decoys(self) -> List<Text> {
+  var decoys = List<Text>()
+  for (it, axis) in [(@x, "X"), (@y, "Y")] {
+    if it.has_decoy and @heading(it, axis) == axis { decoys.push("Pos{axis} (mm)") }
+  }
+
+  decoys
+}
+
+fn Export.headings(self) -> Text {
+  headings = (@decoys() + [@heading(@x, "X"), @heading(@y, "Y")]).join(",")
+  if @units is :option(_) { headings } else { "{headings},units" }
+}
+
+fn Export.cells(self, it: Placed) -> Text {
+  cells = if @units is :option(scale) {
+    scale.point(it.pose.x.ticks, it.pose.y.ticks)
+  } else {
+    it.scale.cells(it.pose.x, it.pose.y)
+  }
+
+  "?,".repeat(@decoys().size) + cells
+}
+
+fn Export.option(self) -> Text {
+  match @units {
+    :column => ""
+    :option(scale) | :both(scale) => " --units {scale.units}"
+  }
+}
+
 // Each row comes with whether it's marked.
 fn World.with_marks(self, headings: Str, rows: [(Bool, Text)]) -> Text {
   has_marks = rows.any(row => row.0)
@@ -178,9 +238,10 @@ fn World.write_files(self) {
 
   has_sides = @placed.any(it => it.pose.face is :bottom)
   side_column = if has_sides { ",{@side_heading.name}" } else { "" }
+  placement_headings = "position,{@export.headings()},rotation{side_column}"
   placements = @placed.map(it => {
     side = if has_sides { ",{it.pose.face.name}" } else { "" }
-    pose = "{it.scale.cells(it.pose.x, it.pose.y)},{it.pose.angle.text}"
+    pose = "{@export.cells(it)},{it.pose.angle.text}"
     (it.is_marked, "{it.name.text()},{pose}{side}")
   })
 
@@ -198,7 +259,7 @@ fn World.write_files(self) {
   }
 
   write_file("parts", @with_marks("part,quantity,positions", parts))
-  write_file("placements", @with_marks("position,x,y,units,rotation{side_column}", placements))
+  write_file("placements", @with_marks(placement_headings, placements))
   write_file("variants", @with_marks("variant,positions,part", variants))
   write_file("panel", panel)
 }
@@ -409,7 +470,8 @@ fn World.options(self) -> Text {
 
 fn World.compare_with_command(self) {
   @write_files()
-  result = run_command("parts placements --variants variants --panel panel --out out{@options()}")
+  options = @options() + @export.option()
+  result = run_command("parts placements --variants variants --panel panel --out out{options}")
 
   faces: List<Face?> = if @outline?.turnover is none { [none] } else { [:top, :bottom] }
   var rows = @parts_rows() + @placement_rows(), summary = "", is_blocked = false
@@ -479,6 +541,7 @@ test "the command agrees with a model of the spec" (
   outline: Outline?,
   mark_heading: MarkHeading,
   side_heading: SideHeading,
+  export: Export,
 ) with scenarios {
   world = World {
     listed: [listed.0] + [listed.1, listed.2].filter_map(it => it),
@@ -488,6 +551,7 @@ test "the command agrees with a model of the spec" (
     outline,
     mark_heading,
     side_heading,
+    export,
   }
 
   scenarios.run(main.main, autostart: false, () => world.compare_with_command())
@@ -504,6 +568,7 @@ test "the command agrees with the model on files that are right, or nearly" (
   outline: Outline?,
   mark_heading: MarkHeading,
   side_heading: SideHeading,
+  export: Export,
 ) with scenarios {
   var world = World {
     listed: [],
@@ -513,6 +578,7 @@ test "the command agrees with the model on files that are right, or nearly" (
     outline,
     mark_heading,
     side_heading,
+    export,
   }
 
   for (prefix, (part, is_marked)) in [(Prefix.resistor, resistors), (Prefix.network, networks)] {
@@ -558,6 +624,7 @@ test "the command agrees with the model where footprints share spots" (
   changes: (Changed?, Changed?),
   boards: (Board, Board),
   outline: Outline?,
+  export: Export,
 ) with scenarios {
   var world = World {
     listed: [],
@@ -567,6 +634,7 @@ test "the command agrees with the model where footprints share spots" (
     outline,
     mark_heading: :dnp,
     side_heading: :side,
+    export,
   }
 
   for at, name in all_names() {
