@@ -14,6 +14,22 @@ The example's parts list forgets C3, so it exits with 1 and prints:
     lite: 16 checks on 2 boards
     2 disagreements
 
+## A design tool's export
+
+A placement file can keep its design tool's headings, as `example/exported.csv` does:
+
+    Ref,Val,Package,PosX,PosY,Rot,Side
+    "C1","100n","C_0603",10.160000,12.700000,90.000000,top
+
+It has no units column, so give `--units`:
+
+    out/boardcheck example/parts.csv example/exported.csv --units mm --out tmp/results
+
+The parts list still forgets C3, so it prints:
+
+    base: 8 checks on 1 board
+    2 disagreements
+
 ## A two-sided job
 
 For a line that inspects the top, turns the panel over and inspects the bottom, give the panel's
@@ -41,7 +57,7 @@ Each file is UTF-8 CSV with a row of headings. Columns may come in any order, an
 | File | Columns | A row |
 |-|-|-|
 | parts | part, quantity, positions, and optionally dnp or fitted | `RC0603-10K,9,"R1-R8, R12"` |
-| placements | position, x, y, units, rotation, and optionally side, and dnp or fitted | `C1,400,500,mil,90,top` |
+| placements | position, x, y, units (or `--units`), rotation, and optionally side, and dnp or fitted | `C1,400,500,mil,90,top` |
 | `--variants` | variant, positions, part, and optionally dnp or fitted | `lite,R3-R4,RC0603-22K` |
 | `--panel` | board, x, y, units, rotation, and optionally side | `B,90,35,mm,180` |
 
@@ -62,6 +78,14 @@ Each file is UTF-8 CSV with a row of headings. Columns may come in any order, an
   such as `full,,`, declares a variant with no changes. With no file there's one variant, `base`.
 - **Units** are mm, cm, um, mil or in, and each row has its own. Rotations are in degrees
   counterclockwise. Coordinates and rotations are as seen from the top, even for the bottom side.
+- **`--units mm`** gives the units, any of those, for a placement file with no units column. Such a
+  file is refused without it, even if its headings name a unit. It's also refused if its x or y
+  heading names a different one, as with `Center-X(mil)` and `--units mm`. A units column always
+  wins, and a blank cell there is refused. The panel file and `--size` need their own units.
+- **Headings for x and y.** In the placement file, x may also be headed `PosX`, `Mid X` or
+  `Center-X`, and y `PosY`, `Mid Y` or `Center-Y`. Any heading for x or y there may end with
+  something in round brackets, as in `Center-X(mm)` or `X (mm)`. A plain `x` or `y` wins, and the
+  other spellings for that column are then ignored. Otherwise two headings for it are refused.
 - **Panel.** Each board turns about its own origin by a multiple of 90 degrees, and that origin goes
   to x, y. With no file there's one board, `1`, at the origin. A board whose side is bottom is first
   turned over about its origin: x becomes -x, each rotation r becomes 180 - r, and top and bottom
@@ -132,7 +156,7 @@ files that are accepted, so that valid files are accepted is only tested.
 |-|-|
 | **Shorthand.** Each parts row gives one line, with the quantity that's written and just the positions that its names and ranges stand for. No two numbers in a range give the same name. | Splitting a cell into those names and ranges. |
 | **Size.** The parts list's lines have at most 1,000,000 positions between them, and so do the variants' changes. | That repeats within a line count too, and which line is refused. |
-| **Units.** Each length in the placement and panel files is its row's number in its row's units, to the nearest nanometer. Each rotation is its row's to a thousandth of a degree, apart from whole turns. | The size and the spellings of each unit. |
+| **Units.** Each length in the placement and panel files is its row's number in its row's units, to the nearest nanometer. A placement with no units column is in those of `--units`, which applies to no other row, and isn't given to the reader of `--size`. Each rotation is its row's to a thousandth of a degree, apart from whole turns. | The size and the spellings of each unit, and refusing a heading that contradicts `--units`. |
 | **Checks.** Each variant gets its own. There's one for each position that has a part or an omission and exactly one spot, except an omission whose spot a checked part fills, and there are no others. It asks for what the variant calls for, or else what the parts list does, at that spot. So an omitted position is never checked as present. | Reading a part, a mark, a side, a placement's position and the variants file. |
 | **Shared spots.** No list asks for one spot of a board to be both filled and empty. Each empty check that gives way has a `spot_filled` row for that variant, at the position's first placement line. | That it has just one. |
 | **Blocking.** A variant has no list exactly when two different parts, or a part and an omission, claim one position in it, and exactly when the report has a `blocked` row for it. | |

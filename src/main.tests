@@ -265,6 +265,19 @@ test "the example does what README.md says" with scenarios {
   })
 }
 
+test "the exported example does what README.md says" with scenarios {
+  scenarios.run(main, autostart: false, () => {
+    for (name, contents) in example { write_file(name, contents) }
+    expect run_command("parts.csv exported.csv --units mm --out out")
+      == CommandResult { exit_code: 1, stdout: "base: 8 checks on 1 board\n2 disagreements\n" }
+
+    // It's the same board as in placements.csv.
+    list = read_file("out/base.inspection.csv")
+    expect run_command(command).exit_code == 1
+    expect read_file("out/base.inspection.csv") == list
+  })
+}
+
 test "the two-sided example does what README.md says" with scenarios {
   scenarios.run(main, autostart: false, () => {
     for (name, contents) in example { write_file(name, contents) }
