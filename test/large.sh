@@ -28,6 +28,11 @@ expect_lines panel/disagreements.csv 1
 [ "$(grep -c ,empty, panel/lite.inspection.csv)" -eq 250000 ]
 [ "$(tail -n 1 panel/lite.inspection.csv)" = 50,R20000,present,P1999,15000,127,90,top ]
 
+# A design tool's export of those placements gives the same list.
+cut -d , -f 1-3,5 placements.csv | sed '1s/.*/Ref,Center-X(mil),Center-Y(mil),Rot/' > exported.csv
+"$PROGRAM" parts.csv exported.csv --units mil --panel panel.csv --out exported > summary
+cmp exported/base.inspection.csv panel/full.inspection.csv
+
 # The same with every second board face down, on a panel that's too low for R20000.
 awk '{ print $0 "," (NR == 1 ? "side" : NR % 2 ? "bottom" : "top") }' panel.csv > flipped.csv
 code=0
