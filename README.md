@@ -149,33 +149,36 @@ there, so that a blocked or dropped variant can't leave an old list for the line
 
 ## What's proved and what's tested
 
-The proofs begin at the cells of each row, and end at the calls that save the files. They're about
-files that are accepted, so that valid files are accepted is only tested.
+The proofs begin at the cells of each row, and end at the calls that save the files. So all of the
+rules below rely on these steps, which are only tested:
+
+- Accepting valid files, and telling the four files apart.
+- Splitting a file into rows and cells, numbering its lines, and finding its columns by heading.
+- Reading parts, omissions, sides, a placement's position and the variants file.
+- Supplying the variant `base` and the board `1` when there's no file for them.
+- Writing the results' headings and the lists' numbers, and getting each file onto the disk whole.
 
 | Proved | Only tested |
 |-|-|
-| **Shorthand.** Each parts row gives one line, with the quantity that's written and just the positions that its names and ranges stand for. No two numbers in a range give the same name. | Splitting a cell into those names and ranges. |
-| **Size.** The parts list's lines have at most 1,000,000 positions between them, and so do the variants' changes. | That repeats within a line count too, and which line is refused. |
-| **Units.** Each length in the placement and panel files is its row's number in its row's units, to the nearest nanometer. A placement with no units column is in those of `--units`, which applies to no other row, and isn't given to the reader of `--size`. Each rotation is its row's to a thousandth of a degree, apart from whole turns. | The size and the spellings of each unit, and refusing a heading that contradicts `--units`. |
-| **Checks.** Each variant gets its own. There's one for each position that has a part or an omission and exactly one spot, except an omission whose spot a checked part fills, and there are no others. It asks for what the variant calls for, or else what the parts list does, at that spot. So an omitted position is never checked as present. | Reading a part, a mark, a side, a placement's position and the variants file. |
-| **Shared spots.** No list asks for one spot of a board to be both filled and empty. Each empty check that gives way has a `spot_filled` row for that variant, at the position's first placement line. | That it has just one. |
-| **Blocking.** A variant has no list exactly when two different parts, or a part and an omission, claim one position in it, and exactly when the report has a `blocked` row for it. | |
-| **Nothing is missed.** The report has every wrong quantity, every position that's in only one of the parts list and the placement file, every line that repeats a position in either, and every conflict and clash. It has every change to a position that the parts list lacks, every placement that's marked omitted though a parts line fits it, and at least one of any two positions at the same spot. | That no row is repeated, and the order of the rows. |
-| **Nothing is made up.** Each row's problem is true of the variant, position, file and line that it names. | The words in its `detail`. |
-| **No position goes missing.** If the parts list, the placement file or a variant names a position, that variant's list has it, or a row says that it has no part, no placement or different placements, or that its spot is filled. | |
-| **Panel.** A single list has one row for each check on each board, turned over if the board lies face down, and moved by an exact turn and shift. | Reading a board's side, refusing a repeated board, writing a number as text, and the order of positions. |
-| **Side lists.** Between them, a variant's two side lists have each check of its single list exactly once, and nothing else. Top checks are unchanged, and bottom ones are mirrored as above, so turning the panel back gives the exact place and rotation. The disagreements are worked out without `--flip`. | Which spelling of `--flip` means which turn. |
-| **Off the panel.** A placement line is reported as `off_panel` exactly when there's a size and the line lands outside it on some board. | Reading the size, that a line has just one such row, and the board in its `detail`. |
+| **Shorthand.** Each parts line has the quantity that's written, and just the positions that its names and ranges stand for. No two numbers in a range give the same name. | Splitting a cell into those names and ranges. |
+| **Limit.** The parts list's lines have at most 1,000,000 positions between them, and so do the variants' changes. | That repeats within a line count too, and which line is refused. |
+| **Units.** Each length in the placement and panel files is read in its row's units, to the nearest nanometer. `--units` applies just to a placement file with no units column, and never to the panel file or `--size`. Each rotation is read to a thousandth of a degree, ignoring whole turns. | How long each unit is, how it's spelled, and refusing a heading that contradicts `--units`. |
+| **Checks.** A variant has one check for each position that has a part or an omission and exactly one spot, and has no others. The exception is an omission at a spot that a checked part fills. Each check is at its position's spot, and asks for what the variant calls for, or else what the parts list does. So a position that's read as omitted is never checked as present. | |
+| **Shared spots.** No list asks for exactly the same spot of one board to be both filled and empty. Each empty check that's left off for that reason has a `spot_filled` row for the variant, at the position's first placement line. | |
+| **Blocking.** A variant has no list exactly when two different parts, or a part and an omission, claim one position in it. The report has a `blocked` row for just those variants. | |
+| **Nothing is missed.** The report has every wrong quantity, conflict and clash. For the parts list and the placement file, it has every position that's in just one, and every line that repeats a position. It has every variant's change to a position that the parts list lacks, and every placement that's marked omitted though a parts line gives it a part. Of any two positions at one spot, it has at least one. | That no row is repeated, and the order of the rows. |
+| **Nothing is made up.** Each row's problem is true of the variant, position, file and line that it names. | What its `detail` says, including any board, position or line there. |
+| **No position goes missing.** A variant's list has every position that the parts list, the placement file or that variant names. Otherwise the report says why: it has no part, no placement or different placements, or its spot is filled. | |
+| **Panel.** Without `--flip`, a list has one row for each check on each board. The check is turned over if the board lies face down, and then turned and moved exactly as the board is. | Refusing a repeated board, and the order of positions. |
+| **Side lists.** With `--flip`, a variant's two lists have each of those rows exactly once between them, and nothing else. Top checks are unchanged, and bottom ones are mirrored as above, so turning the panel back gives the exact place and rotation. `--flip` changes no disagreement. | Which spelling of `--flip` means which turn. |
+| **Off the panel.** A placement line is reported as `off_panel` exactly when `--size` is given and the line lands outside the panel on some board. | Reading the width, height and unit of `--size`. |
 | **Exit code.** A run that saves its results exits with 3 exactly when a variant is blocked, and with 0 exactly when the files agree. Otherwise it exits with 1. One that can't read or save exits with 2 or 4. | Which of 2 and 4, wrong arguments, and the printed summary. |
-| **Saving.** The old lists are removed before the report is saved, and the new ones come after it, each under the name for its own variant and side. No file is removed or replaced until the system has said that it isn't an input. | Spelling the files' names, getting the text onto the disk whole, and taking turns with other runs. |
-
-Splitting CSV into cells, skipping blank rows, dropping spaces, finding the columns, giving each
-file to the right reader, and the default variant and board are only tested too.
+| **Saving.** The old lists are removed, then the report is saved, and then the new lists are. No file is removed or replaced until the system has said that it isn't an input. | That each list gets a file of its own, named for its variant and side. Which names count as old lists, and taking turns with other runs. |
 
 A separate model works out every list, every row of the report, the summary and the exit code for
 generated boards, and the whole command is compared with it. The built program is run on a million
 checks. Simulated kills, power cuts, disk failures and simultaneous runs test that each list is
 whole and belongs to the report beside it.
 
-One thing is checked at run time: arithmetic and indexes that the compiler couldn't prove safe stop
-the program if they're out of range, since it isn't proved never to panic.
+The program isn't proved never to crash. Arithmetic and indexes that the compiler couldn't prove safe
+are checked as it runs, and stop it if they're out of range.
