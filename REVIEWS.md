@@ -47,3 +47,56 @@ list. The likeliest come first. All but the last exit with 0 and print `0 disagr
    rotation, and R2 is omitted at that spot, the list has just R2's empty check, which a good board
    fails. The run exits with 1, and reports `conflicting_placements` and `shared_spot`. Should the
    empty check give way?
+
+## 2027-01-07, at eeae114
+
+**One small bug found.** I read the code, and tried what the last review didn't:
+- The report's details, order and line numbers, and the summary, against a model of my own on 2,000
+  generated jobs. They had all twelve problems, cells of several lines, blank rows and mixed line
+  endings. All agreed, and so did their lists.
+- Rules 13 and 14 of NOTES.md, against builds from before each ticket (f50ce8e and 91945e9). Those
+  jobs got the same answers. For rule 14, so did 2,616 placement files whose headings were made to
+  mislead the choice of separator.
+- About 55 ways to write a path or an option, links and odd names in the output folder, long
+  variant names, and SIGINT, SIGTERM and SIGHUP during a save.
+- About 45 handmade files, mostly with ignored columns that contradict another file, or with
+  ordinary text that resembles a heading or an omission.
+- Many variants of the largest board. 20 variants of a million positions took 20 s and 2.7 GB.
+
+### Bug: an output folder that ends in `/.` is refused
+- **Input:** `boardcheck example/parts.csv example/placements.csv --out results/.`, whether or not
+  `results` exists. `./.` and `"$PWD/."` do the same. A script gets such a path from `"$PWD/$dir"`
+  when `dir` is `.`.
+- **Right answer:** the same as for `--out results`, which is the same folder: a list of 8 checks,
+  the report, and exit code 1. `.`, `results/` and `results/./` all work.
+- **What it did:** it made the folder, saved nothing, left any earlier run's lists, and exited with
+  4. The message doesn't name the folder: `the results are incomplete: (an invalid path, such as one
+  with a name that's empty, . or .., or contains a slash): the path or the operation is invalid`.
+
+### For the owner to decide
+These are in addition to the nine above. Each follows the written rules, or isn't covered by them.
+The likeliest come first. Unless it says otherwise, each exits with 0 and prints `0 disagreements`.
+
+10. **The placement file's parts aren't compared with the parts list.** Where the parts list has 10k
+    at R1 and R2, and an export's `Val` (or `part`) column has `22k` and `DNP`, both are checked as
+    10k. A side column in the parts list isn't compared either. The spec asks for "all disagreements
+    between the files". Should these be reported? A value often isn't a part number, so it may be
+    that only `DNP` can be.
+11. **A variant column is ignored in the parts list and the panel file.** With the variants `lite`
+    and `pro`, a parts line that has `pro` under `variant` is checked as present in both. A board
+    that's marked `lite` gets `pro`'s checks too. Should such a column be refused?
+12. **A remark in a part can omit it from every variant.** `10k (DNP in lite)` is checked as empty
+    in `full` too, and so is `10k (do not omit)`. Even `yes` under `fitted` is overruled without a
+    word. Should a mark that contradicts its part be reported?
+13. **Any new name makes a variant.** With `lite,R1,DNP` and the slip `litte,R2,DNP`, `lite` checks
+    R2 as present. `all,R1,DNP` changes no other variant. The only signs are an extra list and its
+    line in the summary. Should variants have to be declared?
+14. **Another column can be taken for x or y.** Under `X (size),Y (size),Pos X,Pos Y`, each check
+    is placed at its part's size, since `Pos X` isn't a known heading. Under `PosX,PosY,X`, x comes
+    from `X` and y from `PosY`. Both follow the ticket. Should the summary name the columns it used?
+15. **The report's line isn't always the spreadsheet's row.** After a cell that holds a line break,
+    a problem in row 3 is reported at line 4 (with exit code 1), so someone could mend the wrong
+    row. Which should it give?
+16. **Replacing the output folder during a run splits the results.** I renamed it and made a new one
+    while three lists were being saved. The old one got the report and two lists, and the new one
+    just the third list. Should that exit with 4?
