@@ -726,3 +726,21 @@ test "an unknown unit is refused, even if it isn't needed, and changes no file" 
     expect read_file("out/disagreements.csv") is none
   })
 }
+
+test "a row whose units aren't its headings' is refused" with scenarios {
+  mixed = "Ref,Center-X(mil),Center-Y(mil),units,Rot\nC1,2000,500,thou,0\nR1,1000,500,mm,0\n"
+  with_placements(mixed, () => {
+    expect run_command(command)
+      == refused("placements.csv:3: the units cell says 'mm', but a heading says mil")
+    expect read_file("out/disagreements.csv") is none
+  })
+}
+
+test "a heading with more than a unit in its brackets is refused" with scenarios {
+  with_placements("Ref,X (in mils),Y (in mils),Rot\nR1,1000,500,0\nC1,2000,500,0\n", () => {
+    expect run_command("{command} --units mm") == refused(
+      "placements.csv:1: the brackets in 'X (in mils)' have to hold just one unit, such as mm"
+    )
+    expect read_file("out/disagreements.csv") is none
+  })
+}
