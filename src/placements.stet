@@ -35,6 +35,18 @@ pub fn read(text: Str, given: Unit? = none) -> List<Placement> {
     }
   }
 
+  // No length is read in a unit other than one that its own heading names.
+  claim if succeeds {
+    any sheet.read_headings(above, _, _, _) returned headings {
+      any sheet.read_rows(source, _, _, _) returned rows {
+        above == text and source == text and result.size == rows.size and every at, each in result {
+          follows_heading(each.spot.x, rows[at].cell(:x), headings.cell(:x))
+            and follows_heading(each.spot.y, rows[at].cell(:y), headings.cell(:y))
+        }
+      }
+    }
+  }
+
   check_units(sheet.read_headings(text, required, optional, :plain_or_exported), given)
   sheet.read(text, required, optional, :plain_or_exported, row => parse_placement(row, given))
 }
@@ -73,6 +85,15 @@ pub spec fn has_pose(
     (if row.has(:units) { is_one_of(row.cell(:units), unit.spellings) } else { given == unit })
       and x.units == measures.scaled(row.cell(:x), unit.nanometers)
       and y.units == measures.scaled(row.cell(:y), unit.nanometers)
+  }
+}
+
+// If the heading has brackets, all that they hold is a unit, and the cell is read in that unit.
+spec fn follows_heading(length: Coordinate, cell: Str, heading: Str) -> Bool {
+  (_, some(rest)) = heading.cut('(') else return true
+  any unit in Unit.all {
+    is_one_of(sheet.visible(rest.trim_suffix(")")), unit.spellings)
+      and length.units == measures.scaled(cell, unit.nanometers)
   }
 }
 

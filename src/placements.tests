@@ -129,3 +129,59 @@ test "a units column wins over a heading's brackets" {
   expect read("ref,X (mm),Y (mm),units,rot\nR1,1000,500,mil,0\n", given)[0].spot
     == Spot { x: 25.4, y: 12.7, rotation: 0, side: :top }
 }
+
+// What may follow the name in a heading for x or y.
+table Ending | text: Str      | unit: Unit? {
+  nothing    | ""             | none
+  mm         | "(mm)"         | Unit.millimeter
+  mils       | " ( MILS )"    | Unit.mil
+  thou       | "(\u{a0}thou)" | Unit.mil
+  inch       | " (Inch)"      | Unit.inch
+  micro      | "(µm)"         | Unit.micrometer
+  cm         | "(cm) "        | Unit.centimeter
+  empty      | "()"           | none
+  feet       | "(ft)"         | none
+  remark     | " (size)"      | none
+  phrase     | " (in mm)"     | none
+  two_pairs  | " (pad) (mm)"  | none
+  twice      | "(mm)(mm)"     | none
+  nested     | "((mm))"       | none
+}
+
+table length_of_1000(unit: Unit) -> Coordinate {
+  :micrometer => 1
+  :millimeter => 1000
+  :centimeter => 10_000
+  :mil        => 25.4
+  :inch       => 25_400
+}
+
+// The unit that a row is in, or none if the file has to be refused.
+fn agreed_unit(x: Ending, y: Ending, cell: Unit?, given: Unit?) -> Unit? {
+  if [x, y].any(it => it is not :nothing and it.unit is none) { return none }
+  if cell is none and given is none and (x is :nothing or y is :nothing) { return none }
+
+  [unit] = Set.of([x.unit, y.unit, cell else given].filter_map(it => it)).keys() else return none
+  unit
+}
+
+test "a row is read just when its headings, and its units cell or else the given unit, agree" {
+  (x, y) = (each(Ending.all), each(Ending.all))
+  units: List<Unit?> = [none, :micrometer, :millimeter, :centimeter, :mil, :inch]
+  for cell in units {
+    text = if cell is some(unit) {
+      "ref,X{x.text},PosY{y.text},rot,units\nR1,1000,1000,0,{unit.spellings.cut(' ').0}\n"
+    } else {
+      "ref,X{x.text},PosY{y.text},rot\nR1,1000,1000,0\n"
+    }
+
+    for given in units {
+      if agreed_unit(x, y, cell, given) is some(unit) {
+        length = length_of_1000(unit)
+        expect read(text, given)[0].spot == Spot { x: length, y: length, rotation: 0, side: :top }
+      } else {
+        expect read(text, given) fails BadLine { .. }
+      }
+    }
+  }
+}

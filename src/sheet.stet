@@ -196,7 +196,7 @@ fn next_filled_row(edit reader: csv.Reader) -> Bool {
 }
 
 // Drops the spaces and invisible marks at each end, which come along when text is pasted.
-fn visible(cell: Str) -> Str {
+pub fn visible(cell: Str) -> Str {
   unicode.trim_where(cell, c => c.is_space() or unicode.is_default_ignorable(c))
 }
 
