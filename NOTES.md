@@ -1,13 +1,10 @@
 # Notes
 
 ## Open questions about the spec
-One is open:
-- **Does a unit in a heading, as in `Center-X(mil)`, count as the file's own?** For now it doesn't,
-  so a file with no units column always needs `--units`. If `--units` names a different unit from
-  the heading's, the file is refused, since a wrong guess would misplace every check (rule 5). With
-  a units column, the brackets aren't looked at.
-
-The owner has settled nine:
+None is open. The owner has settled these ten, and on the rest of those in REVIEWS.md, today's
+answers stand:
+- **A unit that both the x and y headings name is the file's own,** so `--units` isn't needed. One
+  heading alone isn't enough.
 - **A wrong quantity doesn't block a list.** It's reported, the run exits with 1, and the lists are
   still written from the positions.
 - **A variant can settle a clash in the parts list.** One that substitutes or omits the position
@@ -54,6 +51,7 @@ The owner has settled nine:
 14. Files that were accepted before `--units` and the design tools' headings came get the same
     answers, with or without a valid `--units`.
 15. `--units` never changes how the panel file or `--size` is read.
+16. No length is read in a unit other than one that its own heading names.
 
 ## Other rules
 - Positions are compared in capitals, and leading zeros count, so r1 is R1 but R01 isn't. A name has
@@ -93,8 +91,8 @@ The owner has settled nine:
 - Cells may be separated by commas, semicolons, tabs or bars. Headings ignore case, and some have
   other usual spellings, such as Qty and Designator. Two headings for one column are refused, except
   that a plain x or y wins over a design tool's heading.
-- The brackets after an x or y heading run from its first `(` to a `)` at its end, and may hold
-  anything or nothing. They name a unit only if it's all that a pair holds, so `(in mm)` names none.
+- The brackets after an x or y heading run from its first `(` to a `)` at its end, so
+  `X (pad) (mm)` and `X ((mm))` are refused.
 - `--units` may be in capitals, and is checked before any file is read.
 - Blank rows are skipped, even above the headings. Any other row needs a cell for each heading.
 - A file with no rows is refused. The first line that can't be read stops the run.

@@ -79,13 +79,17 @@ Each file is UTF-8 CSV with a row of headings. Columns may come in any order, an
 - **Units** are mm, cm, um, mil or in, and each row has its own. Rotations are in degrees
   counterclockwise. Coordinates and rotations are as seen from the top, even for the bottom side.
 - **`--units mm`** gives the units, any of those, for a placement file with no units column. Such a
-  file is refused without it, even if its headings name a unit. It's also refused if its x or y
-  heading names a different one, as with `Center-X(mil)` and `--units mm`. A units column always
-  wins, and a blank cell there is refused. The panel file and `--size` need their own units.
+  file is refused without it, unless its x and y headings both name the unit. It's also refused if
+  either names a different one, as with `Center-X(mil)` and `--units mm`. Beside a units column,
+  `--units` is ignored, and a blank cell is refused. The panel file and `--size` need their own
+  units.
 - **Headings for x and y.** In the placement file, x may also be headed `PosX`, `Mid X` or
-  `Center-X`, and y `PosY`, `Mid Y` or `Center-Y`. Any heading for x or y there may end with
-  something in round brackets, as in `Center-X(mm)` or `X (mm)`. A plain `x` or `y` wins, and the
-  other spellings for that column are then ignored. Otherwise two headings for it are refused.
+  `Center-X`, and y `PosY`, `Mid Y` or `Center-Y`. Any heading for x or y there may end with a unit
+  in round brackets, as in `Center-X(mm)` or `X (mm)`. A plain `x` or `y` wins, and the other
+  spellings for that column are then ignored. Otherwise two headings for it are refused.
+- **A unit in a heading.** In the two headings that are used, brackets that hold anything but one
+  unit, such as `(in mils)`, `(size)` or `()`, are refused. So are two different units, and a row
+  whose units cell differs from either heading's.
 - **Panel.** Each board turns about its own origin by a multiple of 90 degrees, and that origin goes
   to x, y. With no file there's one board, `1`, at the origin. A board whose side is bottom is first
   turned over about its origin: x becomes -x, each rotation r becomes 180 - r, and top and bottom
@@ -162,7 +166,7 @@ rules below rely on these steps, which are only tested:
 |-|-|
 | **Shorthand.** Each parts line has the quantity that's written, and just the positions that its names and ranges stand for. No two numbers in a range give the same name. | Splitting a cell into those names and ranges. |
 | **Limit.** The parts list's lines have at most 1,000,000 positions between them, and so do the variants' changes. | That repeats within a line count too, and which line is refused. |
-| **Units.** Each length in the placement and panel files is read in its row's units, to the nearest nanometer. `--units` applies just to a placement file with no units column, and never to the panel file or `--size`. Each rotation is read to a thousandth of a degree, ignoring whole turns. | How long each unit is, how it's spelled, and refusing a heading that contradicts `--units`. |
+| **Units.** Each length in the placement and panel files is read in its row's units, to the nearest nanometer. If the heading of a placement's x or y has brackets, they hold just a unit, and that length is read in it. A placement file with no units column is read in the unit of `--units`, and without that option only if both headings name one. `--units` never applies to the panel file or `--size`. Each rotation is read to a thousandth of a degree, ignoring whole turns. | How long each unit is, how it's spelled, and dropping the spaces around it. |
 | **Checks.** A variant has one check for each position that has a part or an omission and exactly one spot, and has no others. The exception is an omission at a spot that a checked part fills. Each check is at its position's spot, and asks for what the variant calls for, or else what the parts list does. So a position that's read as omitted is never checked as present. | |
 | **Shared spots.** No list asks for exactly the same spot of one board to be both filled and empty. Each empty check that's left off for that reason has a `spot_filled` row for the variant, at the position's first placement line. | |
 | **Blocking.** A variant has no list exactly when two different parts, or a part and an omission, claim one position in it. The report has a `blocked` row for just those variants. | |

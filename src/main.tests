@@ -640,12 +640,10 @@ test "an export with no units column is read in the units of --units" with scena
   })
 }
 
-test "an export in mils isn't read as millimeters, or without --units" with scenarios {
+test "an export in mils isn't read as millimeters" with scenarios {
   with_placements(export_in_mils, () => {
     expect run_command("{command} --units mm")
       == refused("placements.csv:1: 'Center-X(mil)' and --units name different units")
-    expect run_command(command)
-      == refused("placements.csv:1: there's no units column, so give --units")
     expect read_file("out/disagreements.csv") is none
   })
 }
@@ -742,5 +740,23 @@ test "a heading with more than a unit in its brackets is refused" with scenarios
       "placements.csv:1: the brackets in 'X (in mils)' have to hold just one unit, such as mm"
     )
     expect read_file("out/disagreements.csv") is none
+  })
+}
+
+test "a unit that both headings name is the file's own" with scenarios {
+  with_placements("Ref,Center-X(mil),Center-Y ( MILS ),Rot\nR1,1000,500,0\nC1,1001,250,0\n", () => {
+    expect run_command("{command} --size 25.4x12.7mm")
+      == CommandResult { exit_code: 1, stdout: "base: 2 checks on 1 board\n1 disagreement\n" }
+    expect read_file("out/base.inspection.csv")
+      == list_heading + "1,C1,present,1u,25.4254,6.35,0,top\n1,R1,present,10k,25.4,12.7,0,top\n"
+    expect read_file("out/disagreements.csv")
+      == report_heading + ",off_panel,C1,placements,3,it lands outside the panel on board 1\n"
+  })
+}
+
+test "a unit in just one heading isn't enough" with scenarios {
+  with_placements("Ref,Center-X(mm),PosY,Rot\nR1,10,5,0\nC1,20,5,0\n", () => {
+    expect run_command(command)
+      == refused("placements.csv:1: there's no units column, so give --units")
   })
 }

@@ -95,15 +95,14 @@ table Lead | text: Str {
   center   | "center-"
 }
 
-type Brackets = nothing | remark | units
-
 // A plain heading with a decoy has a design tool's beside it, over cells that aren't numbers.
-data AxisHeading { lead: Lead, brackets: Brackets, has_decoy: Bool }
+data AxisHeading { lead: Lead, names_unit: Bool, has_decoy: Bool }
 
 // Where the placement file's units come from. With `both`, --units isn't needed.
-type UnitsSource = column | option(Scale) | both(Scale)
+type UnitsSource = column | option | headings | both(Scale)
 
-data Export { x: AxisHeading, y: AxisHeading, units: UnitsSource }
+// Every row is in `scale`, unless there's a units column and neither heading names a unit.
+data Export { x: AxisHeading, y: AxisHeading, units: UnitsSource, scale: Scale }
 
 data World {
   listed: List<Listed>,
@@ -175,13 +174,8 @@ fn Scale.point(self, x: Int, y: Int) -> Text {
 fn Scale.cells(self, x: Length, y: Length) -> Text { "{@point(x.ticks, y.ticks)},{@units}" }
 
 fn Export.heading(self, it: AxisHeading, axis: Str) -> Text {
-  brackets: Text = match it.brackets {
-    :nothing => ""
-    :remark => " (center)"
-    :units => if @units is :option(scale) { "({scale.units})" } else { "(mm)" }
-  }
-
-  "{it.lead.text}{axis}{brackets}"
+  name = "{it.lead.text}{axis}"
+  if it.names_unit or @units is :headings { "{name}({@scale.units})" } else { name }
 }
 
 fn Export.decoys(self) -> List<Text> {
@@ -195,12 +189,14 @@ fn Export.decoys(self) -> List<Text> {
 
 fn Export.headings(self) -> Text {
   headings = (@decoys() + [@heading(@x, "X"), @heading(@y, "Y")]).join(",")
-  if @units is :option(_) { headings } else { "{headings},units" }
+  if @units is :option | :headings { headings } else { "{headings},units" }
 }
 
 fn Export.cells(self, it: Placed) -> Text {
-  cells = if @units is :option(scale) {
-    scale.point(it.pose.x.ticks, it.pose.y.ticks)
+  cells = if @units is :option | :headings {
+    @scale.point(it.pose.x.ticks, it.pose.y.ticks)
+  } else if @x.names_unit or @y.names_unit {
+    @scale.cells(it.pose.x, it.pose.y)
   } else {
     it.scale.cells(it.pose.x, it.pose.y)
   }
@@ -210,8 +206,9 @@ fn Export.cells(self, it: Placed) -> Text {
 
 fn Export.option(self) -> Text {
   match @units {
-    :column => ""
-    :option(scale) | :both(scale) => " --units {scale.units}"
+    :column | :headings => ""
+    :option => " --units {@scale.units}"
+    :both(scale) => " --units {scale.units}"
   }
 }
 

@@ -24,15 +24,21 @@ pub data Placement { line: Int, position: Position, spot: Spot, is_marked_omitte
 const required: List<Column> = [:position, :x, :y, :rotation]
 const optional: List<Column> = [:units, :side, :dnp, :fitted]
 
-// `given` is the unit for a file with no units column.
+// `given` is the unit for a file with no units column. It isn't needed if both headings name one.
 pub fn read(text: Str, given: Unit? = none) -> List<Placement> {
   claim if succeeds {
     any sheet.read_rows(source, _, _, _) returned rows {
-      source == text and result.size == rows.size and every at, each in result {
-        each.line == rows[at].line
-          and has_pose(rows[at], given, each.spot.x, each.spot.y, each.spot.rotation)
+      source == text and result.size == rows.size and any file_unit(_, _) returned unit {
+        every at, each in result {
+          each.line == rows[at].line
+            and has_pose(rows[at], unit, each.spot.x, each.spot.y, each.spot.rotation)
+        }
       }
     }
+  }
+
+  claim before file_unit(row, option) {
+    option == given and sheet.read_headings(text, _, _, _) returned row
   }
 
   // No length is read in a unit other than one that its own heading names.
@@ -47,28 +53,50 @@ pub fn read(text: Str, given: Unit? = none) -> List<Placement> {
     }
   }
 
-  check_units(sheet.read_headings(text, required, optional, :plain_or_exported), given)
-  sheet.read(text, required, optional, :plain_or_exported, row => parse_placement(row, given))
+  headings = sheet.read_headings(text, required, optional, :plain_or_exported)
+  unit = file_unit(headings, given) catch e {
+    fail BadLine { line: headings.line, reason: e.reason }
+  }
+
+  sheet.read(text, required, optional, :plain_or_exported, row => parse_placement(row, unit))
 }
 
-// Refuses a file whose units aren't known. They aren't if a heading contradicts the given unit, and
-// a wrong guess would misplace every check.
-fn check_units(headings: Row, given: Unit?) {
-  if headings.has(:units) { return }
-
-  line = headings.line
-  unit = given else fail BadLine { line, reason: "there's no units column, so give --units" }
-  for heading in [headings.cell(:x), headings.cell(:y)] {
-    if names_other_unit(heading, unit) {
-      fail BadLine { line, reason: "'{heading}' and --units name different units" }
+// Returns the unit that every row has to be in, or none if each may have its own. A file whose
+// units are in doubt is refused, since a wrong guess would misplace every check.
+fn file_unit(headings: Row, given: Unit?) -> Unit? {
+  claim if succeeds and not headings.has(:units) {
+    if given is none {
+      headings.cell(:x).has('(') and headings.cell(:y).has('(')
+    } else {
+      result == given
     }
   }
+
+  (x, y) = (headings.cell(:x), headings.cell(:y))
+  (x_unit, y_unit) = (heading_unit(x), heading_unit(y))
+  has_both = x_unit is not none and y_unit is not none
+  if has_both and x_unit != y_unit {
+    fail BadCell { reason: "'{x}' and '{y}' name different units" }
+  }
+
+  named = x_unit else y_unit
+  if headings.has(:units) or (has_both and given is none) { return named }
+  if given is none {
+    fail BadCell { reason: "there's no units column, so give --units" }
+  }
+
+  if named is not none and named != given {
+    heading = if x_unit is none { y } else { x }
+    fail BadCell { reason: "'{heading}' and --units name different units" }
+  }
+
+  given
 }
 
-fn names_other_unit(heading: Str, unit: Unit) -> Bool {
-  sheet.in_brackets(heading).any(text => {
-    Unit.all.any(other => other != unit and is_one_of(text, other.spellings))
-  })
+fn heading_unit(heading: Str) -> Unit? {
+  measures.parse_unit(try sheet.in_brackets(heading)) catch _ {
+    fail BadCell { reason: "the brackets in '{heading}' have to hold just one unit, such as mm" }
+  }
 }
 
 // These are the row's own numbers, in the row's own units, or the given ones if it has no such
@@ -97,13 +125,13 @@ spec fn follows_heading(length: Coordinate, cell: Str, heading: Str) -> Bool {
   }
 }
 
-fn parse_placement(row: Row, given: Unit?) -> Placement {
+fn parse_placement(row: Row, expected: Unit?) -> Placement {
   claim if succeeds {
     result.line == row.line
-      and has_pose(row, given, result.spot.x, result.spot.y, result.spot.rotation)
+      and has_pose(row, expected, result.spot.x, result.spot.y, result.spot.rotation)
   }
 
-  unit = unit_of(row, given)
+  unit = unit_of(row, expected)
   Placement {
     line: row.line,
     position: positions.parse(row.filled_cell(:position)),
@@ -117,10 +145,16 @@ fn parse_placement(row: Row, given: Unit?) -> Placement {
   }
 }
 
-fn unit_of(row: Row, given: Unit?) -> Unit {
-  if not row.has(:units) and given is some(unit) { return unit }
+fn unit_of(row: Row, expected: Unit?) -> Unit {
+  if not row.has(:units) and expected is some(unit) { return unit }
 
-  measures.parse_unit(row.filled_cell(:units))
+  cell = row.filled_cell(:units)
+  own = measures.parse_unit(cell)
+  if expected is some(unit) and unit != own {
+    fail BadCell { reason: "the units cell says '{cell}', but a heading says {unit.name}" }
+  }
+
+  own
 }
 
 pub fn side_of(row: Row) -> Side {

@@ -55,7 +55,7 @@ fn point_under(headings: [Str], separator: Str = ",") -> Text {
 
 test "x and y may have a design tool's headings, with or without brackets" {
   (x, y) = each(("X", "Y"), ("PosX", "posy"), ("Mid X", "MID Y"), ("Center-X", "center-Y"))
-  ending = each("", "(mm)", " (mm)", "\u{a0}(pad (1)) ", "()")
+  ending = each("", "(mm)", " (mm)", "\u{a0}( MM ) ")
   expect point_under(["{y}{ending}", "{x}{ending}"], each(",", ";", "\t", "|")) == "2,1"
 }
 
@@ -118,16 +118,29 @@ test "a heading that names another unit than the given one is refused" {
   expect read("\nref,{other},{heading},rot\nR1,1,1,0\n", :millimeter) fails BadLine { line: 2, .. }
 }
 
-test "brackets that agree, name no unit or aren't read leave the given unit alone" {
-  headings = each("X (thou),Y (MILS),note", "X (pad),Y (),note", "x,y,X (mm)", "x,y,Height (mm)")
+test "brackets that agree or aren't read leave the given unit alone" {
+  headings = each("X (thou),Y (MILS),note", "x,y,X (pad)", "x,y,X (mm)", "x,y,Height (mm)")
   expect read("ref,rot,{headings}\nR1,0,1000,500,1\n", :mil)[0].spot
     == Spot { x: 25.4, y: 12.7, rotation: 0, side: :top }
 }
 
-test "a units column wins over a heading's brackets" {
+test "brackets that don't hold just one unit are refused, even beside a units column" {
+  heading = each("X (pad)", "X ()", "PosX(ft)", "X\u{a0}(pad (1))", "X (mm) (mm)")
+  expect point_under([heading, "y"])
+    == "the brackets in '{heading}' have to hold just one unit, such as mm"
+}
+
+test "headings that name different units are refused" {
+  expect point_under(["X (mm)", "Y (in)"]) == "'X (mm)' and 'Y (in)' name different units"
+}
+
+test "a units cell has to agree with each heading that names a unit" {
   given: Unit? = each(none, some(Unit.inch))
-  expect read("ref,X (mm),Y (mm),units,rot\nR1,1000,500,mil,0\n", given)[0].spot
-    == Spot { x: 25.4, y: 12.7, rotation: 0, side: :top }
+  (headings, cell) = (each("X (mm),Y (mm)", "X (mm),y", "x,Y (mm)"), each("mil", ""))
+  expect read(
+    "ref,{headings},units,rot\nR1,1,1,MM,0\nR2,1000,500,{cell},0\n",
+    given,
+  ) fails BadLine { line: 3, .. }
 }
 
 // What may follow the name in a heading for x or y.

@@ -43,12 +43,8 @@ fn Column.has_exported_heading(self, cell: Str) -> Bool {
   exported_headings.has((self, name.lower_ascii()))
 }
 
-const brackets = ascii_set("()")
-
-// Splits a heading at its round brackets, and leaves out the name before them.
-pub fn in_brackets(heading: Str) -> List<Str> {
-  heading.split_in(brackets)[1..].map(piece => visible(piece))
-}
+// Returns all that's in the round brackets that end an exported heading, if it has any.
+pub fn in_brackets(heading: Str) -> Str? { visible((try heading.cut('(').1).trim_suffix(")")) }
 
 // Returns the index of each heading that could be this column's. A plain one hides exported ones.
 fn Column.candidates(self, headings: [Text], spellings: Spellings) -> List<Int> {
