@@ -760,3 +760,27 @@ test "a unit in just one heading isn't enough" with scenarios {
       == refused("placements.csv:1: there's no units column, so give --units")
   })
 }
+
+test "a side column with an unknown heading is named as ignored" with scenarios {
+  with_placements("Ref,Val,PosX,PosY,Rot,Board Side\nR1,10k,10,5,0,T\nC1,1u,20,5,0,B\n", () => {
+    expect run_command("{command} --units mm --size 30x30mm --flip left-right") == CommandResult {
+      stdout: "base top: 2 checks on 1 board\nbase bottom: 0 checks on 1 board\n0 disagreements\n",
+      stderr: "boardcheck: placements.csv: ignored columns: 'Val', 'Board Side'\n",
+    }
+  })
+}
+
+test "each file with ignored columns gets a line" with scenarios {
+  with_placements("position,x,y,units,rotation\nR1,10,5,mm,0\nC1,20,5,mm,0\n", () => {
+    write_file(
+      "parts.csv",
+      "part, Do not populate ,quantity,positions,variant\n10k,,1,R1,\n1u,DNP,1,C1,pro\n",
+    )
+    write_file("panel.csv", "board,x,y,units,rotation,Flipped\nA,0,0,mm,0,no\nB,100,0,mm,0,yes\n")
+    expect run_command("{command} --panel panel.csv") == CommandResult {
+      stdout: "base: 4 checks on 2 boards\n0 disagreements\n",
+      stderr: "boardcheck: parts.csv: ignored columns: 'Do not populate', 'variant'\n"
+        + "boardcheck: panel.csv: ignored columns: 'Flipped'\n",
+    }
+  })
+}
