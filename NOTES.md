@@ -47,11 +47,13 @@ answers stand:
     panel on some board.
 12. `--size` by itself changes no list, and `--flip` changes no disagreement.
 13. Without `--size` and `--flip`, files that were accepted before those options came get the same
-    answers.
+    lists, report, summary and exit code.
 14. Files that were accepted before `--units` and the design tools' headings came get the same
-    answers, with or without a valid `--units`.
+    lists, report, summary and exit code, with or without a valid `--units`.
 15. `--units` never changes how the panel file or `--size` is read.
 16. No length is read in a unit other than one that its own heading names.
+17. In a run that saves its results, every column of every input is either read or named on standard
+    error, never both.
 
 ## Other rules
 - Positions are compared in capitals, and leading zeros count, so r1 is R1 but R01 isn't. A name has
@@ -101,6 +103,9 @@ answers stand:
 - The report has the parts list's rows by line, then the placement file's, and then each variant's.
 - A list has each part exactly as given. In disagreements.csv, a cell that a spreadsheet would run
   as a formula gets a `'` before it.
+- A run that exits with 4 wasn't refused, so it names the ignored columns before it says what failed.
+- In an ignored heading, CR LF is one line break, and so is each of Unicode's others. Any other
+  control character but a tab is shown as an escape, such as `\x1b`.
 - If the summary can't be printed, the exit code is still the saved results'. Standard error says
   so, unless a pipe's reader has left.
 - A second run on the same output folder waits for the first.

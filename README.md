@@ -14,6 +14,10 @@ The example's parts list forgets C3, so it exits with 1 and prints:
     lite: 16 checks on 2 boards
     2 disagreements
 
+Standard error names the one column that wasn't read:
+
+    boardcheck: example/parts.csv: ignored columns: 'description'
+
 ## A design tool's export
 
 A placement file can keep its design tool's headings, as `example/exported.csv` does:
@@ -29,6 +33,10 @@ The parts list still forgets C3, so it prints:
 
     base: 8 checks on 1 board
     2 disagreements
+
+Standard error now has a second line:
+
+    boardcheck: example/exported.csv: ignored columns: 'Val', 'Package'
 
 ## A two-sided job
 
@@ -53,6 +61,9 @@ is turned over, B is just where A was:
 ## Input
 
 Each file is UTF-8 CSV with a row of headings. Columns may come in any order, and others are ignored.
+Unless the run is refused, each file with ignored columns gets a line on standard error that names
+them all. **Read those lines,** since a side or an omission under an unknown heading, such as
+`Board Side`, has no effect. They aren't disagreements, and don't change the exit code.
 
 | File | Columns | A row |
 |-|-|-|

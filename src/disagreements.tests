@@ -2,8 +2,8 @@ import ./placements
 import ./variants
 
 fn found_in(parts_rows: Str, placement_rows: Str) -> List<Text> {
-  lines = parts.read("part,quantity,positions\n{parts_rows}")
-  placed = placements.read("position,x,y,units,rotation,side\n{placement_rows}")
+  lines = parts.read("part,quantity,positions\n{parts_rows}").items
+  placed = placements.read("position,x,y,units,rotation,side\n{placement_rows}").items
   find(lines, placed, Panel { boards: [panel.single_board()], size: none }).map(described)
 }
 
@@ -74,9 +74,9 @@ test "a third line for a position is compared with the first" {
 }
 
 fn found_in_variant(parts_rows: Str, variant_rows: Str) -> List<Text> {
-  lines = parts.read("part,quantity,positions\n{parts_rows}")
-  placed = placements.read("position,x,y,units,rotation,side\n{r1_and_r2}")
-  variant = variants.read("variant,positions,part\n{variant_rows}")[0]
+  lines = parts.read("part,quantity,positions\n{parts_rows}").items
+  placed = placements.read("position,x,y,units,rotation,side\n{r1_and_r2}").items
+  variant = variants.read("variant,positions,part\n{variant_rows}").items[0]
   of_variant(variant, lines, parts.assignments(lines), placed).map(described)
 }
 

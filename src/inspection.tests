@@ -3,8 +3,8 @@ import ./placements
 
 // Takes the rows of the two files, and returns each check's position, contents and x.
 fn checked(parts_rows: Str, placement_rows: Str) -> List<Text>? {
-  lines = parts.read("part,quantity,positions\n{parts_rows}")
-  placed = placements.read("position,x,y,units,rotation\n{placement_rows}")
+  lines = parts.read("part,quantity,positions\n{parts_rows}").items
+  placed = placements.read("position,x,y,units,rotation\n{placement_rows}").items
   found = try checks(parts.assignments(lines), placed)
   found.map(check => {
     contents = if check.contents is :part(name) { name } else { "(empty)" }

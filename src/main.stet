@@ -2,6 +2,7 @@
 import cli
 import io
 import system
+import unicode
 import ./cells { is_one_of }
 import ./folder
 import ./measures { Unit }
@@ -11,7 +12,7 @@ import ./parts { PartsLine }
 import ./placements { Placement }
 import ./positions { Position }
 import ./reconcile { Results, files_agree, reconcile }
-import ./sheet { BadLine }
+import ./sheet { BadLine, Sheet }
 import ./variants { Variant }
 import ./views { Flip, View }
 
@@ -54,15 +55,33 @@ table Exit  | code: u8 {
 
 type Failure { exit: Exit, message: Text }
 
-fn read_input<T: Owned>(file: cli.File, parse: fn(Str) -> T fails BadLine) -> T {
+// Adds a line to `notices` if the file has columns that weren't read.
+fn read_input<T: Owned>(
+  file: cli.File,
+  edit notices: List<Text>,
+  parse: fn(Str) -> Sheet<T> fails BadLine,
+) -> List<T> {
   text = io.read_text(file.path()) catch e {
     fail Failure { exit: :bad_input, message: e.unquoted() }
   }
 
-  parse(text) catch e {
+  Sheet { items, ignored } = parse(text) catch e {
     fail Failure { exit: :bad_input, message: "{file.text()}:{e.line}: {e.reason}" }
   }
+
+  if not ignored.is_empty() {
+    headings = ignored.map(heading => "'{on_one_line(heading)}'")
+    notices.push("{file.text()}: ignored columns: {headings.join(", ")}")
+  }
+
+  items
 }
+
+fn on_one_line(text: Str) -> Text {
+  unicode.split_where(text.replace("\r\n", "\n"), is_line_break).join(" ")
+}
+
+fn is_line_break(c: Char) -> Bool { c is '\n'..='\r' | '\u{85}' | '\u{2028}' | '\u{2029}' }
 
 fn Options.placement_unit(self) -> Unit? {
   measures.parse_unit(try @units) catch e {
@@ -88,12 +107,12 @@ fn run(options: Options) -> Exit {
   // The results come from what the readers returned, and the exit code is for the results that
   // were saved.
   claim before reconcile(lines, placed, wanted, _) {
-    (any parts.read(_) returned read { identical(read, lines) })
-      and (any placements.read(_, _) returned read { read == placed })
+    (any parts.read(_) returned read { identical(read.items, lines) })
+      and (any placements.read(_, _) returned read { read.items == placed })
       and if options.variants is none {
         wanted == [variants.base()]
       } else {
-        any variants.read(_) returned read { read == wanted }
+        any variants.read(_) returned read { read.items == wanted }
       }
   }
 
@@ -114,7 +133,7 @@ fn run(options: Options) -> Exit {
       and if options.panel is none {
         layout.boards == [panel.single_board()]
       } else {
-        any panel.read(_) returned read { read == layout.boards }
+        any panel.read(_) returned read { read.items == layout.boards }
       }
   }
 
@@ -149,19 +168,23 @@ fn run(options: Options) -> Exit {
   claim reconcile.reconcile.calls.size <= 1
   claim if fails failure { failure.exit.code is 2 | 4 }
 
+  // The notices are printed once, unless the run is refused.
+  claim print_notices.calls.size == if fails failure and failure.exit.code == 2 { 0 } else { 1 }
+
   unit = options.placement_unit()
   size = options.panel_size()
   views = options.views(size)
-  lines = read_input(options.parts, parts.read)
-  placed = read_input(options.placements, text => placements.read(text, unit))
+  var notices = List<Text>()
+  lines = read_input(options.parts, edit notices, parts.read)
+  placed = read_input(options.placements, edit notices, text => placements.read(text, unit))
   wanted = if options.variants is some(file) {
-    read_input(file, variants.read)
+    read_input(file, edit notices, variants.read)
   } else {
     [variants.base()]
   }
 
   boards = if options.panel is some(file) {
-    read_input(file, panel.read)
+    read_input(file, edit notices, panel.read)
   } else {
     [panel.single_board()]
   }
@@ -174,15 +197,20 @@ fn run(options: Options) -> Exit {
         exit: :bad_input,
         message: "the results would replace the input {input.name}",
       }
-      io.Error(cause) => Failure {
-        exit: :not_saved,
-        message: "the results are incomplete: {cause.unquoted()}",
+      io.Error(cause) => {
+        print_notices(notices)  // This is no refusal, and some lists may have been saved.
+        Failure { exit: :not_saved, message: "the results are incomplete: {cause.unquoted()}" }
       }
     }
   }
 
+  print_notices(notices)
   print_summary(output.summary(results, boards, views))
   exit_for(results)
+}
+
+fn print_notices(notices: [Text]) {
+  for notice in notices { Log.line("boardcheck: {system.unquoted_line(notice)}") }
 }
 
 // The results are already saved, so losing this doesn't fail the run.

@@ -246,6 +246,7 @@ test "a space or an invisible mark doesn't hide an omission or a side" with scen
 }
 
 const example = embed "../example/"
+const example_notice = "boardcheck: parts.csv: ignored columns: 'description'\n"
 
 // This has all four formats, so a thorough run also damages each of them.
 test "the example does what README.md says" with scenarios {
@@ -254,6 +255,7 @@ test "the example does what README.md says" with scenarios {
     expect run_command("{command} --variants variants.csv --panel panel.csv") == CommandResult {
       exit_code: 1,
       stdout: "full: 16 checks on 2 boards\nlite: 16 checks on 2 boards\n2 disagreements\n",
+      stderr: example_notice,
     }
 
     expect read_file("out/lite.inspection.csv") is some(list)
@@ -268,8 +270,11 @@ test "the example does what README.md says" with scenarios {
 test "the exported example does what README.md says" with scenarios {
   scenarios.run(main, autostart: false, () => {
     for (name, contents) in example { write_file(name, contents) }
-    expect run_command("parts.csv exported.csv --units mm --out out")
-      == CommandResult { exit_code: 1, stdout: "base: 8 checks on 1 board\n2 disagreements\n" }
+    expect run_command("parts.csv exported.csv --units mm --out out") == CommandResult {
+      exit_code: 1,
+      stdout: "base: 8 checks on 1 board\n2 disagreements\n",
+      stderr: example_notice + "boardcheck: exported.csv: ignored columns: 'Val', 'Package'\n",
+    }
 
     // It's the same board as in placements.csv.
     list = read_file("out/base.inspection.csv")
@@ -286,6 +291,7 @@ test "the two-sided example does what README.md says" with scenarios {
       exit_code: 1,
       stdout: "base top: 8 checks on 2 boards\n"
         + "base bottom: 8 checks on 2 boards\n2 disagreements\n",
+      stderr: example_notice,
     }
 
     expect read_file("out/base.top.inspection.csv") is some(top)
@@ -633,8 +639,11 @@ test "an export with no units column is read in the units of --units" with scena
   with_placements(export_without_units, () => {
     expect run_command(command)
       == refused("placements.csv:1: there's no units column, so give --units")
-    expect run_command("{command} --units mm")
-      == CommandResult { stdout: "base: 2 checks on 1 board\n0 disagreements\n" }
+    expect run_command("{command} --units mm") == CommandResult {
+      stdout: "base: 2 checks on 1 board\n0 disagreements\n",
+      stderr: "boardcheck: placements.csv: ignored columns: 'Val', 'Package'\n",
+    }
+
     expect read_file("out/base.inspection.csv")
       == list_heading + "1,C1,present,1u,20,-8.25,270,bottom\n1,R1,present,10k,10.5,-5,90,top\n"
   })
@@ -650,8 +659,12 @@ test "an export in mils isn't read as millimeters" with scenarios {
 
 test "--size has its own unit, whatever --units says" with scenarios {
   with_placements(export_in_mils, () => {
-    expect run_command("{command} --units mil --size 25.4x12.7mm")
-      == CommandResult { exit_code: 1, stdout: "base: 2 checks on 1 board\n1 disagreement\n" }
+    expect run_command("{command} --units mil --size 25.4x12.7mm") == CommandResult {
+      exit_code: 1,
+      stdout: "base: 2 checks on 1 board\n1 disagreement\n",
+      stderr: "boardcheck: placements.csv: ignored columns: 'Comment'\n",
+    }
+
     expect read_file("out/base.inspection.csv")
       == list_heading
         + "1,C1,present,1u,25.4254,6.35,180,bottom\n1,R1,present,10k,25.4,12.7,0,top\n"
@@ -702,8 +715,10 @@ test "a design tool's headings are ignored beside plain ones" with scenarios {
     C1,900,15,800,5,700,mm,0
     """
   with_placements(both, () => {
-    expect run_command("{command} --size 20x20mm")
-      == CommandResult { stdout: "base: 2 checks on 1 board\n0 disagreements\n" }
+    expect run_command("{command} --size 20x20mm") == CommandResult {
+      stdout: "base: 2 checks on 1 board\n0 disagreements\n",
+      stderr: "boardcheck: placements.csv: ignored columns: 'PosX', 'X (old)', 'Mid Y'\n",
+    }
   })
 }
 
@@ -884,5 +899,40 @@ test "a column is named exactly when spoiling its cell changes nothing" with sce
       is_ignored = (run_command(four_files), saved_results()) == before
       expect before.0.stderr.contains("'{column.shown}'") == is_ignored
     }
+  })
+}
+
+fn write_parts_with_column(heading: Str) {
+  write_file("parts.csv", "part,quantity,positions,{heading}\n10k,3,R1-R2 C1,\n")
+}
+
+test "a refused run doesn't name ignored columns" with scenarios {
+  with_board(() => {
+    write_parts_with_column("note")
+    expect run_command("{command} --panel x") == refused("x: no such file or folder")
+    write_file("out/disagreements.csv", placements_file)
+    expect run_command("parts.csv out/disagreements.csv --out out")
+      == refused("the results would replace the input disagreements.csv")
+  })
+}
+
+test "a run that can't save its results still names ignored columns" with scenarios {
+  with_board(() => {
+    write_file("out", "a file")
+    failure = run_command(command).stderr
+    write_parts_with_column("note")
+    expect run_command(command) == CommandResult {
+      exit_code: 4,
+      stderr: "boardcheck: parts.csv: ignored columns: 'note'\n{failure}",
+    }
+  })
+}
+
+test "an ignored heading is shown whole, and can't control the terminal" with scenarios {
+  long = "µ".repeat(1000)
+  with_board(() => {
+    write_parts_with_column("{long}\u{1b}[8m")
+    expect run_command(command).stderr
+      == "boardcheck: parts.csv: ignored columns: '{long}\\x1b[8m'\n"
   })
 }

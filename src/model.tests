@@ -187,6 +187,13 @@ fn Export.decoys(self) -> List<Text> {
   decoys
 }
 
+// The decoys are the only columns of any file that aren't read.
+fn Export.notice(self) -> Text {
+  if @decoys().is_empty() { return "" }
+
+  "boardcheck: placements: ignored columns: '{@decoys().join("', '")}'\n"
+}
+
 fn Export.headings(self) -> Text {
   headings = (@decoys() + [@heading(@x, "X"), @heading(@y, "Y")]).join(",")
   if @units is :option | :headings { headings } else { "{headings},units" }
@@ -498,6 +505,7 @@ fn World.compare_with_command(self) {
   expect result == CommandResult {
     exit_code: if is_blocked { 3 } else if rows.is_empty() { 0 } else { 1 },
     stdout: summary + rows.size.with_noun("disagreement", "disagreements") + "\n",
+    stderr: @export.notice(),
   }
 }
 

@@ -2,7 +2,7 @@
 import ./cells { BadCell }
 import ./measures { Coordinate, Millimeters, Rotation, Unit }
 import ./placements { Side, Spot }
-import ./sheet { Row }
+import ./sheet { Row, Sheet }
 
 // Boards only make quarter turns, which keep every coordinate exact.
 pub table Turn   | degrees: Rotation {
@@ -106,12 +106,12 @@ pub spec fn Panel.is_ever_outside(self, spot: Spot) -> Bool {
   any board in @boards { @is_outside(board, spot) }
 }
 
-pub fn read(text: Str) -> List<Board> {
+pub fn read(text: Str) -> Sheet<Board> {
   claim if succeeds {
     any sheet.read_rows(source, _, _, _) returned rows {
       source == text
-        and result.size == rows.size
-        and every at, board in result { board.is_read_from(rows[at]) }
+        and result.items.size == rows.items.size
+        and every at, board in result.items { board.is_read_from(rows.items[at]) }
     }
   }
 

@@ -3,7 +3,7 @@ import ./sheet { BadLine }
 const heading = "board,x,y,units,rotation\n"
 
 test "a board turns counterclockwise about its origin, and then moves" {
-  boards = read(heading + "A,100,50,mm,0\nB,100,50,mm,90\nC,10,5,cm,180\nD,100,50,mm,-90")
+  boards = read(heading + "A,100,50,mm,0\nB,100,50,mm,90\nC,10,5,cm,180\nD,100,50,mm,-90").items
   spot = Spot { x: 3, y: 1, rotation: 180, side: :bottom }
   expect boards.map(board => board.place(spot)) == [
     PanelSpot { x: 103, y: 51, rotation: 180, side: :bottom },
@@ -28,7 +28,7 @@ test "a board that repeats another, or is at a slant, is refused" {
 const heading_with_side = "board,x,y,units,rotation,side\n"
 
 test "a flipped board is turned over before it turns and moves" {
-  boards = read(heading_with_side + "A,100,50,mm,0,B\nB,100,50,mm,90,B\nC,100,50,mm,270,B")
+  boards = read(heading_with_side + "A,100,50,mm,0,B\nB,100,50,mm,90,B\nC,100,50,mm,270,B").items
   spot = Spot { x: 3, y: 1, rotation: 200, side: :bottom }
   expect boards.map(board => board.place(spot)) == [
     PanelSpot { x: 97, y: 51, rotation: 340, side: :top },
@@ -66,9 +66,9 @@ test "each board gets its side, and a panel is refused at the first that can't b
   if faces.find_where(face => face.side is none) is some(at) {
     expect read(with_sides) fails BadLine { line, .. } and line == at + 2
   } else {
-    boards = read(with_sides)
+    boards = read(with_sides).items
     expect boards.map(board => board.side) == faces.filter_map(face => face.side)
-    expect boards.map(board => Board { ..board, side: :top }) == read(plain)
+    expect boards.map(board => Board { ..board, side: :top }) == read(plain).items
   }
 }
 

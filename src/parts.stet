@@ -2,7 +2,7 @@
 import unicode
 import ./cells { BadCell, is_one_of, omission_words }
 import ./positions { Position, Tally }
-import ./sheet { Row }
+import ./sheet { Row, Sheet }
 
 // What should be at a position. It's `empty` when the part is deliberately left out.
 pub type Contents = part(Text) | empty
@@ -64,17 +64,17 @@ fn parse_fitted(mark: Str) -> Bool {
   fail BadCell { reason: "'{mark}' in the fitted column isn't yes or no" }
 }
 
-pub fn read(text: Str) -> List<PartsLine> {
+pub fn read(text: Str) -> Sheet<PartsLine> {
   // Each row gives one line, so none can escape the check of its quantity.
   claim if succeeds {
     any sheet.read_rows(source, _, _, _) returned rows {
       source == text
-        and result.size == rows.size
-        and every at, line in result { line.is_read_from(rows[at]) }
+        and result.items.size == rows.items.size
+        and every at, line in result.items { line.is_read_from(rows.items[at]) }
     }
   }
 
-  claim if succeeds { result.sum(line => line.positions.size) <= 1_000_000 }
+  claim if succeeds { result.items.sum(line => line.positions.size) <= 1_000_000 }
 
   var tally = Tally()
   sheet.read(text, [:part, :quantity, :positions], [:dnp, :fitted], row => {

@@ -2,7 +2,7 @@ import ./sheet { BadLine }
 import ./variants
 
 test "each line has its part, its quantity and its expanded positions" {
-  expect read("part,quantity,positions\n10k,3,\"R1-R2, R7\"\nscrew,4,\n") == [
+  expect read("part,quantity,positions\n10k,3,\"R1-R2, R7\"\nscrew,4,\n").items == [
     PartsLine {
       line: 2,
       contents: :part("10k"),
@@ -29,8 +29,9 @@ test "a blank part isn't taken for an omission" {
 
 test "a mark in the dnp column omits the line's part" {
   heading = "part,quantity,positions,DNP\n"
-  expect read("{heading}{each("10k", "")},1,R1,{each("DNP", "Yes", "x")}")[0].contents == :empty
-  expect read("{heading}10k,1,R1,{each("", "no", "0")}")[0].contents == :part("10k")
+  expect read("{heading}{each("10k", "")},1,R1,{each("DNP", "Yes", "x")}").items[0].contents
+    == :empty
+  expect read("{heading}10k,1,R1,{each("", "no", "0")}").items[0].contents == :part("10k")
   expect read("{heading}10k,1,R1,maybe") fails BadLine { line: 2, .. }
 }
 
@@ -46,7 +47,7 @@ test "the columns may have their other headings" {
 
 test "the dnp column may be headed by any word for an omission" {
   heading = "part,quantity,positions,{each("DNF", "DNI", "Omit")}\n"
-  expect read("{heading}10k,1,R1,yes")[0].contents == :empty
+  expect read("{heading}10k,1,R1,yes").items[0].contents == :empty
 }
 
 test "a file can't have both kinds of column, even if they agree" {
@@ -131,8 +132,8 @@ test "either file reads a row as fitted or omitted, or refuses it, by its words 
       // With all of these columns, it's both a parts list and a variants file.
       file = "variant,quantity,positions,part,{heading.name}\na,1,R1,\"{part}\",{mark.text}"
       if expected is some(contents) {
-        expect read(file)[0].contents == contents
-        expect variants.read(file)[0].changes[0].contents == contents
+        expect read(file).items[0].contents == contents
+        expect variants.read(file).items[0].changes[0].contents == contents
       } else {
         expect read(file) fails BadLine { line: 2, .. }
         expect variants.read(file) fails BadLine { line: 2, .. }

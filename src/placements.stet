@@ -3,7 +3,7 @@ import ./cells { BadCell, is_one_of }
 import ./measures { Coordinate, Rotation, Unit }
 import ./parts
 import ./positions { Position }
-import ./sheet { BadLine, Column, Row }
+import ./sheet { BadLine, Column, Row, Sheet }
 
 pub table Side | spellings: Str {
   top          | "top t toplayer front f"
@@ -25,15 +25,17 @@ const required: List<Column> = [:position, :x, :y, :rotation]
 const optional: List<Column> = [:units, :side, :dnp, :fitted]
 
 // `given` is the unit for a file with no units column. It isn't needed if both headings name one.
-pub fn read(text: Str, given: Unit? = none) -> List<Placement> {
+pub fn read(text: Str, given: Unit? = none) -> Sheet<Placement> {
   claim if succeeds {
     any sheet.read_rows(source, _, _, _) returned rows {
-      source == text and result.size == rows.size and any file_unit(_, _) returned unit {
-        every at, each in result {
-          each.line == rows[at].line
-            and has_pose(rows[at], unit, each.spot.x, each.spot.y, each.spot.rotation)
+      source == text
+        and result.items.size == rows.items.size
+        and any file_unit(_, _) returned unit {
+          every at, each in result.items {
+            each.line == rows.items[at].line
+              and has_pose(rows.items[at], unit, each.spot.x, each.spot.y, each.spot.rotation)
+          }
         }
-      }
     }
   }
 
@@ -45,10 +47,13 @@ pub fn read(text: Str, given: Unit? = none) -> List<Placement> {
   claim if succeeds {
     any sheet.read_headings(above, _, _, _) returned headings {
       any sheet.read_rows(source, _, _, _) returned rows {
-        above == text and source == text and result.size == rows.size and every at, each in result {
-          follows_heading(each.spot.x, rows[at].cell(:x), headings.cell(:x))
-            and follows_heading(each.spot.y, rows[at].cell(:y), headings.cell(:y))
-        }
+        above == text
+          and source == text
+          and result.items.size == rows.items.size
+          and every at, each in result.items {
+            follows_heading(each.spot.x, rows.items[at].cell(:x), headings.cell(:x))
+              and follows_heading(each.spot.y, rows.items[at].cell(:y), headings.cell(:y))
+          }
       }
     }
   }

@@ -1,16 +1,21 @@
 test "each line has its own units" {
-  expect read("position,x,y,units,rotation,side\nr1,1.5,-2,mm,-90,Top\nC1,100,50,mil,45,B\n") == [
-    Placement { line: 2, position: "R1", spot: Spot { x: 1.5, y: -2, rotation: 270, side: :top } },
-    Placement {
-      line: 3,
-      position: "C1",
-      spot: Spot { x: 2.54, y: 1.27, rotation: 45, side: :bottom },
-    },
-  ]
+  expect read("position,x,y,units,rotation,side\nr1,1.5,-2,mm,-90,Top\nC1,100,50,mil,45,B\n").items
+    == [
+      Placement {
+        line: 2,
+        position: "R1",
+        spot: Spot { x: 1.5, y: -2, rotation: 270, side: :top },
+      },
+      Placement {
+        line: 3,
+        position: "C1",
+        spot: Spot { x: 2.54, y: 1.27, rotation: 45, side: :bottom },
+      },
+    ]
 }
 
 test "without a side column, everything is on top" {
-  expect read("position,x,y,units,rotation\nR1,0,0,mm,0\n")[0].spot.side == :top
+  expect read("position,x,y,units,rotation\nR1,0,0,mm,0\n").items[0].spot.side == :top
 }
 
 test "nothing on a line is guessed" {
@@ -29,15 +34,15 @@ test "each spelling means its own side" {
 
 test "the columns may have their other headings" {
   position = each("Designator", "Reference", "Ref")
-  expect read("Layer,Rot,Unit,Y,X,{position}\nbottom,90,mm,2,1,R1\n") == [
+  expect read("Layer,Rot,Unit,Y,X,{position}\nbottom,90,mm,2,1,R1\n").items == [
     Placement { line: 2, position: "R1", spot: Spot { x: 1, y: 2, rotation: 90, side: :bottom } },
   ]
 }
 
 test "a mark is read as in the parts list" {
   (heading, line) = ("position,x,y,units,rotation", "R1,0,0,mm,0")
-  expect read("{heading},Fitted\n{line},Not Fitted")[0].is_marked_omitted
-  expect not read("{heading},dnp\n{line},")[0].is_marked_omitted
+  expect read("{heading},Fitted\n{line},Not Fitted").items[0].is_marked_omitted
+  expect not read("{heading},dnp\n{line},").items[0].is_marked_omitted
   expect read("{heading},dnp\n{line},maybe") fails BadLine { line: 2, .. }
   expect read("{heading},Fitted\n{line},") fails BadLine { line: 2, .. }
   expect read("{heading},dnp,Fitted\n{line},no,yes") fails BadLine { line: 1, .. }
@@ -49,7 +54,7 @@ fn point_under(headings: [Str], separator: Str = ",") -> Text {
   above = ["ref", "units", "rot", headings.join(separator)].join(separator)
   var line = ["R1", "mm", "0"].join(separator)
   for number in 1..=headings.size { line.add("{separator}{number}") }
-  placed = read("{above}\n{line}\n") catch e { return e.reason }
+  placed = (read("{above}\n{line}\n").items) catch e { return e.reason }
   [placed[0].spot.x, placed[0].spot.y].map(it => it.text().without_trailing_zeros()).join(",")
 }
 
@@ -97,7 +102,7 @@ test "a file with no units column is in the given unit" {
     (Unit.mil, "1000"),
     (Unit.inch, "1"),
   )
-  expect read("ref,x,y,rot\nR1,{length},-{length},90\n", unit)[0].spot
+  expect read("ref,x,y,rot\nR1,{length},-{length},90\n", unit).items[0].spot
     == Spot { x: 25.4, y: -25.4, rotation: 90, side: :top }
 }
 
@@ -120,7 +125,7 @@ test "a heading that names another unit than the given one is refused" {
 
 test "brackets that agree or aren't read leave the given unit alone" {
   headings = each("X (thou),Y (MILS),note", "x,y,X (pad)", "x,y,X (mm)", "x,y,Height (mm)")
-  expect read("ref,rot,{headings}\nR1,0,1000,500,1\n", :mil)[0].spot
+  expect read("ref,rot,{headings}\nR1,0,1000,500,1\n", :mil).items[0].spot
     == Spot { x: 25.4, y: 12.7, rotation: 0, side: :top }
 }
 
@@ -191,7 +196,8 @@ test "a row is read just when its headings, and its units cell or else the given
     for given in units {
       if agreed_unit(x, y, cell, given) is some(unit) {
         length = length_of_1000(unit)
-        expect read(text, given)[0].spot == Spot { x: length, y: length, rotation: 0, side: :top }
+        expect read(text, given).items[0].spot
+          == Spot { x: length, y: length, rotation: 0, side: :top }
       } else {
         expect read(text, given) fails BadLine { .. }
       }

@@ -79,6 +79,9 @@ pub fn Row.filled_cell(self, column: Column) -> Str {
   cell
 }
 
+// What a file holds, and the headings of the columns that weren't read, in the file's order.
+pub data Sheet<T> { items: List<T>, ignored: List<Text> }
+
 // Parses each row that isn't blank. Columns that aren't asked for are ignored.
 pub fn read<T: Owned>(
   text: Str,
@@ -86,14 +89,18 @@ pub fn read<T: Owned>(
   optional: [Column] = [],
   spellings: Spellings = :plain,
   parse: fn(Row) -> T fails BadCell,
-) -> List<T> {
+) -> Sheet<T> {
   rows = read_rows(text, required, optional, spellings) catch csv.ParseError(e) { fail bad_line(e) }
 
-  if rows.is_empty() {
+  if rows.items.is_empty() {
     fail BadLine { line: 1, reason: "there are no rows below the headings" }
   }
 
-  rows.map(row => parse(row) catch e { fail BadLine { line: row.line, reason: e.reason } })
+  items = rows.items.map(row => {
+    parse(row) catch e { fail BadLine { line: row.line, reason: e.reason } }
+  })
+
+  Sheet { items, ignored: rows.ignored }
 }
 
 // Returns a row whose cells are the headings of the columns that `read` would use.
@@ -115,9 +122,15 @@ fn bad_line(error: csv.ParseError) -> BadLine {
   BadLine { line: error.line, reason: "{error.kind.message()}" }
 }
 
-fn read_rows(text: Str, required: [Column], optional: [Column], spellings: Spellings) -> List<Row> {
+fn read_rows(
+  text: Str,
+  required: [Column],
+  optional: [Column],
+  spellings: Spellings,
+) -> Sheet<Row> {
   var reader = csv.reader(text, separator_for(text, required, optional, spellings))
   indexes = find_columns(edit reader, required, optional, spellings)
+  ignored = other_headings(reader.row, indexes.values())
   width = reader.row.size
   var rows = List<Row>()
   while next_filled_row(edit reader) {
@@ -128,7 +141,16 @@ fn read_rows(text: Str, required: [Column], optional: [Column], spellings: Spell
     rows.push(current_row(reader, indexes))
   }
 
-  rows
+  Sheet { items: rows, ignored }
+}
+
+fn other_headings(headings: [Text], used: [Int]) -> List<Text> {
+  var others = List<Text>()
+  for index, heading in headings {
+    if not used.has(index) { others.push(visible(heading)) }
+  }
+
+  others
 }
 
 fn current_row(reader: csv.Reader, indexes: Map<Column, Int>) -> Row {

@@ -1,7 +1,7 @@
 fn parts_in(text: Str) -> List<Text> {
   read(text, [:part], [:quantity], row => {
     "{row.line}:{row.filled_cell(:part)}:{row.cell(:quantity)}"
-  })
+  }).items
 }
 
 fn refusal(text: Str) -> Text {

@@ -2,7 +2,7 @@
 import ./cells { BadCell }
 import ./parts { Assignment, Contents, PartsLine }
 import ./positions { Position, Tally }
-import ./sheet { Row }
+import ./sheet { Row, Sheet }
 
 pub data Variant { name: Text, changes: List<Assignment> }
 
@@ -49,12 +49,14 @@ pub fn Variant.apply(self, listed: [Assignment]) -> List<Assignment> {
 }
 
 // Returns the variants in the order in which they first appear.
-pub fn read(text: Str) -> List<Variant> {
-  claim if succeeds { result.all_distinct(variant => variant.name) }
-  claim if succeeds { result.sum(variant => variant.changes.size) <= 1_000_000 }
+pub fn read(text: Str) -> Sheet<Variant> {
+  claim if succeeds { result.items.all_distinct(variant => variant.name) }
+  claim if succeeds {
+    result.items.sum(variant => variant.changes.size) <= 1_000_000
+  }
 
   var by_name = Map<Text, Variant>(), tally = Tally()
-  _ = sheet.read(text, [:variant, :positions, :part], [:dnp, :fitted], row => {
+  rows = sheet.read(text, [:variant, :positions, :part], [:dnp, :fitted], row => {
     invariant every key, variant in by_name { key == variant.name.lower_ascii() }
     invariant by_name.values().sum(variant => variant.changes.size) <= tally.named
 
@@ -69,7 +71,7 @@ pub fn read(text: Str) -> List<Variant> {
     variant.changes.append(parse_changes(row, edit tally))
   })
 
-  by_name.values()
+  Sheet { items: by_name.values(), ignored: rows.ignored }
 }
 
 // The name becomes part of a file's name.

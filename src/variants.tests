@@ -4,8 +4,8 @@ const heading = "variant,positions,part\n"
 
 // Returns each variant's claims on a board whose R1 and R2 are 10k.
 fn applied(rows: Str) -> List<Text> {
-  listed = parts.assignments(parts.read("part,quantity,positions\n10k,2,R1-R2"))
-  read(heading + rows).map(variant => {
+  listed = parts.assignments(parts.read("part,quantity,positions\n10k,2,R1-R2").items)
+  read(heading + rows).items.map(variant => {
     claims = variant.apply(listed).map(each => "{each.position}={each.contents.label()}")
     "{variant.name}: {claims.join(" ")}"
   })
@@ -33,22 +33,24 @@ test "a name has to be safe in a file's name" {
 }
 
 test "a name may have each of its allowed characters" {
-  expect read(heading + "2a_B-c.d,,").map(variant => variant.name) == ["2a_B-c.d"]
+  expect read(heading + "2a_B-c.d,,").items.map(variant => variant.name) == ["2a_B-c.d"]
 }
 
 test "a mark in the dnp column omits a variant's part" {
-  variants = read("variant,positions,part,dnp\nlite,R1,10k,yes\n")
+  variants = read("variant,positions,part,dnp\nlite,R1,10k,yes\n").items
   expect variants[0].changes[0].contents == :empty
 }
 
 test "a mark with no position is half a change" {
   expect read("variant,positions,part,dnp\nlite,,,yes\n") fails BadLine { line: 2, .. }
-  expect read("variant,positions,part,dnp\nfull,,,no\n") == [Variant { name: "full", changes: [] }]
+  expect read("variant,positions,part,dnp\nfull,,,no\n").items
+    == [Variant { name: "full", changes: [] }]
 }
 
 test "only a row that declares a variant may leave its fitted cell blank" {
   with_fitted = "variant,positions,part,fitted\n"
-  expect read("{with_fitted}full,,,{each("", "yes")}") == [Variant { name: "full", changes: [] }]
+  expect read("{with_fitted}full,,,{each("", "yes")}").items
+    == [Variant { name: "full", changes: [] }]
   for row in ["a,R1,10k,", "a,R1,,", "a,,,no", "a,,,maybe"] {
     expect read(with_fitted + row) fails BadLine { line: 2, .. }
   }

@@ -38,3 +38,10 @@ printf 'part,quantity,positions\n10k,2,R1-R2\n22k,1,R2\n' > clash.csv
 mkfifo pipe
 expect_exit 3 sh -c 'exec 3<> pipe 4> pipe 3<&-; "$PROGRAM" clash.csv placements.csv -o results >&4'
 [ ! -s err ]
+
+# Ignored columns that can't be named change neither the summary nor the exit code.
+printf 'part,quantity,positions,note\n10k,2,R1-R2,\n' > noted.csv
+for redirect in '2>&-' '2< noted.csv' '3<> pipe 2> pipe 3<&-'; do
+  expect_exit 0 sh -c "exec $redirect; \"\$PROGRAM\" noted.csv placements.csv -o results"
+  expect_text out 'base: 2 checks on 1 board'
+done
