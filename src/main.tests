@@ -936,3 +936,34 @@ test "an ignored heading is shown whole, and can't control the terminal" with sc
       == "boardcheck: parts.csv: ignored columns: '{long}\\x1b[8m'\n"
   })
 }
+
+fn given_twice(option: Str) -> CommandResult { refused("{option} was given twice (see --help)") }
+
+test "two variants files are refused" with scenarios {
+  with_placements("position,x,y,units,rotation\nR1,10,5,mm,0\nC1,20,5,mm,0\n", () => {
+    write_file("lite.csv", "variant,positions,part\nlite,R1,DNP\n")
+    write_file("pro.csv", "variant,positions,part\npro,R1,22k\n")
+    expect run_command("{command} --variants lite.csv --variants pro.csv")
+      == given_twice("--variants")
+    expect read_file("out/disagreements.csv") is none
+  })
+}
+
+test "any option that's given twice is refused, even with the same value" with scenarios {
+  (option, arguments) = each(
+    ("--variants", "--variants=x --variants=x"),
+    ("--panel", "--panel x --units mm --panel x"),
+    ("--units", "--units mil --units=mm"),
+    ("--size", "--size 9x9in --size 9x9in"),
+    ("--flip", "--flip front-back{by_side}"),
+    ("--out", "--out out"),
+    ("--out", "-o out"),
+    ("--out", "-oother"),
+  )
+  with_board(() => {
+    write_file("out/base.inspection.csv", "earlier")
+    expect run_command("{command} {arguments}") == given_twice(option)
+    expect read_file("out/base.inspection.csv") == "earlier"
+    expect read_file("other/disagreements.csv") is none
+  })
+}
