@@ -110,6 +110,8 @@ them all. **Read those lines,** since a side or an omission under an unknown hea
   single board's size.
 - **`--flip left-right`** or **`--flip front-back`** says how the line turns the panel over, and
   needs `--size`.
+- **An option that's given twice** is refused, even with the same value. `-o` is the same option as
+  `--out`.
 
 ## Output
 

@@ -243,7 +243,7 @@ fn main() -> u8 {
   // If buffered output is lost, the runtime replaces the exit code. Only --help may risk that.
   claim never uses Console except [io.write_stdout, cli.read, cli.report]
 
-  options = cli.read<Options>("boardcheck") catch e { return cli.report(e) }
+  options = cli.read<Options>("boardcheck", reject_repeats: true) catch e { return cli.report(e) }
   exit = run(options) catch e {
     return io.report(e.exit.code, "boardcheck: {system.unquoted_line(e.message)}")
   }
