@@ -967,3 +967,11 @@ test "any option that's given twice is refused, even with the same value" with s
     expect read_file("other/disagreements.csv") is none
   })
 }
+
+test "an output folder may end in /." with scenarios {
+  with_placements("position,x,y,units,rotation\nR1,10,5,mm,0\nC1,20,5,mm,0\n", () => {
+    expect run_command("parts.csv placements.csv --out results/.")
+      == CommandResult { stdout: "base: 2 checks on 1 board\n0 disagreements\n" }
+    expect read_file("results/disagreements.csv") == report_heading
+  })
+}
