@@ -975,3 +975,41 @@ test "an output folder may end in /." with scenarios {
     expect read_file("results/disagreements.csv") == report_heading
   })
 }
+
+// Neither of these changes which folder a path names.
+table Filler | text: Str {
+  slash      | "/"
+  dot        | "/."
+}
+
+type Fillers = List<Filler> where it.size <= 3
+
+fn respelled(folder: Str, before: Fillers?, after: Fillers) -> Text {
+  start: Text = if before is some(fillers) { ".{fillers.map(it => it.text).join("")}/" } else { "" }
+  start + folder + after.map(it => it.text).join("")
+}
+
+test "however the output folder is written, it's made, loses its old lists and keeps its inputs" (
+  before: Fillers?,
+  after: Fillers,
+) with scenarios {
+  folder = each("out", "jobs/out", ".")
+  out = "--out {respelled(folder, before, after)}"
+  saved = CommandResult { stdout: "base: 3 checks on 1 board\n0 disagreements\n" }
+  with_board(() => {
+    expect run_command("parts.csv placements.csv {out}") == saved
+    expect read_file("{folder}/disagreements.csv") == report_heading
+    list = read_file("{folder}/base.inspection.csv")
+    expect list is not none
+
+    earlier = "{folder}/old.inspection.csv"
+    write_file(earlier, parts_file)
+    expect run_command("{earlier} placements.csv {out}")
+      == refused("the results would replace the input old.inspection.csv")
+    expect read_file(earlier) == parts_file
+
+    expect run_command("parts.csv placements.csv {out}") == saved
+    expect read_file(earlier) is none
+    expect read_file("{folder}/base.inspection.csv") == list
+  })
+}
