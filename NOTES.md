@@ -35,7 +35,7 @@ answers stand:
 5. Every board of the panel gets every check once, at the right place and rotation, whatever units
    the files use.
 6. A list from an earlier run, whether single or for a side, is never left beside this run's
-   disagreements, and no input is ever overwritten.
+   disagreements, and no input is ever overwritten, however the output folder is written.
 7. A position that a variant omits, itself or through the parts list, is never checked as present on
    its list.
 8. No list asks for one spot of a board to be both filled and empty.

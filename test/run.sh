@@ -23,6 +23,14 @@ printf 'position,x,y,units,rotation\nR1,1,2,mm,0\nR2,100,0,mil,90\n' > placement
 expect_exit 0 "$PROGRAM" parts.csv placements.csv --out results
 expect_text results/base.inspection.csv '1,R2,present,10k,2.54,0,90,top'
 
+# A folder may end in /., even if it's new or is reached through a link.
+ln -s results link
+for folder in new/. ./. "$PWD/results/." link/.; do
+  rm -f results/base.inspection.csv
+  expect_exit 0 "$PROGRAM" parts.csv placements.csv --out "$folder"
+  expect_text "$folder/base.inspection.csv" '1,R2,present,10k,2.54,0,90,top'
+done
+
 expect_exit 2 "$PROGRAM" missing placements.csv --out results
 expect_text err 'no such file or folder'
 
