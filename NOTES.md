@@ -1,8 +1,12 @@
 # Notes
 
 ## Open questions about the spec
-None is open. The owner has settled these ten, and on the rest of those in REVIEWS.md, today's
-answers stand:
+One is open:
+- **Should a run that can't save its results name the ignored columns?** For now it does, before it
+  says what failed, since exit code 4 isn't a refusal and some lists may have been saved.
+
+The owner has settled every question in REVIEWS.md, in favor of what the program now does, and these
+ten:
 - **A unit that both the x and y headings name is the file's own,** so `--units` isn't needed. One
   heading alone isn't enough.
 - **A wrong quantity doesn't block a list.** It's reported, the run exits with 1, and the lists are
@@ -103,7 +107,6 @@ answers stand:
 - The report has the parts list's rows by line, then the placement file's, and then each variant's.
 - A list has each part exactly as given. In disagreements.csv, a cell that a spreadsheet would run
   as a formula gets a `'` before it.
-- A run that exits with 4 wasn't refused, so it names the ignored columns before it says what failed.
 - In an ignored heading, CR LF is one line break, and so is each of Unicode's others. Any other
   control character but a tab is shown as an escape, such as `\x1b`.
 - If the summary can't be printed, the exit code is still the saved results'. Standard error says

@@ -164,6 +164,14 @@ there, so that a blocked or dropped variant can't leave an old list for the line
 | 3 | At least one variant is blocked. The others have their lists. |
 | 4 | The results couldn't all be saved. |
 
+## Limits
+
+- Any other wording for an omission, such as `Not Fitted` as a part, is taken for a part's name.
+- A remark such as `10k (DNP in lite)` omits the part from every variant that doesn't replace it.
+- A misspelled variant is a new one.
+- Spots are shared only if they match exactly.
+- Stray quotes, or a file that's cut short, can go unnoticed.
+
 ## What's proved and what's tested
 
 The proofs begin at the cells of each row, and end at the calls that save the files. So all of the
@@ -189,8 +197,9 @@ rules below rely on these steps, which are only tested:
 | **Panel.** Without `--flip`, a list has one row for each check on each board. The check is turned over if the board lies face down, and then turned and moved exactly as the board is. | Refusing a repeated board, and the order of positions. |
 | **Side lists.** With `--flip`, a variant's two lists have each of those rows exactly once between them, and nothing else. Top checks are unchanged, and bottom ones are mirrored as above, so turning the panel back gives the exact place and rotation. `--flip` changes no disagreement. | Which spelling of `--flip` means which turn. |
 | **Off the panel.** A placement line is reported as `off_panel` exactly when `--size` is given and the line lands outside the panel on some board. | Reading the width, height and unit of `--size`. |
-| **Exit code.** A run that saves its results exits with 3 exactly when a variant is blocked, and with 0 exactly when the files agree. Otherwise it exits with 1. One that can't read or save exits with 2 or 4. | Which of 2 and 4, wrong arguments, and the printed summary. |
-| **Saving.** The old lists are removed, then the report is saved, and then the new lists are. No file is removed or replaced until the system has said that it isn't an input. | That each list gets a file of its own, named for its variant and side. Which names count as old lists, and taking turns with other runs. |
+| **Ignored columns.** A refused run prints no line about them. | That each column is either read or named, never both, and the lines' wording and order. That a line which can't be printed does no harm. |
+| **Exit code.** A run that saves its results exits with 3 exactly when a variant is blocked, and with 0 exactly when the files agree. Otherwise it exits with 1. One that can't read or save exits with 2 or 4. | Which of 2 and 4, wrong or repeated arguments, and the printed summary. |
+| **Saving.** The old lists are removed, then the report is saved, and then the new lists are. No file is removed or replaced until the system has said that it isn't an input. | That each list gets a file of its own, named for its variant and side. Which names count as old lists, the ways to write the folder's path, and taking turns with other runs. |
 
 A separate model works out every list, every row of the report, the summary and the exit code for
 generated boards, and the whole command is compared with it. The built program is run on a million
