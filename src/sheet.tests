@@ -35,6 +35,10 @@ test "a file that's unclear is refused" {
     == "2: a row has a different number of cells than the header"
 }
 
+test "a row with too few cells is named before a bad cell above it" {
+  expect refusal("part,qty\n,1\na\n") == "3: a row has a different number of cells than the header"
+}
+
 test "any text is read or refused" (text: Text) { _ = refusal(each("", "part,qty\n") + text) }
 
 // Otherwise a pasted "DNP" with a no-break space would be checked for as a part.
