@@ -2,27 +2,13 @@
 import server/scenarios {
   CommandResult, check_concurrent, power_loss, read_file, run_command, write_file,
 }
-
-const parts_file = "part,quantity,positions\n10k,2,R1-R2\nDNP,1,C1\n"
-const placements_file = """
-  position,x,y,units,rotation,side
-  R1,10,5,mm,0,top
-  R2,500,-100,mil,-90,top
-  C1,1,0.5,in,45.5,bottom
-  """
-
-const command = "parts.csv placements.csv --out out"
-const by_side = " --size 160x100mm --flip left-right"
-const list_heading = "board,position,check,part,x_mm,y_mm,rotation,side\n"
-const report_heading = "\u{feff}variant,problem,position,file,line,detail\n"
-
-fn with_board(scene: fn()) {
-  files = [("parts.csv", parts_file), ("placements.csv", placements_file)]
-  scenarios.run(main, autostart: false, files: files.map(x => (x.0, x.1.bytes)), scene)
+import ./command/scenes {
+  Files, by_side, command, list_heading, mixed_units, one_sided, panel_heading, placements_heading,
+  refused, report_heading, resistors_only, two_sided, with_files, with_no_files,
 }
 
 test "files that agree give a list and an empty report" with scenarios {
-  with_board(() => {
+  with_files(mixed_units, () => {
     expect run_command(command)
       == CommandResult { stdout: "base: 3 checks on 1 board\n0 disagreements\n" }
     expect read_file("out/disagreements.csv") == report_heading
@@ -35,8 +21,12 @@ test "files that agree give a list and an empty report" with scenarios {
 }
 
 test "disagreements are reported, and the rest is still checked" with scenarios {
-  with_board(() => {
-    write_file("parts.csv", "part,quantity,positions\n\"=10k, 1%\",3,R1 R3\nDNP,1,C1\n")
+  files = Files {
+    ..mixed_units,
+    parts: "part,quantity,positions\n\"=10k, 1%\",3,R1 R3\nDNP,1,C1\n",
+  }
+
+  with_files(files, () => {
     expect run_command(command)
       == CommandResult { exit_code: 1, stdout: "base: 2 checks on 1 board\n3 disagreements\n" }
     expect read_file("out/disagreements.csv")
@@ -52,9 +42,9 @@ test "disagreements are reported, and the rest is still checked" with scenarios 
 }
 
 test "a blocked variant loses the list from an earlier run" with scenarios {
-  with_board(() => {
+  with_files(mixed_units, () => {
     expect run_command(command).exit_code == 0
-    write_file("parts.csv", parts_file + "22k,1,R2\n")
+    write_file("parts.csv", mixed_units.parts + "22k,1,R2\n")
     expect run_command(command)
       == CommandResult { exit_code: 3, stdout: "base: blocked\n2 disagreements\n" }
     expect read_file("out/base.inspection.csv") is none
@@ -66,18 +56,19 @@ test "a blocked variant loses the list from an earlier run" with scenarios {
 }
 
 test "each variant gets its own list, and a conflict blocks only its own" with scenarios {
-  with_board(() => {
-    write_file(
-      "variants.csv",
-      """
-        variant,positions,part
-        full,,
-        bad,R1-R2,1k
-        bad,R2,2k
-        lite,R1,DNP
-        lite,C1,1uF
-        """,
-    )
+  files = Files {
+    ..mixed_units,
+    variants: """
+      variant,positions,part
+      full,,
+      bad,R1-R2,1k
+      bad,R2,2k
+      lite,R1,DNP
+      lite,C1,1uF
+      """,
+  }
+
+  with_files(files, () => {
     expect run_command("{command} --variants variants.csv") == CommandResult {
       exit_code: 3,
       stdout: "full: 3 checks on 1 board\nbad: blocked\nlite: 3 checks on 1 board\n1 disagreement\n",
@@ -97,8 +88,12 @@ test "each variant gets its own list, and a conflict blocks only its own" with s
 }
 
 test "the checks are repeated on each board of the panel" with scenarios {
-  with_board(() => {
-    write_file("panel.csv", "board,x,y,units,rotation\nleft,5,5,mm,0\nright,4,2,in,180\n")
+  files = Files {
+    ..mixed_units,
+    panel: "board,x,y,units,rotation\nleft,5,5,mm,0\nright,4,2,in,180\n",
+  }
+
+  with_files(files, () => {
     expect run_command("{command} --panel panel.csv")
       == CommandResult { stdout: "base: 6 checks on 2 boards\n0 disagreements\n" }
     expect read_file("out/base.inspection.csv")
@@ -112,16 +107,12 @@ test "the checks are repeated on each board of the panel" with scenarios {
   })
 }
 
-fn refused(message: Str) -> CommandResult {
-  CommandResult { exit_code: 2, stderr: "boardcheck: {message}\n" }
-}
-
 test "input that can't be read is refused, and nothing is written" with scenarios {
-  with_board(() => {
+  with_files(mixed_units, () => {
     expect run_command("x placements.csv -o out") == refused("x: no such file or folder")
     expect run_command("placements.csv parts.csv -o out")
       == refused("placements.csv:1: there's no part column")
-    write_file("parts.csv", parts_file + "22k,1,R9-R3\n")
+    write_file("parts.csv", mixed_units.parts + "22k,1,R9-R3\n")
     expect run_command(command) == refused("parts.csv:4: the range 'R9-R3' runs backward")
     expect run_command("parts.csv").exit_code == 2
     expect read_file("out/disagreements.csv") is none
@@ -129,7 +120,7 @@ test "input that can't be read is refused, and nothing is written" with scenario
 }
 
 test "results that can't be saved have their own exit code" with scenarios {
-  with_board(() => {
+  with_files(mixed_units, () => {
     write_file("out", "a file")
     result = run_command(command)
     expect result.exit_code == 4 and result.stdout == ""
@@ -138,8 +129,8 @@ test "results that can't be saved have their own exit code" with scenarios {
 }
 
 test "the list of a variant that's gone is removed, and other files are left" with scenarios {
-  with_board(() => {
-    write_file("variants.csv", "variant,positions,part\nold,,")
+  files = Files { ..mixed_units, variants: "variant,positions,part\nold,," }
+  with_files(files, () => {
     expect run_command("{command} --variants variants.csv").exit_code == 0
     write_file("out/notes.csv", "mine")
     write_file("out/old.inspection.csv.bak", "kept")
@@ -151,7 +142,7 @@ test "the list of a variant that's gone is removed, and other files are left" wi
 }
 
 test "no earlier run's list survives, whether single or for a side" with scenarios {
-  with_board(() => {
+  with_files(mixed_units, () => {
     expect run_command(command).exit_code == 0
     expect run_command(command + by_side).exit_code == 1
     expect lists_of("base") is [none, some(_), some(_)]
@@ -172,13 +163,13 @@ test "an input is never replaced or removed" with scenarios {
     "other.inspection.csv",
   )
   (arguments, contents) = each(
-    ("{name} placements.csv", parts_file),
-    ("parts.csv {name}", placements_file),
-    ("parts.csv {name}{by_side}", placements_file),
+    ("{name} placements.csv", mixed_units.parts),
+    ("parts.csv {name}", mixed_units.placements),
+    ("parts.csv {name}{by_side}", mixed_units.placements),
     ("parts.csv placements.csv --variants {name}", "variant,positions,part\na,,"),
     ("parts.csv placements.csv --panel {name}", "board,x,y,units,rotation\na,0,0,mm,0"),
   )
-  with_board(() => {
+  with_files(mixed_units, () => {
     write_file(name, contents)
     expect run_command("{arguments} --out .")
       == refused("the results would replace the input {name}")
@@ -198,7 +189,7 @@ fn write_two_sets_of_variants() {
 test "two runs at once act as if one ran after the other" with scenarios {
   (one, other) = each((first_run, second_run), (second_run, first_run))
   options = each("", by_side)
-  with_board(() => {
+  with_files(mixed_units, () => {
     write_two_sets_of_variants()
     check_concurrent(one, other + options)
   })
@@ -208,7 +199,7 @@ fn saved_lists() -> List<Text?> { ["a", "b", "c"].flat_map(lists_of) }
 
 test "whatever fails, each list is whole and belongs to the report beside it" with scenarios {
   later_run = second_run + each("", by_side)
-  with_board(() => {
+  with_files(mixed_units, () => {
     write_two_sets_of_variants()
     expect run_command(later_run).exit_code == 3
     (new_report, new_lists) = (read_file("out/disagreements.csv"), saved_lists())
@@ -230,12 +221,12 @@ test "whatever fails, each list is whole and belongs to the report beside it" wi
 test "a space or an invisible mark doesn't hide an omission or a side" with scenarios {
   (dnp_heading, omission, side_heading) =
     each(("dnp\u{a0}", "DNP", "side"), ("dnp", "DNP\u{200b}", "side"), ("dnp", "DNP", "\u{a0}side"))
-  with_board(() => {
-    write_file(
-      "parts.csv",
-      "part,quantity,positions,{dnp_heading}\n10k,1,R1,yes\n{omission},1,R2,\n1uF,1,C1,\n",
-    )
-    write_file("placements.csv", placements_file.replace("side", side_heading))
+  files = Files {
+    parts: "part,quantity,positions,{dnp_heading}\n10k,1,R1,yes\n{omission},1,R2,\n1uF,1,C1,\n",
+    placements: mixed_units.placements.replace("side", side_heading),
+  }
+
+  with_files(files, () => {
     expect run_command(command).exit_code == 0
     expect read_file("out/base.inspection.csv")
       == list_heading
@@ -250,7 +241,7 @@ const example_notice = "boardcheck: parts.csv: ignored columns: 'description'\n"
 
 // This has all four formats, so a thorough run also damages each of them.
 test "the example does what README.md says" with scenarios {
-  scenarios.run(main, autostart: false, () => {
+  with_no_files(() => {
     for (name, contents) in example { write_file(name, contents) }
     expect run_command("{command} --variants variants.csv --panel panel.csv") == CommandResult {
       exit_code: 1,
@@ -268,7 +259,7 @@ test "the example does what README.md says" with scenarios {
 }
 
 test "the exported example does what README.md says" with scenarios {
-  scenarios.run(main, autostart: false, () => {
+  with_no_files(() => {
     for (name, contents) in example { write_file(name, contents) }
     expect run_command("parts.csv exported.csv --units mm --out out") == CommandResult {
       exit_code: 1,
@@ -284,7 +275,7 @@ test "the exported example does what README.md says" with scenarios {
 }
 
 test "the two-sided example does what README.md says" with scenarios {
-  scenarios.run(main, autostart: false, () => {
+  with_no_files(() => {
     for (name, contents) in example { write_file(name, contents) }
     options = "--panel two-sided.csv --size 95x40mm --flip left-right"
     expect run_command("{command} {options}") == CommandResult {
@@ -301,19 +292,14 @@ test "the two-sided example does what README.md says" with scenarios {
   })
 }
 
-const two_resistors = "position,x,y,units,rotation\nR1,1,1,mm,0\nR2,2,1,mm,0\n"
-
 test "a Fitted or Populate column says which parts are omitted" with scenarios {
-  with_board(() => {
-    write_file(
-      "parts.csv",
-      "part,quantity,positions,Fitted\n10k,2,R1-R2,Fitted\n10k,1,R2,Not Fitted\n",
-    )
-    write_file("placements.csv", two_resistors)
-    write_file(
-      "variants.csv",
-      "variant,positions,part,Populate\nfull,,,\nlite,R2,10k,no\nlite,R2,DNP,yes\n",
-    )
+  files = Files {
+    ..resistors_only,
+    parts: "part,quantity,positions,Fitted\n10k,2,R1-R2,Fitted\n10k,1,R2,Not Fitted\n",
+    variants: "variant,positions,part,Populate\nfull,,,\nlite,R2,10k,no\nlite,R2,DNP,yes\n",
+  }
+
+  with_files(files, () => {
     expect run_command("{command} --variants variants.csv") == CommandResult {
       exit_code: 3,
       stdout: "full: blocked\nlite: 2 checks on 1 board\n2 disagreements\n",
@@ -326,9 +312,8 @@ test "a Fitted or Populate column says which parts are omitted" with scenarios {
 
 test "a part with an omission word among its words is omitted" with scenarios {
   part = each("10k DNP", "10k (dnp)", "22k/DNF")
-  with_board(() => {
-    write_file("parts.csv", "part,quantity,positions\nLM-DNI-4,1,R1\n{part},1,R2\n")
-    write_file("placements.csv", two_resistors)
+  files = Files { ..resistors_only, parts: "part,quantity,positions\nLM-DNI-4,1,R1\n{part},1,R2\n" }
+  with_files(files, () => {
     expect run_command(command).exit_code == 0
     expect read_file("out/base.inspection.csv")
       == list_heading + "1,R1,present,LM-DNI-4,1,1,0,top\n1,R2,empty,,2,1,0,top\n"
@@ -336,9 +321,8 @@ test "a part with an omission word among its words is omitted" with scenarios {
 }
 
 test "the part NC is refused, unless its row is marked omitted" with scenarios {
-  with_board(() => {
-    write_file("parts.csv", "part,quantity,positions,dnp\nNC,1,R1,yes\nnc,1,R2,\n")
-    write_file("placements.csv", two_resistors)
+  files = Files { ..resistors_only, parts: "part,quantity,positions,dnp\nNC,1,R1,yes\nnc,1,R2,\n" }
+  with_files(files, () => {
     expect run_command(command) == refused(
       "parts.csv:3: 'nc' may mean not connected or normally closed, so write DNP or a fuller name"
     )
@@ -347,10 +331,13 @@ test "the part NC is refused, unless its row is marked omitted" with scenarios {
 }
 
 test "a TB column gives the side" with scenarios {
-  with_board(() => {
-    write_file("parts.csv", "part,quantity,positions\n10k,1,R1\nDNP,1,R2\n")
-    write_file("placements.csv", "position,x,y,units,rotation,TB\nR1,1,1,mm,0,T\nR2,1,1,mm,0,B\n")
-    write_file("panel.csv", "board,x,y,units,rotation,side\nA,0,0,mm,0,top\nB,100,0,mm,0,Top\n")
+  files = Files {
+    parts: "part,quantity,positions\n10k,1,R1\nDNP,1,R2\n",
+    placements: "position,x,y,units,rotation,TB\nR1,1,1,mm,0,T\nR2,1,1,mm,0,B\n",
+    panel: "board,x,y,units,rotation,side\nA,0,0,mm,0,top\nB,100,0,mm,0,Top\n",
+  }
+
+  with_files(files, () => {
     expect run_command("{command} --panel panel.csv")
       == CommandResult { stdout: "base: 4 checks on 2 boards\n0 disagreements\n" }
     expect read_file("out/base.inspection.csv") is some(list)
@@ -359,18 +346,18 @@ test "a TB column gives the side" with scenarios {
 }
 
 test "a part that the placement file omits is reported, and still checked" with scenarios {
-  with_board(() => {
-    write_file("parts.csv", "part,quantity,positions\n10k,2,R1-R2\nDNP,2,R3-R4\n")
-    write_file(
-      "placements.csv",
-      """
-        position,x,y,units,rotation,dnp
-        R1,1,1,mm,0,
-        R2,2,1,mm,0,yes
-        R3,3,1,mm,0,yes
-        R4,4,1,mm,0,no
-        """,
-    )
+  files = Files {
+    parts: "part,quantity,positions\n10k,2,R1-R2\nDNP,2,R3-R4\n",
+    placements: """
+      position,x,y,units,rotation,dnp
+      R1,1,1,mm,0,
+      R2,2,1,mm,0,yes
+      R3,3,1,mm,0,yes
+      R4,4,1,mm,0,no
+      """,
+  }
+
+  with_files(files, () => {
     expect run_command(command)
       == CommandResult { exit_code: 1, stdout: "base: 4 checks on 1 board\n1 disagreement\n" }
     expect read_file("out/disagreements.csv")
@@ -380,12 +367,12 @@ test "a part that the placement file omits is reported, and still checked" with 
 }
 
 test "an empty check gives way to a part at the same spot" with scenarios {
-  with_board(() => {
-    write_file(
-      "parts.csv",
-      "part,quantity,positions\n10k (dnp),1,R1\nDNP,1,R1\nLM-DNI-4,1,U1\n22k/DNF,1,R2\n",
-    )
-    write_file("placements.csv", two_resistors + "U1,2,1,mm,0\n")
+  files = Files {
+    parts: "part,quantity,positions\n10k (dnp),1,R1\nDNP,1,R1\nLM-DNI-4,1,U1\n22k/DNF,1,R2\n",
+    placements: resistors_only.placements + "U1,2,1,mm,0\n",
+  }
+
+  with_files(files, () => {
     expect run_command(command)
       == CommandResult { exit_code: 1, stdout: "base: 2 checks on 1 board\n3 disagreements\n" }
     expect read_file("out/base.inspection.csv")
@@ -394,17 +381,15 @@ test "an empty check gives way to a part at the same spot" with scenarios {
 }
 
 test "a filled spot is judged for each variant, and reported once for the panel" with scenarios {
-  with_board(() => {
-    write_file("parts.csv", "part,quantity,positions\n10k,1,R1\nDNP,1,R2\n1u,1,C1\n")
-    write_file(
-      "placements.csv",
-      "position,x,y,units,rotation\nR1,25.4,0,mm,0\nR2,1,0,in,90\nC1,5,5,mm,0\n",
-    )
-    write_file(
-      "variants.csv",
-      "variant,positions,part\none,,\nneither,R1,DNP\nboth,R2,22k\nother,R1,DNP\nother,R2,22k\n",
-    )
-    write_file("panel.csv", "board,x,y,units,rotation\nA,0,0,mm,0\nB,100,0,mm,0\n")
+  files = Files {
+    parts: "part,quantity,positions\n10k,1,R1\nDNP,1,R2\n1u,1,C1\n",
+    placements: "position,x,y,units,rotation\nR1,25.4,0,mm,0\nR2,1,0,in,90\nC1,5,5,mm,0\n",
+    variants: "variant,positions,part\n"
+      + "one,,\nneither,R1,DNP\nboth,R2,22k\nother,R1,DNP\nother,R2,22k\n",
+    panel: "board,x,y,units,rotation\nA,0,0,mm,0\nB,100,0,mm,0\n",
+  }
+
+  with_files(files, () => {
     expect run_command("{command} --variants variants.csv --panel panel.csv") == CommandResult {
       exit_code: 1,
       stdout: "one: 4 checks on 2 boards\nneither: 6 checks on 2 boards\n"
@@ -420,25 +405,30 @@ test "a filled spot is judged for each variant, and reported once for the panel"
 }
 
 test "only a part that's on the list fills a spot" with scenarios {
-  with_board(() => {
-    write_file("parts.csv", "part,quantity,positions\n10k,2,R1 R3\nDNP,1,R2\n")
-    write_file("placements.csv", two_resistors + "R3,2,1,mm,0\nR3,3,1,mm,0\n")
+  files = Files {
+    parts: "part,quantity,positions\n10k,2,R1 R3\nDNP,1,R2\n",
+    placements: resistors_only.placements + "R3,2,1,mm,0\nR3,3,1,mm,0\n",
+  }
+
+  with_files(files, () => {
     expect run_command(command).exit_code == 1
     expect read_file("out/base.inspection.csv")
       == list_heading + "1,R1,present,10k,1,1,0,top\n1,R2,empty,,2,1,0,top\n"
 
     write_file("parts.csv", "part,quantity,positions\n10k,2,R1 R3\nDNP,2,R1-R2\n")
-    write_file("placements.csv", two_resistors + "R3,2,1,mm,0\n")
+    write_file("placements.csv", resistors_only.placements + "R3,2,1,mm,0\n")
     expect run_command(command).exit_code == 3
     expect read_file("out/disagreements.csv") is some(report) and not report.contains("spot_filled")
   })
 }
 
 test "a flipped board's checks are mirrored, and on the panel's other side" with scenarios {
-  with_board(() => {
-    write_file("parts.csv", "part,quantity,positions\n10k,2,R1-R2\n")
-    write_file("placements.csv", two_resistors)
-    write_file("panel.csv", "board,x,y,units,rotation,side\nA,0,0,mm,0,top\nB,100,0,mm,0,bottom\n")
+  files = Files {
+    ..resistors_only,
+    panel: "board,x,y,units,rotation,side\nA,0,0,mm,0,top\nB,100,0,mm,0,bottom\n",
+  }
+
+  with_files(files, () => {
     expect run_command("{command} --panel panel.csv")
       == CommandResult { stdout: "base: 4 checks on 2 boards\n0 disagreements\n" }
     expect read_file("out/base.inspection.csv")
@@ -450,22 +440,14 @@ test "a flipped board's checks are mirrored, and on the panel's other side" with
   })
 }
 
-const placements_heading = "position,x,y,units,rotation,side\n"
-const panel_heading = "board,x,y,units,rotation,side\n"
-
-fn write_two_sided_board() {
-  write_file("parts.csv", "part,quantity,positions\n10k,1,R1\n1u,1,C1\n")
-  write_file("placements.csv", placements_heading + "R1,10,5,mm,0,top\nC1,20,8,mm,30,bottom\n")
-}
-
 test "boards with the same origin and rotation are refused only if their sides match"
     with scenarios {
-  with_board(() => {
-    write_two_sided_board()
-    write_file(
-      "panel.csv",
-      panel_heading + "A,25.4,0,mm,0,top\nB,25.4,0,mm,0,bottom\nC,1,0,in,360,B\n",
-    )
+  files = Files {
+    ..two_sided,
+    panel: panel_heading + "A,25.4,0,mm,0,top\nB,25.4,0,mm,0,bottom\nC,1,0,in,360,B\n",
+  }
+
+  with_files(files, () => {
     expect run_command("{command} --panel panel.csv")
       == refused("panel.csv:4: board 'C' lies exactly on an earlier board")
     expect read_file("out/disagreements.csv") is none
@@ -474,20 +456,20 @@ test "boards with the same origin and rotation are refused only if their sides m
 
 test "each placement line that lands off the panel is reported, and changes no list"
     with scenarios {
-  with_board(() => {
-    write_file("parts.csv", "part,quantity,positions\n10k,4,R1-R4\n")
-    write_file(
-      "placements.csv",
-      """
-        position,x,y,units,rotation,side
-        R1,0,0,mm,0,top
-        R2,1000,1000,mil,0,top
-        R3,25.400001,5,mm,0,top
-        R4,5,-1,mm,0,bottom
-        FID1,5,30,mm,0,top
-        """,
-    )
-    write_file("panel.csv", panel_heading + "A,0,0,mm,0,top\nB,1,0,in,0,top\n")
+  files = Files {
+    parts: "part,quantity,positions\n10k,4,R1-R4\n",
+    placements: """
+      position,x,y,units,rotation,side
+      R1,0,0,mm,0,top
+      R2,1000,1000,mil,0,top
+      R3,25.400001,5,mm,0,top
+      R4,5,-1,mm,0,bottom
+      FID1,5,30,mm,0,top
+      """,
+    panel: panel_heading + "A,0,0,mm,0,top\nB,1,0,in,0,top\n",
+  }
+
+  with_files(files, () => {
     expect run_command("{command} --panel panel.csv")
       == CommandResult { exit_code: 1, stdout: "base: 8 checks on 2 boards\n1 disagreement\n" }
     list = read_file("out/base.inspection.csv")
@@ -511,8 +493,7 @@ test "a bad size is refused, and changes no file" with scenarios {
     ("160x100", "'160x100' isn't a width, a height and a unit, such as 160x100mm"),
     ("160x100px", "'px' isn't one of the units mm, cm, um, mil and in"),
   )
-  with_board(() => {
-    write_two_sided_board()
+  with_files(two_sided, () => {
     write_file("out/base.inspection.csv", "earlier")
     expect run_command("{command} --size {size}") == refused("--size: {reason}")
     expect read_file("out/base.inspection.csv") == "earlier"
@@ -521,9 +502,8 @@ test "a bad size is refused, and changes no file" with scenarios {
 }
 
 test "a left-right flip gives a list for each side" with scenarios {
-  with_board(() => {
-    write_two_sided_board()
-    write_file("panel.csv", panel_heading + "A,0,0,mm,0,top\nB,160,0,mm,0,bottom\n")
+  files = Files { ..two_sided, panel: panel_heading + "A,0,0,mm,0,top\nB,160,0,mm,0,bottom\n" }
+  with_files(files, () => {
     expect run_command("{command} --panel panel.csv --size 160x100mm --flip left-right")
       == CommandResult {
         stdout: "base top: 2 checks on 2 boards\n"
@@ -538,13 +518,13 @@ test "a left-right flip gives a list for each side" with scenarios {
 }
 
 test "a front-back flip mirrors y" with scenarios {
-  with_board(() => {
-    write_file("parts.csv", "part,quantity,positions\n10k,1,R1\n1u,1,C1\nDNP,1,R2\n")
-    write_file(
-      "placements.csv",
-      placements_heading + "R1,10,5,mm,0,top\nC1,20,8,mm,30,bottom\nR2,20,5,mm,45,top\n",
-    )
-    write_file("panel.csv", panel_heading + "A,50,40,mm,90,bottom\n")
+  files = Files {
+    parts: "part,quantity,positions\n10k,1,R1\n1u,1,C1\nDNP,1,R2\n",
+    placements: placements_heading + "R1,10,5,mm,0,top\nC1,20,8,mm,30,bottom\nR2,20,5,mm,45,top\n",
+    panel: panel_heading + "A,50,40,mm,90,bottom\n",
+  }
+
+  with_files(files, () => {
     expect run_command("{command} --panel panel.csv --size 4x2in --flip front-back")
       == CommandResult {
         stdout: "base top: 1 check on 1 board\nbase bottom: 2 checks on 1 board\n0 disagreements\n",
@@ -558,21 +538,15 @@ test "a front-back flip mirrors y" with scenarios {
 }
 
 test "a clash on one side blocks both lists" with scenarios {
-  with_board(() => {
-    write_file(
-      "parts.csv",
-      "part,quantity,positions\n10k,1,R1\nDNP,1,R2\n22k,1,R3\n1u,1,C1\n2u,1,C1\n",
-    )
-    write_file(
-      "placements.csv",
-      placements_heading
-        + "R1,10,5,mm,0,top\nR2,10,5,mm,90,top\nR3,15,5,mm,0,top\nC1,10,5,mm,0,bottom\n",
-    )
-    write_file("variants.csv", "variant,positions,part\nfull,,\nlite,C1,DNP\n")
-    write_file(
-      "panel.csv",
-      panel_heading + "A,50,0,mm,0,top\nB,50,0,mm,0,bottom\nC,50,40,mm,180,top\n",
-    )
+  files = Files {
+    parts: "part,quantity,positions\n10k,1,R1\nDNP,1,R2\n22k,1,R3\n1u,1,C1\n2u,1,C1\n",
+    placements: placements_heading
+      + "R1,10,5,mm,0,top\nR2,10,5,mm,90,top\nR3,15,5,mm,0,top\nC1,10,5,mm,0,bottom\n",
+    variants: "variant,positions,part\nfull,,\nlite,C1,DNP\n",
+    panel: panel_heading + "A,50,0,mm,0,top\nB,50,0,mm,0,bottom\nC,50,40,mm,180,top\n",
+  }
+
+  with_files(files, () => {
     options = "--variants variants.csv --panel panel.csv --size 10x4cm --flip left-right"
     expect run_command("{command} {options}") == CommandResult {
       exit_code: 3,
@@ -586,9 +560,12 @@ test "a clash on one side blocks both lists" with scenarios {
 }
 
 test "a side with no checks gets a list with only headings" with scenarios {
-  with_board(() => {
-    write_file("parts.csv", "part,quantity,positions\n10k,2,R1-R2\n")
-    write_file("placements.csv", placements_heading + "R1,10,5,mm,0,top\nR2,400,200,mm,0,top\n")
+  files = Files {
+    parts: "part,quantity,positions\n10k,2,R1-R2\n",
+    placements: placements_heading + "R1,10,5,mm,0,top\nR2,400,200,mm,0,top\n",
+  }
+
+  with_files(files, () => {
     expect run_command("{command} --size 2000x1000mil --flip front-back") == CommandResult {
       exit_code: 1,
       stdout: "base top: 2 checks on 1 board\nbase bottom: 0 checks on 1 board\n1 disagreement\n",
@@ -601,8 +578,7 @@ test "a side with no checks gets a list with only headings" with scenarios {
 }
 
 test "a bad flip, or one without a size, is refused, and changes no file" with scenarios {
-  with_board(() => {
-    write_two_sided_board()
+  with_files(two_sided, () => {
     write_file("out/base.top.inspection.csv", "earlier")
     expect run_command("{command} --flip left-right") == refused("--flip needs --size")
 
@@ -626,17 +602,9 @@ const export_in_mils = """
   "C1","1u","BottomLayer","1001","250","180"
   """
 
-// The parts list has R1 and C1.
-fn with_placements(placements_text: Str, scene: fn()) {
-  with_board(() => {
-    write_two_sided_board()
-    write_file("placements.csv", placements_text)
-    scene()
-  })
-}
-
 test "an export with no units column is read in the units of --units" with scenarios {
-  with_placements(export_without_units, () => {
+  files = Files { ..one_sided, placements: export_without_units }
+  with_files(files, () => {
     expect run_command(command)
       == refused("placements.csv:1: there's no units column, so give --units")
     expect run_command("{command} --units mm") == CommandResult {
@@ -650,7 +618,8 @@ test "an export with no units column is read in the units of --units" with scena
 }
 
 test "an export in mils isn't read as millimeters" with scenarios {
-  with_placements(export_in_mils, () => {
+  files = Files { ..one_sided, placements: export_in_mils }
+  with_files(files, () => {
     expect run_command("{command} --units mm")
       == refused("placements.csv:1: 'Center-X(mil)' and --units name different units")
     expect read_file("out/disagreements.csv") is none
@@ -658,7 +627,8 @@ test "an export in mils isn't read as millimeters" with scenarios {
 }
 
 test "--size has its own unit, whatever --units says" with scenarios {
-  with_placements(export_in_mils, () => {
+  files = Files { ..one_sided, placements: export_in_mils }
+  with_files(files, () => {
     expect run_command("{command} --units mil --size 25.4x12.7mm") == CommandResult {
       exit_code: 1,
       stdout: "base: 2 checks on 1 board\n1 disagreement\n",
@@ -676,8 +646,13 @@ test "--size has its own unit, whatever --units says" with scenarios {
 }
 
 test "the panel file has its own units, whatever --units says" with scenarios {
-  with_placements("Designator;MID X;Y (in);Layer;Rotation\nR1;1;0.5;T;0\nC1;2;1;B;90\n", () => {
-    write_file("panel.csv", "board,x,y,units,rotation\nA,0,0,mm,0\nB,60,0,mm,0\n")
+  files = Files {
+    ..one_sided,
+    placements: "Designator;MID X;Y (in);Layer;Rotation\nR1;1;0.5;T;0\nC1;2;1;B;90\n",
+    panel: "board,x,y,units,rotation\nA,0,0,mm,0\nB,60,0,mm,0\n",
+  }
+
+  with_files(files, () => {
     options = "--panel panel.csv --units IN --size 110.8x25.4mm --flip left-right"
     expect run_command("{command} {options}") == CommandResult {
       stdout: "base top: 2 checks on 2 boards\n"
@@ -692,15 +667,25 @@ test "the panel file has its own units, whatever --units says" with scenarios {
 }
 
 test "the panel file needs its units column, even with --units" with scenarios {
-  with_placements(export_without_units, () => {
-    write_file("panel.csv", "board,x,y,rotation\nA,0,0,0\n")
+  files = Files {
+    ..one_sided,
+    placements: export_without_units,
+    panel: "board,x,y,rotation\nA,0,0,0\n",
+  }
+
+  with_files(files, () => {
     expect run_command("{command} --panel panel.csv --units mm")
       == refused("panel.csv:1: there's no units column")
   })
 }
 
 test "a units column wins over --units" with scenarios {
-  with_placements("position,Mid X,Mid Y,units,rotation\nR1,10,5,mm,0\nC1,500,250,mil,0\n", () => {
+  files = Files {
+    ..one_sided,
+    placements: "position,Mid X,Mid Y,units,rotation\nR1,10,5,mm,0\nC1,500,250,mil,0\n",
+  }
+
+  with_files(files, () => {
     expect run_command("{command} --units in --size 20x20mm")
       == CommandResult { stdout: "base: 2 checks on 1 board\n0 disagreements\n" }
     expect read_file("out/base.inspection.csv")
@@ -714,7 +699,8 @@ test "a design tool's headings are ignored beside plain ones" with scenarios {
     R1,900,10,800,5,700,mm,0
     C1,900,15,800,5,700,mm,0
     """
-  with_placements(both, () => {
+  files = Files { ..one_sided, placements: both }
+  with_files(files, () => {
     expect run_command("{command} --size 20x20mm") == CommandResult {
       stdout: "base: 2 checks on 1 board\n0 disagreements\n",
       stderr: "boardcheck: placements.csv: ignored columns: 'PosX', 'X (old)', 'Mid Y'\n",
@@ -723,7 +709,8 @@ test "a design tool's headings are ignored beside plain ones" with scenarios {
 }
 
 test "an export with two headings for x is refused" with scenarios {
-  with_placements("Ref,PosX,Mid X,PosY,Rot\nR1,10,10,5,0\nC1,15,15,5,0\n", () => {
+  files = Files { ..one_sided, placements: "Ref,PosX,Mid X,PosY,Rot\nR1,10,10,5,0\nC1,15,15,5,0\n" }
+  with_files(files, () => {
     expect run_command("{command} --units mm")
       == refused("placements.csv:1: 'PosX' and 'Mid X' could each be the x column")
   })
@@ -731,7 +718,8 @@ test "an export with two headings for x is refused" with scenarios {
 
 test "an unknown unit is refused, even if it isn't needed, and changes no file" with scenarios {
   unit = each("px", "m", "")
-  with_placements(each(export_without_units, placements_file), () => {
+  files = Files { ..one_sided, placements: each(export_without_units, mixed_units.placements) }
+  with_files(files, () => {
     write_file("out/base.inspection.csv", "earlier")
     expect run_command("{command} --units={unit}")
       == refused("--units: '{unit}' isn't one of the units mm, cm, um, mil and in")
@@ -742,7 +730,8 @@ test "an unknown unit is refused, even if it isn't needed, and changes no file" 
 
 test "a row whose units aren't its headings' is refused" with scenarios {
   mixed = "Ref,Center-X(mil),Center-Y(mil),units,Rot\nC1,2000,500,thou,0\nR1,1000,500,mm,0\n"
-  with_placements(mixed, () => {
+  files = Files { ..one_sided, placements: mixed }
+  with_files(files, () => {
     expect run_command(command)
       == refused("placements.csv:3: the units cell says 'mm', but a heading says mil")
     expect read_file("out/disagreements.csv") is none
@@ -750,7 +739,12 @@ test "a row whose units aren't its headings' is refused" with scenarios {
 }
 
 test "a heading with more than a unit in its brackets is refused" with scenarios {
-  with_placements("Ref,X (in mils),Y (in mils),Rot\nR1,1000,500,0\nC1,2000,500,0\n", () => {
+  files = Files {
+    ..one_sided,
+    placements: "Ref,X (in mils),Y (in mils),Rot\nR1,1000,500,0\nC1,2000,500,0\n",
+  }
+
+  with_files(files, () => {
     expect run_command("{command} --units mm") == refused(
       "placements.csv:1: the brackets in 'X (in mils)' have to hold just one unit, such as mm"
     )
@@ -759,7 +753,12 @@ test "a heading with more than a unit in its brackets is refused" with scenarios
 }
 
 test "a unit that both headings name is the file's own" with scenarios {
-  with_placements("Ref,Center-X(mil),Center-Y ( MILS ),Rot\nR1,1000,500,0\nC1,1001,250,0\n", () => {
+  files = Files {
+    ..one_sided,
+    placements: "Ref,Center-X(mil),Center-Y ( MILS ),Rot\nR1,1000,500,0\nC1,1001,250,0\n",
+  }
+
+  with_files(files, () => {
     expect run_command("{command} --size 25.4x12.7mm")
       == CommandResult { exit_code: 1, stdout: "base: 2 checks on 1 board\n1 disagreement\n" }
     expect read_file("out/base.inspection.csv")
@@ -770,14 +769,20 @@ test "a unit that both headings name is the file's own" with scenarios {
 }
 
 test "a unit in just one heading isn't enough" with scenarios {
-  with_placements("Ref,Center-X(mm),PosY,Rot\nR1,10,5,0\nC1,20,5,0\n", () => {
+  files = Files { ..one_sided, placements: "Ref,Center-X(mm),PosY,Rot\nR1,10,5,0\nC1,20,5,0\n" }
+  with_files(files, () => {
     expect run_command(command)
       == refused("placements.csv:1: there's no units column, so give --units")
   })
 }
 
 test "a side column with an unknown heading is named as ignored" with scenarios {
-  with_placements("Ref,Val,PosX,PosY,Rot,Board Side\nR1,10k,10,5,0,T\nC1,1u,20,5,0,B\n", () => {
+  files = Files {
+    ..one_sided,
+    placements: "Ref,Val,PosX,PosY,Rot,Board Side\nR1,10k,10,5,0,T\nC1,1u,20,5,0,B\n",
+  }
+
+  with_files(files, () => {
     expect run_command("{command} --units mm --size 30x30mm --flip left-right") == CommandResult {
       stdout: "base top: 2 checks on 1 board\nbase bottom: 0 checks on 1 board\n0 disagreements\n",
       stderr: "boardcheck: placements.csv: ignored columns: 'Val', 'Board Side'\n",
@@ -786,12 +791,13 @@ test "a side column with an unknown heading is named as ignored" with scenarios 
 }
 
 test "each file with ignored columns gets a line" with scenarios {
-  with_placements("position,x,y,units,rotation\nR1,10,5,mm,0\nC1,20,5,mm,0\n", () => {
-    write_file(
-      "parts.csv",
-      "part, Do not populate ,quantity,positions,variant\n10k,,1,R1,\n1u,DNP,1,C1,pro\n",
-    )
-    write_file("panel.csv", "board,x,y,units,rotation,Flipped\nA,0,0,mm,0,no\nB,100,0,mm,0,yes\n")
+  files = Files {
+    ..one_sided,
+    parts: "part, Do not populate ,quantity,positions,variant\n10k,,1,R1,\n1u,DNP,1,C1,pro\n",
+    panel: "board,x,y,units,rotation,Flipped\nA,0,0,mm,0,no\nB,100,0,mm,0,yes\n",
+  }
+
+  with_files(files, () => {
     expect run_command("{command} --panel panel.csv") == CommandResult {
       stdout: "base: 4 checks on 2 boards\n0 disagreements\n",
       stderr: "boardcheck: parts.csv: ignored columns: 'Do not populate', 'variant'\n"
@@ -860,7 +866,7 @@ fn Input.write(self, columns: [Written]) {
 const four_files = "--panel ./panel --variants ./variants ./parts ./placements --out out"
 
 test "just the columns that aren't read are named, in order" (additions: Additions) with scenarios {
-  with_board(() => {
+  with_no_files(() => {
     var stderr = ""
     for input in Input.all {
       columns = input.columns(additions)
@@ -887,7 +893,7 @@ fn saved_results() -> (Text?, Text?) {
 test "a column is named exactly when spoiling its cell changes nothing" with scenarios {
   input = each(Input.all)
   columns = input.columns(Extra.all.map(extra => Added { input, extra, at: 1 }))
-  with_board(() => {
+  with_no_files(() => {
     for other in Input.all { other.write(other.columns([])) }
     input.write(columns)
     before = (run_command(four_files), saved_results())
@@ -902,25 +908,25 @@ test "a column is named exactly when spoiling its cell changes nothing" with sce
   })
 }
 
-fn write_parts_with_column(heading: Str) {
-  write_file("parts.csv", "part,quantity,positions,{heading}\n10k,3,R1-R2 C1,\n")
+fn parts_with_column(heading: Str) -> Text {
+  "part,quantity,positions,{heading}\n10k,3,R1-R2 C1,\n"
 }
 
 test "a refused run doesn't name ignored columns" with scenarios {
-  with_board(() => {
-    write_parts_with_column("note")
+  files = Files { ..mixed_units, parts: parts_with_column("note") }
+  with_files(files, () => {
     expect run_command("{command} --panel x") == refused("x: no such file or folder")
-    write_file("out/disagreements.csv", placements_file)
+    write_file("out/disagreements.csv", mixed_units.placements)
     expect run_command("parts.csv out/disagreements.csv --out out")
       == refused("the results would replace the input disagreements.csv")
   })
 }
 
 test "a run that can't save its results still names ignored columns" with scenarios {
-  with_board(() => {
+  with_files(mixed_units, () => {
     write_file("out", "a file")
     failure = run_command(command).stderr
-    write_parts_with_column("note")
+    write_file("parts.csv", parts_with_column("note"))
     expect run_command(command) == CommandResult {
       exit_code: 4,
       stderr: "boardcheck: parts.csv: ignored columns: 'note'\n{failure}",
@@ -930,8 +936,8 @@ test "a run that can't save its results still names ignored columns" with scenar
 
 test "an ignored heading is shown whole, and can't control the terminal" with scenarios {
   long = "µ".repeat(1000)
-  with_board(() => {
-    write_parts_with_column("{long}\u{1b}[8m")
+  files = Files { ..mixed_units, parts: parts_with_column("{long}\u{1b}[8m") }
+  with_files(files, () => {
     expect run_command(command).stderr
       == "boardcheck: parts.csv: ignored columns: '{long}\\x1b[8m'\n"
   })
@@ -940,7 +946,7 @@ test "an ignored heading is shown whole, and can't control the terminal" with sc
 fn given_twice(option: Str) -> CommandResult { refused("{option} was given twice (see --help)") }
 
 test "two variants files are refused" with scenarios {
-  with_placements("position,x,y,units,rotation\nR1,10,5,mm,0\nC1,20,5,mm,0\n", () => {
+  with_files(one_sided, () => {
     write_file("lite.csv", "variant,positions,part\nlite,R1,DNP\n")
     write_file("pro.csv", "variant,positions,part\npro,R1,22k\n")
     expect run_command("{command} --variants lite.csv --variants pro.csv")
@@ -960,7 +966,7 @@ test "any option that's given twice is refused, even with the same value" with s
     ("--out", "-o out"),
     ("--out", "-oother"),
   )
-  with_board(() => {
+  with_files(mixed_units, () => {
     write_file("out/base.inspection.csv", "earlier")
     expect run_command("{command} {arguments}") == given_twice(option)
     expect read_file("out/base.inspection.csv") == "earlier"
@@ -969,7 +975,7 @@ test "any option that's given twice is refused, even with the same value" with s
 }
 
 test "an output folder may end in /." with scenarios {
-  with_placements("position,x,y,units,rotation\nR1,10,5,mm,0\nC1,20,5,mm,0\n", () => {
+  with_files(one_sided, () => {
     expect run_command("parts.csv placements.csv --out results/.")
       == CommandResult { stdout: "base: 2 checks on 1 board\n0 disagreements\n" }
     expect read_file("results/disagreements.csv") == report_heading
@@ -996,17 +1002,17 @@ test "however the output folder is written, it's made, loses its old lists and k
   folder = each("out", "jobs/out", ".")
   out = "--out {respelled(folder, before, after)}"
   saved = CommandResult { stdout: "base: 3 checks on 1 board\n0 disagreements\n" }
-  with_board(() => {
+  with_files(mixed_units, () => {
     expect run_command("parts.csv placements.csv {out}") == saved
     expect read_file("{folder}/disagreements.csv") == report_heading
     list = read_file("{folder}/base.inspection.csv")
     expect list is not none
 
     earlier = "{folder}/old.inspection.csv"
-    write_file(earlier, parts_file)
+    write_file(earlier, mixed_units.parts)
     expect run_command("{earlier} placements.csv {out}")
       == refused("the results would replace the input old.inspection.csv")
-    expect read_file(earlier) == parts_file
+    expect read_file(earlier) == mixed_units.parts
 
     expect run_command("parts.csv placements.csv {out}") == saved
     expect read_file(earlier) is none
