@@ -50,6 +50,7 @@ test "a run that can't save its results still names ignored columns" with scenar
   with_files(mixed_units, () => {
     write_file("out", "a file")
     failure = run_command(command).stderr
+    expect failure.starts_with("boardcheck: the results are incomplete")
     write_file("parts.csv", parts_with_column("note"))
     expect run_command(command) == CommandResult {
       exit_code: 4,

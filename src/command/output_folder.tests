@@ -3,7 +3,8 @@ import server/scenarios {
   CommandResult, check_concurrent, power_loss, read_file, run_command, write_file,
 }
 import ./scenes {
-  Files, by_side, command, mixed_units, one_sided, refused, report_heading, with_files,
+  Files, by_side, command, mixed_units, one_sided, refused, report_heading, resistors_only,
+  with_files,
 }
 
 fn lists_of(variant: Str) -> List<Text?> {
@@ -74,6 +75,15 @@ test "an output folder may end in /." with scenarios {
     expect run_command("parts.csv placements.csv --out results/.")
       == CommandResult { stdout: "base: 2 checks on 1 board\n0 disagreements\n" }
     expect read_file("results/disagreements.csv") == report_heading
+  })
+}
+
+test "an input isn't lost to an output folder that ends in /." with scenarios {
+  with_files(resistors_only, () => {
+    write_file("out/old.inspection.csv", resistors_only.parts)
+    expect run_command("out/old.inspection.csv placements.csv --out out/.")
+      == refused("the results would replace the input old.inspection.csv")
+    expect read_file("out/old.inspection.csv") == resistors_only.parts
   })
 }
 

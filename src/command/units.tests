@@ -1,7 +1,8 @@
 // A design tool's headings, and where the placement file's units come from.
 import server/scenarios { CommandResult, read_file, run_command, write_file }
 import ./scenes {
-  Files, command, list_heading, mixed_units, one_sided, refused, report_heading, with_files,
+  Files, command, list_heading, mixed_units, one_sided, refused, report_heading, resistors_only,
+  with_files,
 }
 
 const export_without_units = """
@@ -110,6 +111,18 @@ test "an export in mils isn't read as millimeters" with scenarios {
     expect run_command("{command} --units mm")
       == refused("placements.csv:1: 'Center-X(mil)' and --units name different units")
     expect read_file("out/disagreements.csv") is none
+  })
+}
+
+test "headings that name different units are refused before a row that's short" with scenarios {
+  files = Files {
+    ..resistors_only,
+    placements: "\u{feff}\n\nRef\tX (mm)\tY (in)\tRot\nR1\t1\t1\t0\nR2\t2\n",
+  }
+
+  with_files(files, () => {
+    expect run_command(command)
+      == refused("placements.csv:3: 'X (mm)' and 'Y (in)' name different units")
   })
 }
 
