@@ -1,11 +1,7 @@
 #!/bin/sh
 # Runs the built program, $PROGRAM, on far more than any real board needs.
 set -eu
-
-expect_lines() {
-  count=$(wc -l < "$1")
-  [ "$count" -eq "$2" ] || { echo "expected $2 lines in $1, but got $count"; exit 1; }
-}
+. "$(dirname "$0")/expect.sh"
 
 # 20,000 positions, on a panel of 50 boards, in two variants.
 awk 'BEGIN {
@@ -22,7 +18,8 @@ awk 'BEGIN {
 }' > panel.csv
 printf 'variant,positions,part\nfull,,\nlite,R1-R5000,DNP\n' > variants.csv
 
-"$PROGRAM" parts.csv placements.csv --variants variants.csv --panel panel.csv --out panel > summary
+expect_exit 0 "$PROGRAM" parts.csv placements.csv --variants variants.csv --panel panel.csv \
+  --out panel
 expect_lines panel/full.inspection.csv 1000001
 expect_lines panel/disagreements.csv 1
 [ "$(grep -c ,empty, panel/lite.inspection.csv)" -eq 250000 ]
@@ -30,15 +27,13 @@ expect_lines panel/disagreements.csv 1
 
 # A design tool's export of those placements gives the same list.
 cut -d , -f 1-3,5 placements.csv | sed '1s/.*/Ref,Center-X(mil),Center-Y(mil),Rot/' > exported.csv
-"$PROGRAM" parts.csv exported.csv --units mil --panel panel.csv --out exported > summary
+expect_exit 0 "$PROGRAM" parts.csv exported.csv --units mil --panel panel.csv --out exported
 cmp exported/base.inspection.csv panel/full.inspection.csv
 
 # The same with every second board face down, on a panel that's too low for R20000.
 awk '{ print $0 "," (NR == 1 ? "side" : NR % 2 ? "bottom" : "top") }' panel.csv > flipped.csv
-code=0
-"$PROGRAM" parts.csv placements.csv --panel flipped.csv --size 15010x126mm --flip left-right \
-  --out sides > summary || code=$?
-[ "$code" -eq 1 ]
+expect_exit 1 "$PROGRAM" parts.csv placements.csv --panel flipped.csv --size 15010x126mm \
+  --flip left-right --out sides
 expect_lines sides/base.top.inspection.csv 500001
 expect_lines sides/base.bottom.inspection.csv 500001
 expect_lines sides/disagreements.csv 2
@@ -46,9 +41,7 @@ expect_lines sides/disagreements.csv 2
 
 # The longest range, nearly all of which has no placement.
 printf 'part,quantity,positions\n10k,1000000,R1-R1000000\n' > parts.csv
-code=0
-"$PROGRAM" parts.csv placements.csv --out range > summary || code=$?
-[ "$code" -eq 1 ]
+expect_exit 1 "$PROGRAM" parts.csv placements.csv --out range
 expect_lines range/base.inspection.csv 20001
 expect_lines range/disagreements.csv 980001
 
@@ -56,11 +49,9 @@ expect_lines range/disagreements.csv 980001
 expect_too_many() {
   message="boardcheck: $1: the file names over 1,000,000 positions, counting repeats"
   shift
-  code=0
-  "$PROGRAM" "$@" --out refused > summary 2> err || code=$?
-  [ "$code" -eq 2 ] || { echo "expected exit code 2 and '$message', but got $code"; exit 1; }
+  expect_exit 2 "$PROGRAM" "$@" --out refused
   [ "$(cat err)" = "$message" ] || { echo "expected '$message', but got: $(cat err)"; exit 1; }
-  [ ! -s summary ]
+  [ ! -s out ]
   [ ! -e refused ]
 }
 
@@ -84,9 +75,7 @@ awk 'BEGIN {
   print "position,x,y,units,rotation,dnp"
   for (i = 1; i <= 1000000; i++) printf "R%d,0,0,mm,0,yes\n", i
 }' > placements.csv
-code=0
-"$PROGRAM" parts.csv placements.csv --out crowded > summary || code=$?
-[ "$code" -eq 1 ]
+expect_exit 1 "$PROGRAM" parts.csv placements.csv --out crowded
 expect_lines crowded/base.inspection.csv 500001
 [ "$(grep -c ,spot_filled, crowded/disagreements.csv)" -eq 500000 ]
 [ "$(grep -c ,omitted_in_placements, crowded/disagreements.csv)" -eq 500000 ]
