@@ -114,13 +114,14 @@ test "the given unit doesn't fill in a blank units cell" {
 }
 
 test "a heading that names another unit than the given one is refused" {
-  (other, heading) = each(
-    ("y", "X (mil)"),
-    ("y", "PosX( INCH )"),
-    ("X (mm)", "Center-Y(µm)"),
-    ("x", "Mid Y (pad) (cm)"),
+  (headings, rivals) = each(
+    ("y,X (mil)", "'X (mil)' and --units"),
+    ("y,PosX( INCH )", "'PosX( INCH )' and --units"),
+    ("x,Mid Y (cm)", "'Mid Y (cm)' and --units"),
+    ("X (mm),Center-Y(µm)", "'X (mm)' and 'Center-Y(µm)'"),
   )
-  expect read("\nref,{other},{heading},rot\nR1,1,1,0\n", :millimeter) fails BadLine { line: 2, .. }
+  expect read("\nref,{headings},rot\nR1,1,1,0\n", :millimeter) fails BadLine { line: 2, reason }
+    and reason == "{rivals} name different units"
 }
 
 test "brackets that agree or aren't read leave the given unit alone" {
@@ -133,6 +134,13 @@ test "brackets that don't hold just one unit are refused, even beside a units co
   heading = each("X (pad)", "X ()", "PosX(ft)", "X\u{a0}(pad (1))", "X (mm) (mm)")
   expect point_under([heading, "y"])
     == "the brackets in '{heading}' have to hold just one unit, such as mm"
+}
+
+test "two pairs of brackets are refused, even with a given unit" {
+  expect read("\nref,x,Mid Y (pad) (cm),rot\nR1,1,1,0\n", :millimeter) fails BadLine {
+    line: 2,
+    reason: "the brackets in 'Mid Y (pad) (cm)' have to hold just one unit, such as mm",
+  }
 }
 
 test "headings that name different units are refused" {
