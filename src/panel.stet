@@ -2,7 +2,7 @@
 import ./cells { BadCell }
 import ./measures { Coordinate, Millimeters, Rotation, Unit }
 import ./placements { Side, Spot }
-import ./sheet { Row, Sheet }
+import ./sheet { Format, OpenFile, Row, Sheet }
 
 // Boards only make quarter turns, which keep every coordinate exact.
 pub table Turn   | degrees: Rotation {
@@ -106,17 +106,19 @@ pub spec fn Panel.is_ever_outside(self, spot: Spot) -> Bool {
   any board in @boards { @is_outside(board, spot) }
 }
 
+const format = Format { required: [:board, :x, :y, :units, :rotation], optional: [:side] }
+
 pub fn read(text: Str) -> Sheet<Board> {
   claim if succeeds {
-    any sheet.read_rows(source, _, _, _) returned rows {
-      source == text
-        and result.items.size == rows.items.size
-        and every at, board in result.items { board.is_read_from(rows.items[at]) }
+    any OpenFile.rows(file) returned rows {
+      file.is_from(text)
+        and result.items.size == rows.size
+        and every at, board in result.items { board.is_read_from(rows[at]) }
     }
   }
 
   var names = Set<Text>(), places = Set<(Millimeters, Millimeters, Turn, Side)>()
-  sheet.read(text, [:board, :x, :y, :units, :rotation], [:side], row => {
+  sheet.open(text, format).parse_rows(row => {
     board = parse_board(row)
     if not names.add(board.name) {
       fail BadCell { reason: "there's already a board named '{board.name}'" }

@@ -2,7 +2,7 @@
 import unicode
 import ./cells { BadCell, is_one_of, omission_words }
 import ./positions { Position, Tally }
-import ./sheet { Row, Sheet }
+import ./sheet { Format, OpenFile, Row, Sheet }
 
 // What should be at a position. It's `empty` when the part is deliberately left out.
 pub type Contents = part(Text) | empty
@@ -64,20 +64,22 @@ fn parse_fitted(mark: Str) -> Bool {
   fail BadCell { reason: "'{mark}' in the fitted column isn't yes or no" }
 }
 
+const format = Format { required: [:part, :quantity, :positions], optional: [:dnp, :fitted] }
+
 pub fn read(text: Str) -> Sheet<PartsLine> {
   // Each row gives one line, so none can escape the check of its quantity.
   claim if succeeds {
-    any sheet.read_rows(source, _, _, _) returned rows {
-      source == text
-        and result.items.size == rows.items.size
-        and every at, line in result.items { line.is_read_from(rows.items[at]) }
+    any OpenFile.rows(file) returned rows {
+      file.is_from(text)
+        and result.items.size == rows.size
+        and every at, line in result.items { line.is_read_from(rows[at]) }
     }
   }
 
   claim if succeeds { result.items.sum(line => line.positions.size) <= 1_000_000 }
 
   var tally = Tally()
-  sheet.read(text, [:part, :quantity, :positions], [:dnp, :fitted], row => {
+  sheet.open(text, format).parse_rows(row => {
     line = parse_line(row, edit tally)
     prove line.is_read_from(row)
     line

@@ -3,7 +3,7 @@ import ./cells { BadCell, is_one_of }
 import ./measures { Coordinate, Rotation, Unit }
 import ./parts
 import ./positions { Position }
-import ./sheet { BadLine, Column, Row, Sheet }
+import ./sheet { Column, Format, Headings, OpenFile, Row, Sheet }
 
 pub table Side | spellings: Str {
   top          | "top t toplayer front f"
@@ -21,86 +21,86 @@ pub fn Spot.location(self) -> Location { (@x, @y, @side) }
 // The mark is only compared with the parts list, and never changes a check.
 pub data Placement { line: Int, position: Position, spot: Spot, is_marked_omitted: Bool = false }
 
-const required: List<Column> = [:position, :x, :y, :rotation]
-const optional: List<Column> = [:units, :side, :dnp, :fitted]
+const format = Format {
+  required: [:position, :x, :y, :rotation],
+  optional: [:units, :side, :dnp, :fitted],
+  allows_exported_headings: true,
+}
 
 // `given` is the unit for a file with no units column. It isn't needed if both headings name one.
 pub fn read(text: Str, given: Unit? = none) -> Sheet<Placement> {
   claim if succeeds {
-    any sheet.read_rows(source, _, _, _) returned rows {
-      source == text
-        and result.items.size == rows.items.size
-        and any file_unit(_, _) returned unit {
-          every at, each in result.items {
-            each.line == rows.items[at].line
-              and has_pose(rows.items[at], unit, each.spot.x, each.spot.y, each.spot.rotation)
-          }
+    any OpenFile.rows(file) returned rows {
+      file.is_from(text) and result.items.size == rows.size and any file_unit(_, _) returned unit {
+        every at, each in result.items {
+          each.line == rows[at].line
+            and has_pose(rows[at], unit, each.spot.x, each.spot.y, each.spot.rotation)
         }
-    }
-  }
-
-  claim before file_unit(row, option) {
-    option == given and sheet.read_headings(text, _, _, _) returned row
-  }
-
-  // No length is read in a unit other than one that its own heading names.
-  claim if succeeds {
-    any sheet.read_headings(above, _, _, _) returned headings {
-      any sheet.read_rows(source, _, _, _) returned rows {
-        above == text
-          and source == text
-          and result.items.size == rows.items.size
-          and every at, each in result.items {
-            follows_heading(each.spot.x, rows.items[at].cell(:x), headings.cell(:x))
-              and follows_heading(each.spot.y, rows.items[at].cell(:y), headings.cell(:y))
-          }
       }
     }
   }
 
-  headings = sheet.read_headings(text, required, optional, :plain_or_exported)
-  unit = file_unit(headings, given) catch e {
-    fail BadLine { line: headings.line, reason: e.reason }
+  claim before file_unit(headings, option) {
+    option == given and any sheet.open(source, _) returned file {
+      source == text and identical(file.headings, headings)
+    }
   }
 
-  sheet.read(text, required, optional, :plain_or_exported, row => parse_placement(row, unit))
+  // No length is read in a unit other than one that its own heading names.
+  claim if succeeds {
+    any OpenFile.rows(file) returned rows {
+      file.is_from(text) and result.items.size == rows.size and every at, each in result.items {
+        follows_heading(each.spot.x, rows[at].cell(:x), file.headings.of(:x))
+          and follows_heading(each.spot.y, rows[at].cell(:y), file.headings.of(:y))
+      }
+    }
+  }
+
+  file = sheet.open(text, format)
+  unit = file_unit(file.headings, given)
+  file.parse_rows(row => parse_placement(row, unit))
 }
 
 // Returns the unit that every row has to be in, or none if each may have its own. A file whose
 // units are in doubt is refused, since a wrong guess would misplace every check.
-fn file_unit(headings: Row, given: Unit?) -> Unit? {
+fn file_unit(headings: Headings, given: Unit?) -> Unit? {
   claim if succeeds and not headings.has(:units) {
     if given is none {
-      headings.cell(:x).has('(') and headings.cell(:y).has('(')
+      headings.of(:x).has('(') and headings.of(:y).has('(')
     } else {
       result == given
     }
   }
 
-  (x, y) = (headings.cell(:x), headings.cell(:y))
-  (x_unit, y_unit) = (heading_unit(x), heading_unit(y))
+  claim if succeeds {
+    fits_heading(headings.of(:x), result) and fits_heading(headings.of(:y), result)
+  }
+
+  (x, y) = (headings.of(:x), headings.of(:y))
+  (x_unit, y_unit) = (heading_unit(headings, :x), heading_unit(headings, :y))
   has_both = x_unit is not none and y_unit is not none
   if has_both and x_unit != y_unit {
-    fail BadCell { reason: "'{x}' and '{y}' name different units" }
+    fail headings.refusal("'{x}' and '{y}' name different units")
   }
 
   named = x_unit else y_unit
   if headings.has(:units) or (has_both and given is none) { return named }
   if given is none {
-    fail BadCell { reason: "there's no units column, so give --units" }
+    fail headings.refusal("there's no units column, so give --units")
   }
 
   if named is not none and named != given {
     heading = if x_unit is none { y } else { x }
-    fail BadCell { reason: "'{heading}' and --units name different units" }
+    fail headings.refusal("'{heading}' and --units name different units")
   }
 
   given
 }
 
-fn heading_unit(heading: Str) -> Unit? {
+fn heading_unit(headings: Headings, column: Column) -> Unit? {
+  heading = headings.of(column)
   measures.parse_unit(try sheet.in_brackets(heading)) catch _ {
-    fail BadCell { reason: "the brackets in '{heading}' have to hold just one unit, such as mm" }
+    fail headings.refusal("the brackets in '{heading}' have to hold just one unit, such as mm")
   }
 }
 
@@ -130,10 +130,21 @@ spec fn follows_heading(length: Coordinate, cell: Str, heading: Str) -> Bool {
   }
 }
 
+// If the heading has brackets, all that they hold is this unit.
+spec fn fits_heading(heading: Str, unit: Unit?) -> Bool {
+  (_, some(rest)) = heading.cut('(') else return true
+  unit is some(it) and is_one_of(sheet.visible(rest.trim_suffix(")")), it.spellings)
+}
+
 fn parse_placement(row: Row, expected: Unit?) -> Placement {
   claim if succeeds {
     result.line == row.line
       and has_pose(row, expected, result.spot.x, result.spot.y, result.spot.rotation)
+  }
+
+  claim if succeeds and expected is some(unit) {
+    result.spot.x.units == measures.scaled(row.cell(:x), unit.nanometers)
+      and result.spot.y.units == measures.scaled(row.cell(:y), unit.nanometers)
   }
 
   unit = unit_of(row, expected)

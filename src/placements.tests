@@ -1,3 +1,5 @@
+import ./sheet { BadLine }
+
 test "each line has its own units" {
   expect read("position,x,y,units,rotation,side\nr1,1.5,-2,mm,-90,Top\nC1,100,50,mil,45,B\n").items
     == [

@@ -22,9 +22,6 @@ pub table Column | headings: Str {
 
 fn Column.has_heading(self, cell: Str) -> Bool { is_one_of(visible(cell), @headings) }
 
-// Whether a file may also have the headings that design tools export for x and y.
-pub type Spellings = plain | plain_or_exported
-
 // Each of these may also end with something in round brackets.
 const exported_headings: List<(Column, Text)> = [
   (:x, "x"),
@@ -46,13 +43,24 @@ fn Column.has_exported_heading(self, cell: Str) -> Bool {
 // Returns all that's in the round brackets that end an exported heading, if it has any.
 pub fn in_brackets(heading: Str) -> Str? { visible((try heading.cut('(').1).trim_suffix(")")) }
 
-// Returns the index of each heading that could be this column's. A plain one hides exported ones.
-fn Column.candidates(self, headings: [Text], spellings: Spellings) -> List<Int> {
+// The columns of one kind of file.
+pub data Format {
+  required: List<Column>,
+  optional: List<Column>,
+  allows_exported_headings: Bool = false,
+}
+
+fn Format.columns(self) -> List<Column> { @required + @optional }
+
+// Returns the index of each heading that could be the column's. A plain one hides exported ones.
+fn Format.candidates(self, column: Column, headings: [Text]) -> List<Int> {
+  claim every index in result { 0 <= index < headings.size }
+
   var plain = List<Int>(), exported = List<Int>()
   for index, heading in headings {
-    if @has_heading(heading) {
+    if column.has_heading(heading) {
       plain.push(index)
-    } else if spellings is :plain_or_exported and @has_exported_heading(heading) {
+    } else if @allows_exported_headings and column.has_exported_heading(heading) {
       exported.push(index)
     }
   }
@@ -82,105 +90,98 @@ pub fn Row.filled_cell(self, column: Column) -> Str {
 // What a file holds, and the headings of the columns that weren't read, in the file's order.
 pub data Sheet<T> { items: List<T>, ignored: List<Text> }
 
-// Parses each row that isn't blank. Columns that aren't asked for are ignored.
-pub fn read<T: Owned>(
-  text: Str,
-  required: [Column],
-  optional: [Column] = [],
-  spellings: Spellings = :plain,
-  parse: fn(Row) -> T fails BadCell,
-) -> Sheet<T> {
-  rows = read_rows(text, required, optional, spellings) catch csv.ParseError(e) { fail bad_line(e) }
+// A file's row of headings, and the index of each column that was found in it.
+pub type Headings { line: Int, cells: List<Text>, indexes: Map<Column, Int> }
+  claim every _, index in @indexes { 0 <= index < @cells.size }
 
-  if rows.items.is_empty() {
-    fail BadLine { line: 1, reason: "there are no rows below the headings" }
-  }
+pub fn Headings.has(self, column: Column) -> Bool { @indexes.has(column) }
 
-  items = rows.items.map(row => {
-    parse(row) catch e { fail BadLine { line: row.line, reason: e.reason } }
-  })
-
-  Sheet { items, ignored: rows.ignored }
+// Returns a heading without the spaces around it. It's blank if the file lacks the column.
+pub fn Headings.of(self, column: Column) -> Str {
+  if @indexes.get(column) is some(index) { visible(@cells[index]) } else { "" }
 }
 
-// Returns a row whose cells are the headings of the columns that `read` would use.
-pub fn read_headings(
-  text: Str,
-  required: [Column],
-  optional: [Column],
-  spellings: Spellings,
-) -> Row {
-  var reader = csv.reader(text, separator_for(text, required, optional, spellings))
-  indexes = find_columns(edit reader, required, optional, spellings) catch csv.ParseError(e) {
-    fail bad_line(e)
-  }
+pub fn Headings.refusal(self, take reason: Text) -> BadLine { BadLine { line: @line, reason } }
 
-  current_row(reader, indexes)
-}
-
-fn bad_line(error: csv.ParseError) -> BadLine {
-  BadLine { line: error.line, reason: "{error.kind.message()}" }
-}
-
-fn read_rows(
-  text: Str,
-  required: [Column],
-  optional: [Column],
-  spellings: Spellings,
-) -> Sheet<Row> {
-  var reader = csv.reader(text, separator_for(text, required, optional, spellings))
-  indexes = find_columns(edit reader, required, optional, spellings)
-  ignored = other_headings(reader.row, indexes.values())
-  width = reader.row.size
-  var rows = List<Row>()
-  while next_filled_row(edit reader) {
-    if reader.row.size != width {
-      fail csv.ParseError { line: reader.line, kind: :wrong_cell_count }
-    }
-
-    rows.push(current_row(reader, indexes))
-  }
-
-  Sheet { items: rows, ignored }
-}
-
-fn other_headings(headings: [Text], used: [Int]) -> List<Text> {
+fn Headings.ignored(self) -> List<Text> {
+  used = @indexes.values()
   var others = List<Text>()
-  for index, heading in headings {
+  for index, heading in @cells {
     if not used.has(index) { others.push(visible(heading)) }
   }
 
   others
 }
 
-fn current_row(reader: csv.Reader, indexes: Map<Column, Int>) -> Row {
-  cells = indexes.map((column, index) => (column, Text(visible(reader.row[index]))))
-  Row { line: reader.line, cells: Map.of_pairs(cells) }
+// A file whose headings have been read, so that a caller can look at them before any row is.
+pub type OpenFile { pub readonly headings: Headings, reader: csv.Reader }
+
+pub fn open(text: Str, format: Format) -> OpenFile {
+  var reader = csv.reader(text, separator_for(text, format))
+  cells = heading_cells(edit reader) catch e { fail bad_line(e) }
+  OpenFile { headings: format.find_columns(cells, reader.line), reader }
 }
 
-// Moves to the row of headings, and returns the index of each column that it has.
-fn find_columns(
-  edit reader: csv.Reader,
-  required: [Column],
-  optional: [Column],
-  spellings: Spellings,
-) -> Map<Column, Int> {
-  headings: List<Text> = if next_filled_row(edit reader) { reader.row } else { [] }
+// Parses each row that isn't blank. Columns that the format doesn't have are ignored.
+pub fn OpenFile.parse_rows<T: Owned>(self, parse: fn(Row) -> T fails BadCell) -> Sheet<T> {
+  rows = @rows() catch e { fail bad_line(e) }
+  if rows.is_empty() {
+    fail BadLine { line: 1, reason: "there are no rows below the headings" }
+  }
+
+  items = rows.map(row => {
+    parse(row) catch e { fail BadLine { line: row.line, reason: e.reason } }
+  })
+
+  Sheet { items, ignored: @headings.ignored() }
+}
+
+// `open` returned this file for that text.
+pub spec fn OpenFile.is_from(self, text: Str) -> Bool {
+  any open(source, _) returned opened { source == text and identical(opened, self) }
+}
+
+fn OpenFile.rows(self) -> List<Row> {
+  var reader = copy @reader, rows = List<Row>()
+  while next_filled_row(edit reader) {
+    if reader.row.size != @headings.cells.size {
+      fail csv.ParseError { line: reader.line, kind: :wrong_cell_count }
+    }
+
+    cells = @headings.indexes.map((column, index) => (column, Text(visible(reader.row[index]))))
+    rows.push(Row { line: reader.line, cells: Map.of_pairs(cells) })
+  }
+
+  rows
+}
+
+fn bad_line(error: csv.ParseError) -> BadLine {
+  BadLine { line: error.line, reason: "{error.kind.message()}" }
+}
+
+fn Format.find_columns(self, cells: [Text], line: Int) -> Headings {
   var indexes = Map<Column, Int>()
-  for column in required + optional {
-    if find_column(headings, reader.line, column, spellings) is some(index) {
-      indexes[column] = index
-    } else if required.has(column) {
-      fail BadLine { line: reader.line, reason: "there's no {column.name} column" }
+  for column in @columns() {
+    invariant every _, index in indexes { 0 <= index < cells.size }
+
+    match @candidates(column, cells) {
+      [] => if @required.has(column) {
+        fail BadLine { line, reason: "there's no {column.name} column" }
+      }
+      [index] => indexes[column] = index
+      [first, second, ..] => {
+        both = "'{cells[first]}' and '{cells[second]}'"
+        fail BadLine { line, reason: "{both} could each be the {column.name} column" }
+      }
     }
   }
 
   if indexes.get(:dnp) is some(dnp) and indexes.get(:fitted) is some(fitted) {
-    both = "'{headings[dnp]}' and '{headings[fitted]}'"
-    fail BadLine { line: reader.line, reason: "{both} could each say which parts are omitted" }
+    both = "'{cells[dnp]}' and '{cells[fitted]}'"
+    fail BadLine { line, reason: "{both} could each say which parts are omitted" }
   }
 
-  indexes
+  Headings { line, cells, indexes }
 }
 
 const separators: List<csv.Separator> = [',', ';', '\t', '|']
@@ -188,20 +189,19 @@ const separators: List<csv.Separator> = [',', ';', '\t', '|']
 // The separator is the one that finds every required column, and then the most plain headings, so
 // an exported heading that's ignored never sways it. Counting cells would go wrong, since any other
 // heading or cell may be full of commas.
-fn separator_for(
-  text: Str,
-  required: [Column],
-  optional: [Column],
-  spellings: Spellings,
-) -> csv.Separator {
+fn separator_for(text: Str, format: Format) -> csv.Separator {
   separators.max_by(separator => {
     var reader = csv.reader(text, separator)
-    has_headings = next_filled_row(edit reader) catch _ { false }  // Its quotes don't fit.
-    headings: List<Text> = if has_headings { reader.row } else { [] }
-    has_required = required.all(column => not column.candidates(headings, spellings).is_empty())
-    plain = (required + optional).count(column => headings.any(cell => column.has_heading(cell)))
+    cells = heading_cells(edit reader) catch _ { [] }  // Its quotes don't fit.
+    has_required = format.required.all(column => not format.candidates(column, cells).is_empty())
+    plain = format.columns().count(column => cells.any(cell => column.has_heading(cell)))
     (has_required, plain)
   }) else panic("there are separators")
+}
+
+// Moves a new reader to the row of headings, and returns that row.
+fn heading_cells(edit reader: csv.Reader) -> List<Text> {
+  if next_filled_row(edit reader) { reader.row } else { [] }
 }
 
 // Moves to the next row that isn't blank, and returns false if there's none.
@@ -216,14 +216,4 @@ fn next_filled_row(edit reader: csv.Reader) -> Bool {
 // Drops the spaces and invisible marks at each end, which come along when text is pasted.
 pub fn visible(cell: Str) -> Str {
   unicode.trim_where(cell, c => c.is_space() or unicode.is_default_ignorable(c))
-}
-
-fn find_column(headings: [Text], line: Int, column: Column, spellings: Spellings) -> Int? {
-  found = column.candidates(headings, spellings)
-  if found is [first, second, ..] {
-    both = "'{headings[first]}' and '{headings[second]}'"
-    fail BadLine { line, reason: "{both} could each be the {column.name} column" }
-  }
-
-  found.first()
 }

@@ -1,7 +1,6 @@
 fn parts_in(text: Str) -> List<Text> {
-  read(text, [:part], [:quantity], row => {
-    "{row.line}:{row.filled_cell(:part)}:{row.cell(:quantity)}"
-  }).items
+  open(text, Format { required: [:part], optional: [:quantity] })
+    .parse_rows(row => { "{row.line}:{row.filled_cell(:part)}:{row.cell(:quantity)}" }).items
 }
 
 fn refusal(text: Str) -> Text {

@@ -2,7 +2,7 @@
 import ./cells { BadCell }
 import ./parts { Assignment, Contents, PartsLine }
 import ./positions { Position, Tally }
-import ./sheet { Row, Sheet }
+import ./sheet { Format, Row, Sheet }
 
 pub data Variant { name: Text, changes: List<Assignment> }
 
@@ -48,6 +48,8 @@ pub fn Variant.apply(self, listed: [Assignment]) -> List<Assignment> {
   listed.filter(each => not changed.has(each.position)) + @changes
 }
 
+const format = Format { required: [:variant, :positions, :part], optional: [:dnp, :fitted] }
+
 // Returns the variants in the order in which they first appear.
 pub fn read(text: Str) -> Sheet<Variant> {
   claim if succeeds { result.items.all_distinct(variant => variant.name) }
@@ -56,7 +58,7 @@ pub fn read(text: Str) -> Sheet<Variant> {
   }
 
   var by_name = Map<Text, Variant>(), tally = Tally()
-  rows = sheet.read(text, [:variant, :positions, :part], [:dnp, :fitted], row => {
+  rows = sheet.open(text, format).parse_rows(row => {
     invariant every key, variant in by_name { key == variant.name.lower_ascii() }
     invariant by_name.values().sum(variant => variant.changes.size) <= tally.named
 
