@@ -34,7 +34,11 @@ fn parse_contents(part: Str) -> Contents {
   }
 
   words = unicode.words(part).flat_map(piece => piece.split_in(word_separators))
-  if words.any(word => is_one_of(word, omission_words)) { :empty } else { :part(part) }
+  if words.any(word => is_omission_word(word)) { :empty } else { :part(part) }
+}
+
+fn is_omission_word(text: Str) -> Bool {
+  omission_words.any(word => word.equals_no_case_ascii(text))
 }
 
 // Design tools keep an omitted part's name, and mark its line in a column of their own.
@@ -51,7 +55,7 @@ const no_words = "no n false 0"
 
 fn parse_dnp(mark: Str) -> Bool {
   if mark.is_empty() or is_one_of(mark, no_words) { return false }
-  if is_one_of(mark, yes_words) or is_one_of(mark, omission_words) { return true }
+  if is_one_of(mark, yes_words) or is_omission_word(mark) { return true }
 
   fail BadCell { reason: "'{mark}' in the dnp column isn't yes or no" }
 }
@@ -59,7 +63,7 @@ fn parse_dnp(mark: Str) -> Bool {
 fn parse_fitted(mark: Str) -> Bool {
   if is_one_of(mark, yes_words) or mark.equals_no_case_ascii("fitted") { return true }
   if is_one_of(mark, no_words) or mark.equals_no_case_ascii("not fitted") { return false }
-  if is_one_of(mark, omission_words) { return false }
+  if is_omission_word(mark) { return false }
 
   fail BadCell { reason: "'{mark}' in the fitted column isn't yes or no" }
 }

@@ -99,7 +99,7 @@ fn file_unit(headings: Headings, given: Unit?) -> Unit? {
 
 fn heading_unit(headings: Headings, column: Column) -> Unit? {
   heading = headings.of(column)
-  measures.parse_unit(try sheet.in_brackets(heading)) catch _ {
+  measures.parse_unit(try sheet.split_brackets(heading).1) catch _ {
     fail headings.refusal("the brackets in '{heading}' have to hold just one unit, such as mm")
   }
 }

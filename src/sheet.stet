@@ -1,47 +1,43 @@
 // Reads the CSV files, whose columns are found by their headings.
 import csv
 import unicode
-import ./cells { BadCell, is_one_of, omission_words }
+import ./cells { BadCell, omission_words }
 
-// Every column of every input file, with the headings that it may have.
-pub table Column | headings: Str {
-  part           | "part mpn"
-  quantity       | "quantity qty"
-  positions      | "positions designators designator references reference"
-  position       | "position designator reference ref"
-  x              | "x"
-  y              | "y"
-  units          | "units unit"
-  rotation       | "rotation rot"
-  side           | "side layer tb"
-  variant        | "variant"
-  board          | "board"
-  dnp            | omission_words
-  fitted         | "fitted populate"
+// Every column of every input file, with the headings that it may have. Where a format allows them,
+// it may also have those that design tools export, which may end with something in round brackets.
+pub table Column | plain: [Str]            | exported: [Str] {
+  part           | ["part", "mpn"]         | []
+  quantity       | ["quantity", "qty"]     | []
+  positions      | ["positions", "designators", "designator", "references", "reference"] | []
+  position       | ["position", "designator", "reference", "ref"] | []
+  x              | ["x"]                   | ["x", "posx", "mid x", "center-x"]
+  y              | ["y"]                   | ["y", "posy", "mid y", "center-y"]
+  units          | ["units", "unit"]       | []
+  rotation       | ["rotation", "rot"]     | []
+  side           | ["side", "layer", "tb"] | []
+  variant        | ["variant"]             | []
+  board          | ["board"]               | []
+  dnp            | omission_words          | []
+  fitted         | ["fitted", "populate"]  | []
 }
 
-fn Column.has_heading(self, cell: Str) -> Bool { is_one_of(visible(cell), @headings) }
-
-// Each of these may also end with something in round brackets.
-const exported_headings: List<(Column, Text)> = [
-  (:x, "x"),
-  (:x, "posx"),
-  (:x, "mid x"),
-  (:x, "center-x"),
-  (:y, "y"),
-  (:y, "posy"),
-  (:y, "mid y"),
-  (:y, "center-y"),
-]
+fn Column.has_plain_heading(self, cell: Str) -> Bool { is_among(visible(cell), @plain) }
 
 fn Column.has_exported_heading(self, cell: Str) -> Bool {
-  heading = visible(cell)
-  name = if heading.ends_with(")") { visible(heading.cut('(').0) } else { heading }
-  exported_headings.has((self, name.lower_ascii()))
+  is_among(split_brackets(visible(cell)).0, @exported)
 }
 
-// Returns all that's in the round brackets that end an exported heading, if it has any.
-pub fn in_brackets(heading: Str) -> Str? { visible((try heading.cut('(').1).trim_suffix(")")) }
+fn is_among(name: Str, spellings: [Str]) -> Bool {
+  spellings.any(spelling => spelling.equals_no_case_ascii(name))
+}
+
+// Splits a heading such as "X (mm)" into its name and all that's in its brackets. Brackets that
+// don't end the heading stay in its name, which is then no column's.
+pub fn split_brackets(heading: Str) -> (Str, Str?) {
+  (before, some(rest)) = heading.cut('(') else return (heading, none)
+  name = if rest.ends_with(")") { visible(before) } else { heading }
+  (name, visible(rest.trim_suffix(")")))
+}
 
 // The columns of one kind of file.
 pub data Format {
@@ -58,7 +54,7 @@ fn Format.candidates(self, column: Column, headings: [Text]) -> List<Int> {
 
   var plain = List<Int>(), exported = List<Int>()
   for index, heading in headings {
-    if column.has_heading(heading) {
+    if column.has_plain_heading(heading) {
       plain.push(index)
     } else if @allows_exported_headings and column.has_exported_heading(heading) {
       exported.push(index)
@@ -194,7 +190,7 @@ fn separator_for(text: Str, format: Format) -> csv.Separator {
     var reader = csv.reader(text, separator)
     cells = heading_cells(edit reader) catch _ { [] }  // Its quotes don't fit.
     has_required = format.required.all(column => not format.candidates(column, cells).is_empty())
-    plain = format.columns().count(column => cells.any(cell => column.has_heading(cell)))
+    plain = format.columns().count(column => cells.any(cell => column.has_plain_heading(cell)))
     (has_required, plain)
   }) else panic("there are separators")
 }
