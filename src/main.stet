@@ -116,11 +116,11 @@ fn run(options: Options) -> Exit {
       }
   }
 
-  claim before placements.read(_, given) {
+  claim before placements.read(_, units_option) {
     if options.units is some(text) {
-      given is some(unit) and is_one_of(text, unit.spellings)
+      units_option is some(unit) and is_one_of(text, unit.spellings)
     } else {
-      given is none
+      units_option is none
     }
   }
 
@@ -171,12 +171,12 @@ fn run(options: Options) -> Exit {
   // The notices are printed once, unless the run is refused.
   claim print_notices.calls.size == if fails failure and failure.exit.code == 2 { 0 } else { 1 }
 
-  unit = options.placement_unit()
+  units_option = options.placement_unit()
   size = options.panel_size()
   views = options.views(size)
   var notices = List<Text>()
   lines = read_input(options.parts, edit notices, parts.read)
-  placed = read_input(options.placements, edit notices, text => placements.read(text, unit))
+  placed = read_input(options.placements, edit notices, text => placements.read(text, units_option))
   wanted = if options.variants is some(file) {
     read_input(file, edit notices, variants.read)
   } else {

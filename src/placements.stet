@@ -27,21 +27,24 @@ const format = Format {
   allows_exported_headings: true,
 }
 
-// `given` is the unit for a file with no units column. It isn't needed if both headings name one.
-pub fn read(text: Str, given: Unit? = none) -> Sheet<Placement> {
+// `units_option` is the value of --units, for a file with no units column. It isn't needed if both
+// headings name a unit.
+pub fn read(text: Str, units_option: Unit? = none) -> Sheet<Placement> {
   claim if succeeds {
     any OpenFile.rows(file) returned rows {
-      file.is_from(text) and result.items.size == rows.size and any file_unit(_, _) returned unit {
-        every at, each in result.items {
-          each.line == rows[at].line
-            and has_pose(rows[at], unit, each.spot.x, each.spot.y, each.spot.rotation)
+      file.is_from(text)
+        and result.items.size == rows.size
+        and any find_file_unit(_, _) returned file_unit {
+          every at, each in result.items {
+            each.line == rows[at].line
+              and has_pose(rows[at], file_unit, each.spot.x, each.spot.y, each.spot.rotation)
+          }
         }
-      }
     }
   }
 
-  claim before file_unit(headings, option) {
-    option == given and any sheet.open(source, _) returned file {
+  claim before find_file_unit(headings, option) {
+    option == units_option and any sheet.open(source, _) returned file {
       source == text and identical(file.headings, headings)
     }
   }
@@ -57,18 +60,18 @@ pub fn read(text: Str, given: Unit? = none) -> Sheet<Placement> {
   }
 
   file = sheet.open(text, format)
-  unit = file_unit(file.headings, given)
-  file.parse_rows(row => parse_placement(row, unit))
+  file_unit = find_file_unit(file.headings, units_option)
+  file.parse_rows(row => parse_placement(row, file_unit))
 }
 
 // Returns the unit that every row has to be in, or none if each may have its own. A file whose
 // units are in doubt is refused, since a wrong guess would misplace every check.
-fn file_unit(headings: Headings, given: Unit?) -> Unit? {
+fn find_file_unit(headings: Headings, units_option: Unit?) -> Unit? {
   claim if succeeds and not headings.has(:units) {
-    if given is none {
+    if units_option is none {
       headings.of(:x).has('(') and headings.of(:y).has('(')
     } else {
-      result == given
+      result == units_option
     }
   }
 
@@ -84,17 +87,17 @@ fn file_unit(headings: Headings, given: Unit?) -> Unit? {
   }
 
   named = x_unit else y_unit
-  if headings.has(:units) or (has_both and given is none) { return named }
-  if given is none {
+  if headings.has(:units) or (has_both and units_option is none) { return named }
+  if units_option is none {
     fail headings.refusal("there's no units column, so give --units")
   }
 
-  if named is not none and named != given {
+  if named is not none and named != units_option {
     heading = if x_unit is none { y } else { x }
     fail headings.refusal("'{heading}' and --units name different units")
   }
 
-  given
+  units_option
 }
 
 fn heading_unit(headings: Headings, column: Column) -> Unit? {
@@ -104,18 +107,17 @@ fn heading_unit(headings: Headings, column: Column) -> Unit? {
   }
 }
 
-// These are the row's own numbers, in the row's own units, or the given ones if it has no such
-// cell.
+// These are the row's own numbers, in the row's own units, or the file's if it has no such cell.
 pub spec fn has_pose(
   row: Row,
-  given: Unit?,
+  file_unit: Unit?,
   x: Coordinate,
   y: Coordinate,
   rotation: Rotation,
 ) -> Bool {
   opaque
   measures.is_angle(rotation, row.cell(:rotation)) and any unit in Unit.all {
-    (if row.has(:units) { is_one_of(row.cell(:units), unit.spellings) } else { given == unit })
+    (if row.has(:units) { is_one_of(row.cell(:units), unit.spellings) } else { file_unit == unit })
       and x.units == measures.scaled(row.cell(:x), unit.nanometers)
       and y.units == measures.scaled(row.cell(:y), unit.nanometers)
   }
@@ -136,18 +138,18 @@ spec fn fits_heading(heading: Str, unit: Unit?) -> Bool {
   unit is some(it) and is_one_of(sheet.visible(rest.trim_suffix(")")), it.spellings)
 }
 
-fn parse_placement(row: Row, expected: Unit?) -> Placement {
+fn parse_placement(row: Row, file_unit: Unit?) -> Placement {
   claim if succeeds {
     result.line == row.line
-      and has_pose(row, expected, result.spot.x, result.spot.y, result.spot.rotation)
+      and has_pose(row, file_unit, result.spot.x, result.spot.y, result.spot.rotation)
   }
 
-  claim if succeeds and expected is some(unit) {
+  claim if succeeds and file_unit is some(unit) {
     result.spot.x.units == measures.scaled(row.cell(:x), unit.nanometers)
       and result.spot.y.units == measures.scaled(row.cell(:y), unit.nanometers)
   }
 
-  unit = unit_of(row, expected)
+  unit = unit_of(row, file_unit)
   Placement {
     line: row.line,
     position: positions.parse(row.filled_cell(:position)),
@@ -161,12 +163,12 @@ fn parse_placement(row: Row, expected: Unit?) -> Placement {
   }
 }
 
-fn unit_of(row: Row, expected: Unit?) -> Unit {
-  if not row.has(:units) and expected is some(unit) { return unit }
+fn unit_of(row: Row, file_unit: Unit?) -> Unit {
+  if not row.has(:units) and file_unit is some(unit) { return unit }
 
   cell = row.filled_cell(:units)
   own = measures.parse_unit(cell)
-  if expected is some(unit) and unit != own {
+  if file_unit is some(unit) and unit != own {
     fail BadCell { reason: "the units cell says '{cell}', but a heading says {unit.name}" }
   }
 
