@@ -3,9 +3,6 @@
 // A cell that can't be understood. Whoever reads the file adds its name and the line's number.
 pub data BadCell { reason: Text }
 
-// The usual ways to write "do not populate", in a part, as a mark or as a column's heading.
-pub const omission_words: [Str] = ["DNP", "DNF", "DNI", "OMIT"]
-
 // Says whether `text` is one of the words in `spellings`, in capitals or not.
 pub fn is_one_of(text: Str, spellings: Str) -> Bool {
   spellings.words().any(word => word.equals_no_case_ascii(text))

@@ -1,7 +1,7 @@
 // The placement file, which says where each position is.
 import ./cells { BadCell, is_one_of }
 import ./measures { Coordinate, Rotation, Unit }
-import ./parts
+import ./omissions
 import ./positions { Position }
 import ./sheet { Column, Format, Headings, OpenFile, Row, Sheet }
 
@@ -159,7 +159,7 @@ fn parse_placement(row: Row, file_unit: Unit?) -> Placement {
       rotation: measures.parse_rotation(row.filled_cell(:rotation)),
       side: side_of(row),
     },
-    is_marked_omitted: parts.is_marked_omitted(row),
+    is_marked_omitted: omissions.is_marked_omitted(row),
   }
 }
 

@@ -1,7 +1,8 @@
 // Reads the CSV files, whose columns are found by their headings.
 import csv
 import unicode
-import ./cells { BadCell, omission_words }
+import ./cells { BadCell }
+import ./omissions { omission_words }
 
 // Every column of every input file, with the headings that it may have. Where a format allows them,
 // it may also have those that design tools export, which may end with something in round brackets.

@@ -1,5 +1,6 @@
 // Product variants, each of which substitutes or omits some of the parts list's parts.
 import ./cells { BadCell }
+import ./omissions
 import ./parts { Assignment, Contents, PartsLine }
 import ./positions { Position, Tally }
 import ./sheet { Format, Row, Sheet }
@@ -94,7 +95,7 @@ fn only_declares(row: Row) -> Bool {
   is_unmarked = row.cell(:dnp).is_empty() and row.cell(:fitted).is_empty()
   row.cell(:positions).is_empty()
     and row.cell(:part).is_empty()
-    and (is_unmarked or not parts.is_marked_omitted(row))
+    and (is_unmarked or not omissions.is_marked_omitted(row))
 }
 
 fn parse_changes(row: Row, edit tally: Tally) -> List<Assignment> {
@@ -105,5 +106,5 @@ fn parse_changes(row: Row, edit tally: Tally) -> List<Assignment> {
   changed = positions.expand(row.cell(:positions), edit tally)
   if changed.is_empty() { fail BadCell { reason: "the change names no position" } }
 
-  parts.assign(parts.contents_of(row), changed, row.line)
+  parts.assign(omissions.contents_of(row), changed, row.line)
 }
