@@ -1,10 +1,11 @@
 // Finds everything that the files disagree about, with each other or with themselves.
+import ./assignments { Assignment }
 import ./evidence {
   covers_board, covers_quantities, covers_repeated_placements, covers_shared_spots, covers_variant,
   is_placed, is_true_of_board, is_true_of_variant, names, reports,
 }
 import ./panel { Panel }
-import ./parts { Assignment, PartsLine }
+import ./parts { PartsLine }
 import ./placements { Placement }
 import ./positions { Position }
 import ./variants { Variant }
@@ -43,7 +44,7 @@ pub fn find(lines: [PartsLine], placements: [Placement], panel: Panel) -> List<D
   claim covers_board(result, lines, placements, panel)
   claim every each in result { is_true_of_board(each, lines, placements, panel) }
 
-  listed = parts.assignments(lines)
+  listed = assignments.of_lines(lines)
   miscounted = wrong_quantities(lines)
   relisted = repeated_assignments(listed)
   missing = unplaced(listed, :parts, placements)
@@ -75,7 +76,7 @@ pub fn of_variant(
   listed: [Assignment],
   placements: [Placement],
 ) -> List<Disagreement> {
-  proved require parts.are_assignments_of(listed, lines)
+  proved require assignments.are_assignments_of(listed, lines)
   claim covers_variant(result, variant, lines, placements)
   claim every each in result { is_true_of_variant(each, variant, lines, placements) }
 

@@ -1,3 +1,4 @@
+import ./assignments
 import ./placements
 import ./variants
 
@@ -77,7 +78,7 @@ fn found_in_variant(parts_rows: Str, variant_rows: Str) -> List<Text> {
   lines = parts.read("part,quantity,positions\n{parts_rows}").items
   placed = placements.read("position,x,y,units,rotation,side\n{r1_and_r2}").items
   variant = variants.read("variant,positions,part\n{variant_rows}").items[0]
-  of_variant(variant, lines, parts.assignments(lines), placed).map(described)
+  of_variant(variant, lines, assignments.of_lines(lines), placed).map(described)
 }
 
 test "a variant is told which lines block it" {

@@ -1,5 +1,6 @@
 // Joins what belongs at each position with where that position is.
-import ./parts { Assignment, Contents }
+import ./assignments { Assignment }
+import ./parts { Contents }
 import ./placements { Location, Placement, Spot }
 import ./positions { Position }
 

@@ -1,3 +1,4 @@
+import ./assignments
 import ./parts
 import ./placements
 
@@ -5,7 +6,7 @@ import ./placements
 fn checked(parts_rows: Str, placement_rows: Str) -> List<Text>? {
   lines = parts.read("part,quantity,positions\n{parts_rows}").items
   placed = placements.read("position,x,y,units,rotation\n{placement_rows}").items
-  found = try checks(parts.assignments(lines), placed)
+  found = try checks(assignments.of_lines(lines), placed)
   found.map(check => {
     contents = if check.contents is :part(name) { name } else { "(empty)" }
     "{check.position} {contents} {check.spot.x.text().without_trailing_zeros()}"

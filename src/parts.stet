@@ -61,68 +61,3 @@ fn parse_line(row: Row, edit tally: Tally) -> PartsLine {
     positions: positions.expand(row.cell(:positions), edit tally),
   }
 }
-
-// One line's claim on one position.
-pub data Assignment { position: Position, contents: Contents, line: Int }
-
-pub spec fn PartsLine.makes(self, it: Assignment) -> Bool {
-  @positions.has(it.position) and @contents == it.contents and @line == it.line
-}
-
-pub fn assign(contents: Contents, to: Set<Position>, line: Int) -> List<Assignment> {
-  to.map(position => Assignment { position, contents, line })
-}
-
-// These are all of the lines' claims, and no others.
-pub spec fn are_assignments_of(listed: [Assignment], lines: [PartsLine]) -> Bool {
-  (every each in listed {
-    any line in lines { line.makes(each) }
-  })
-    and every line in lines {
-      every position in line.positions {
-        any each in listed {
-          each == Assignment { position, contents: line.contents, line: line.line }
-        }
-      }
-    }
-}
-
-pub fn assignments(lines: [PartsLine]) -> List<Assignment> {
-  claim are_assignments_of(result, lines)
-
-  // One line never claims a position twice.
-  claim every at, later in result {
-    every earlier in 0..at {
-      if result[earlier].position == later.position {
-        any b, line in lines {
-          line.makes(later) and any a in 0..b { lines[a].makes(result[earlier]) }
-        }
-      }
-    }
-  }
-
-  claim every line in lines {
-    every position in line.positions {
-      any each in result {
-        each == Assignment { position, contents: line.contents, line: line.line }
-      }
-    }
-  }
-
-  // Each line's claims come after those of the lines above it.
-  claim every b, line in lines {
-    every a in 0..b {
-      every position in line.positions {
-        if lines[a].positions.has(position) {
-          any at, later in result {
-            later.position == position
-              and later.line == line.line
-              and any earlier in 0..at { result[earlier].position == position }
-          }
-        }
-      }
-    }
-  }
-
-  lines.flat_map(each => assign(each.contents, each.positions, each.line))
-}

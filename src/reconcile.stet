@@ -1,6 +1,7 @@
 // Works out a whole run's results from the files' contents.
 part proofs/reconcile
 
+import ./assignments { Assignment }
 import ./disagreements { Disagreement }
 import ./evidence {
   covers_board, covers_filled_spots, covers_variant, is_listed, is_placed, is_spot_filled,
@@ -8,7 +9,7 @@ import ./evidence {
 }
 import ./inspection { Check }
 import ./panel { Panel }
-import ./parts { Assignment, Contents, PartsLine }
+import ./parts { Contents, PartsLine }
 import ./placements { Placement }
 import ./positions { Position }
 import ./variants { Variant }
@@ -60,7 +61,7 @@ pub fn reconcile(
   claim result.disagreements.is_empty() == files_agree(lines, placements, variants, panel)
 
   of_board = disagreements.find(lines, placements, panel)
-  listed = parts.assignments(lines)
+  listed = assignments.of_lines(lines)
   var outcomes = List<Outcome>(), of_variants = List<Disagreement>()
   for at, variant in variants {
     invariant outcomes.size == at and every done, outcome in outcomes {
@@ -233,7 +234,7 @@ fn reconcile_variant(
   listed: [Assignment],
   placements: [Placement],
 ) -> (List<Check>?, List<Disagreement>) {
-  proved require parts.are_assignments_of(listed, lines)
+  proved require assignments.are_assignments_of(listed, lines)
   claim are_checks_of(result.0, variant, lines, placements) and agree_at_each_spot(result.0)
   claim covers_variant(result.1, variant, lines, placements)
   claim covers_filled_spots(result.1, variant, lines, placements)
@@ -256,7 +257,7 @@ fn checks_for(
   claim covers_filled_spots(result.1, variant, lines, placements)
   claim every each in result.1 { is_true_of_variant(each, variant, lines, placements) }
 
-  in_force = variant.apply(parts.assignments(lines))
+  in_force = variant.apply(assignments.of_lines(lines))
   prove every each in in_force { variant.calls_for(lines, each.position, each.contents) }
   prove every position: Position, contents: Contents {
     if variant.calls_for(lines, position, contents) {

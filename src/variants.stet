@@ -1,7 +1,8 @@
 // Product variants, each of which substitutes or omits some of the parts list's parts.
+import ./assignments { Assignment }
 import ./cells { BadCell }
 import ./omissions
-import ./parts { Assignment, Contents, PartsLine }
+import ./parts { Contents, PartsLine }
 import ./positions { Position, Tally }
 import ./sheet { Format, Row, Sheet }
 
@@ -106,5 +107,5 @@ fn parse_changes(row: Row, edit tally: Tally) -> List<Assignment> {
   changed = positions.expand(row.cell(:positions), edit tally)
   if changed.is_empty() { fail BadCell { reason: "the change names no position" } }
 
-  parts.assign(omissions.contents_of(row), changed, row.line)
+  assignments.assign(omissions.contents_of(row), changed, row.line)
 }

@@ -1,10 +1,11 @@
+import ./assignments
 import ./sheet { BadLine }
 
 const heading = "variant,positions,part\n"
 
 // Returns each variant's claims on a board whose R1 and R2 are 10k.
 fn applied(rows: Str) -> List<Text> {
-  listed = parts.assignments(parts.read("part,quantity,positions\n10k,2,R1-R2").items)
+  listed = assignments.of_lines(parts.read("part,quantity,positions\n10k,2,R1-R2").items)
   read(heading + rows).items.map(variant => {
     claims = variant.apply(listed).map(each => "{each.position}={each.contents.label()}")
     "{variant.name}: {claims.join(" ")}"
