@@ -6,6 +6,8 @@ import ./positions { Position }
 pub data Assignment { position: Position, contents: Contents, line: Int }
 
 pub fn assign(contents: Contents, to: Set<Position>, line: Int) -> List<Assignment> {
+  claim result.all_distinct(each => each.position)
+
   to.map(position => Assignment { position, contents, line })
 }
 
@@ -27,42 +29,49 @@ pub spec fn are_assignments_of(listed: [Assignment], lines: [PartsLine]) -> Bool
     }
 }
 
-pub fn of_lines(lines: [PartsLine]) -> List<Assignment> {
-  claim are_assignments_of(result, lines)
-
-  // One line never claims a position twice.
-  claim every at, later in result {
+// A position only comes up again when a later line names it, so one line never claims it twice.
+pub spec fn repeats_come_from_later_lines(listed: [Assignment], lines: [PartsLine]) -> Bool {
+  every at, later in listed {
     every earlier in 0..at {
-      if result[earlier].position == later.position {
+      if listed[earlier].position == later.position {
         any b, line in lines {
-          is_made_by(later, line) and any a in 0..b { is_made_by(result[earlier], lines[a]) }
+          is_made_by(later, line) and any a in 0..b { is_made_by(listed[earlier], lines[a]) }
         }
       }
     }
   }
+}
 
-  claim every line in lines {
-    every position in line.positions {
-      any each in result {
-        each == Assignment { position, contents: line.contents, line: line.line }
-      }
-    }
-  }
-
-  // Each line's claims come after those of the lines above it.
-  claim every b, line in lines {
+// Each line's claims come after those of the lines above it.
+pub spec fn are_in_line_order(listed: [Assignment], lines: [PartsLine]) -> Bool {
+  every b, line in lines {
     every a in 0..b {
       every position in line.positions {
         if lines[a].positions.has(position) {
-          any at, later in result {
+          any at, later in listed {
             later.position == position
               and later.line == line.line
-              and any earlier in 0..at { result[earlier].position == position }
+              and any earlier in 0..at { listed[earlier].position == position }
           }
         }
       }
     }
   }
+}
 
-  lines.flat_map(each => assign(each.contents, each.positions, each.line))
+pub fn of_lines(lines: [PartsLine]) -> List<Assignment> {
+  claim are_assignments_of(result, lines)
+  claim repeats_come_from_later_lines(result, lines)
+  claim are_in_line_order(result, lines)
+
+  var listed = List<Assignment>()
+  for at, line in lines {
+    invariant are_assignments_of(listed, lines[..at])
+    invariant repeats_come_from_later_lines(listed, lines[..at])
+    invariant are_in_line_order(listed, lines[..at])
+
+    listed.append(assign(line.contents, line.positions, line.line))
+  }
+
+  listed
 }
