@@ -40,11 +40,18 @@ spec fn Disagreement.is_kind(self, problem: Problem, file: File) -> Bool {
 }
 
 // Returns the disagreements of the parts list and then of the placement file, by line.
-pub fn find(lines: [PartsLine], placements: [Placement], panel: Panel) -> List<Disagreement> {
+pub fn find(
+  lines: [PartsLine],
+  listed: [Assignment],
+  placements: [Placement],
+  panel: Panel,
+) -> List<Disagreement> {
+  proved require assignments.are_assignments_of(listed, lines)
+  proved require assignments.repeats_come_from_later_lines(listed, lines)
+  proved require assignments.are_in_line_order(listed, lines)
   claim covers_board(result, lines, placements, panel)
   claim every each in result { is_true_of_board(each, lines, placements, panel) }
 
-  listed = assignments.of_lines(lines)
   miscounted = wrong_quantities(lines)
   relisted = repeated_assignments(listed)
   missing = unplaced(listed, :parts, placements)
@@ -69,20 +76,22 @@ pub fn find(lines: [PartsLine], placements: [Placement], panel: Panel) -> List<D
 }
 
 // Returns what blocks the variant, and then its changes to positions that another file lacks.
-// All the variants share `listed`, so that it's only worked out once.
+// `in_force` is what's left of `listed` once the variant is applied, along with its changes.
 pub fn of_variant(
   variant: Variant,
   lines: [PartsLine],
   listed: [Assignment],
+  in_force: [Assignment],
   placements: [Placement],
 ) -> List<Disagreement> {
   proved require assignments.are_assignments_of(listed, lines)
+  proved require variant.leaves_in_force(listed, in_force)
   claim covers_variant(result, variant, lines, placements)
   claim every each in result { is_true_of_variant(each, variant, lines, placements) }
 
-  prove every it in variant.apply(listed) { variant.calls_for(lines, it.position, it.contents) }
+  prove every it in in_force { variant.calls_for(lines, it.position, it.contents) }
 
-  clashes = blockers(variant, listed)
+  clashes = blockers(variant, in_force)
   prove every position: Position {
     variant.has_clash(lines, position) == names(clashes, none, :blocked, position)
   }
@@ -169,9 +178,9 @@ fn stray_changes(
     + unplaced(strays, :variants, placements)
 }
 
-fn blockers(variant: Variant, listed: [Assignment]) -> List<Disagreement> {
-  claim every a in variant.apply(listed) {
-    every b in variant.apply(listed) {
+fn blockers(variant: Variant, in_force: [Assignment]) -> List<Disagreement> {
+  claim every a in in_force {
+    every b in in_force {
       if a.position == b.position and a.contents != b.contents {
         names(result, none, :blocked, a.position)
       }
@@ -179,18 +188,18 @@ fn blockers(variant: Variant, listed: [Assignment]) -> List<Disagreement> {
   }
 
   claim every each in result {
-    any later in variant.apply(listed) {
+    any later in in_force {
       each.is_kind(:blocked, if variant.touches(later.position) { :variants } else { :parts })
         and each.position == later.position
         and each.line == later.line
-        and any first in variant.apply(listed) {
+        and any first in in_force {
           first.position == later.position and first.contents != later.contents
         }
     }
   }
 
   changed = Set.of(variant.changes.map(change => change.position))
-  repeats(variant.apply(listed), each => each.position)
+  repeats(in_force, each => each.position)
     .filter(((first, later)) => first.contents != later.contents)
     .map(((first, later)) => {
       file: File = if changed.has(later.position) { :variants } else { :parts }

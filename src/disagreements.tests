@@ -5,7 +5,8 @@ import ./variants
 fn found_in(parts_rows: Str, placement_rows: Str) -> List<Text> {
   lines = parts.read("part,quantity,positions\n{parts_rows}").items
   placed = placements.read("position,x,y,units,rotation,side\n{placement_rows}").items
-  find(lines, placed, Panel { boards: [panel.single_board()], size: none }).map(described)
+  layout = Panel { boards: [panel.single_board()], size: none }
+  find(lines, assignments.of_lines(lines), placed, layout).map(described)
 }
 
 fn described(it: Disagreement) -> Text {
@@ -78,7 +79,8 @@ fn found_in_variant(parts_rows: Str, variant_rows: Str) -> List<Text> {
   lines = parts.read("part,quantity,positions\n{parts_rows}").items
   placed = placements.read("position,x,y,units,rotation,side\n{r1_and_r2}").items
   variant = variants.read("variant,positions,part\n{variant_rows}").items[0]
-  of_variant(variant, lines, assignments.of_lines(lines), placed).map(described)
+  listed = assignments.of_lines(lines)
+  of_variant(variant, lines, listed, variant.apply(listed), placed).map(described)
 }
 
 test "a variant is told which lines block it" {

@@ -60,8 +60,8 @@ pub fn reconcile(
 
   claim result.disagreements.is_empty() == files_agree(lines, placements, variants, panel)
 
-  of_board = disagreements.find(lines, placements, panel)
   listed = assignments.of_lines(lines)
+  of_board = disagreements.find(lines, listed, placements, panel)
   var outcomes = List<Outcome>(), of_variants = List<Disagreement>()
   for at, variant in variants {
     invariant outcomes.size == at and every done, outcome in outcomes {
@@ -240,24 +240,7 @@ fn reconcile_variant(
   claim covers_filled_spots(result.1, variant, lines, placements)
   claim every each in result.1 { is_true_of_variant(each, variant, lines, placements) }
 
-  (checks, filled) = checks_for(variant, lines, placements)
-  rows = disagreements.of_variant(variant, lines, listed, placements)
-
-  (checks, rows + filled)
-}
-
-// Returns the variant's checks, and a row for each empty check that gave way to a part.
-fn checks_for(
-  variant: Variant,
-  lines: [PartsLine],
-  placements: [Placement],
-) -> (List<Check>?, List<Disagreement>) {
-  claim are_checks_of(result.0, variant, lines, placements)
-  claim agree_at_each_spot(result.0)
-  claim covers_filled_spots(result.1, variant, lines, placements)
-  claim every each in result.1 { is_true_of_variant(each, variant, lines, placements) }
-
-  in_force = variant.apply(assignments.of_lines(lines))
+  in_force = variant.apply(listed)
   prove every each in in_force { variant.calls_for(lines, each.position, each.contents) }
   prove every position: Position, contents: Contents {
     if variant.calls_for(lines, position, contents) {
@@ -265,7 +248,8 @@ fn checks_for(
     }
   }
 
-  var checks = inspection.checks(in_force, placements) else return (none, [])
+  rows = disagreements.of_variant(variant, lines, listed, in_force, placements)
+  var checks = inspection.checks(in_force, placements) else return (none, rows)
   fillers = inspection.fillers(checks)
   prove checks_every_position(checks, variant, lines, placements)
   prove every position: Position {
@@ -273,5 +257,5 @@ fn checks_for(
   }
 
   checks.retain(check => not fillers.has(check.position))
-  (checks, disagreements.filled_spots(variant.name, fillers, placements))
+  (checks, rows + disagreements.filled_spots(variant.name, fillers, placements))
 }

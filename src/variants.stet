@@ -36,15 +36,21 @@ pub spec fn Variant.has_clash(self, lines: [PartsLine], position: Position) -> B
   }
 }
 
-// Returns the claims that hold in this variant. Its changes to a position replace all that the
-// parts list says about it. They don't replace each other, so their order can't hide a conflict.
-pub fn Variant.apply(self, listed: [Assignment]) -> List<Assignment> {
-  claim every each in result {
+// `in_force` has the variant's changes, and what's listed for every other position, and no more.
+pub spec fn Variant.leaves_in_force(self, listed: [Assignment], in_force: [Assignment]) -> Bool {
+  is_all_asked_for = every each in in_force {
     @changes.has(each) or (listed.has(each) and not @touches(each.position))
   }
 
-  claim every change in @changes { result.has(change) }
-  claim every each in listed { @touches(each.position) or result.has(each) }
+  is_all_asked_for
+    and (every change in @changes { in_force.has(change) })
+    and every each in listed { @touches(each.position) or in_force.has(each) }
+}
+
+// Returns the claims that hold in this variant. Its changes to a position replace all that the
+// parts list says about it. They don't replace each other, so their order can't hide a conflict.
+pub fn Variant.apply(self, listed: [Assignment]) -> List<Assignment> {
+  claim @leaves_in_force(listed, result)
 
   changed = Set.of(@changes.map(change => change.position))
   listed.filter(each => not changed.has(each.position)) + @changes
