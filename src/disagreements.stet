@@ -128,17 +128,17 @@ pub fn filled_spots(
       if fillers.has(done.position) { reported.has(done.position) }
     }
 
-    invariant every position in reported { names(found, variant, :spot_filled, position) }
+    invariant every position in reported { names(found, none, :spot_filled, position) }
 
     if fillers.get(each.position) is some(filler) and reported.add(each.position) {
-      row = about_placement(:spot_filled, each, "{filler} fills the spot")
-      found.push(Disagreement { ..row, variant })
+      found.push(about_placement(:spot_filled, each, "{filler} fills the spot"))
     }
   }
 
-  found
+  for_variant(variant, found)
 }
 
+// Every row is made as if for the whole board, and gets its variant here.
 fn for_variant(name: Text, found: [Disagreement]) -> List<Disagreement> {
   claim every each in result {
     any it in found { each == Disagreement { ..it, variant: name } }
