@@ -52,23 +52,30 @@ pub fn find(
   claim covers_board(result, lines, placements, panel)
   claim every each in result { is_true_of_board(each, lines, placements, panel) }
 
-  miscounted = wrong_quantities(lines)
-  relisted = repeated_assignments(listed)
-  missing = unplaced(listed, :parts, placements)
-  extra = unlisted(listed, placements)
-  doubled = repeated_placements(placements)
-  crowded = shared_spots(placements)
-  omitted = omitted_placements(listed, placements)
-  outside = off_panel(placements, panel)
-  prove every each in relisted { is_true_of_board(each, lines, placements, panel) }
-  prove every each in missing { is_true_of_board(each, lines, placements, panel) }
-  prove every each in extra { is_true_of_board(each, lines, placements, panel) }
+  wrong_quantity = wrong_quantity_rows(lines)
+  repeated_parts = repeated_part_rows(listed)
+  not_placed = not_placed_rows(listed, :parts, placements)
+  not_in_parts = not_in_parts_rows(listed, placements)
+  repeated_placements = repeated_placement_rows(placements)
+  shared_spot = shared_spot_rows(placements)
+  omitted_in_placements = omitted_in_placements_rows(listed, placements)
+  off_panel = off_panel_rows(placements, panel)
+  prove every each in repeated_parts { is_true_of_board(each, lines, placements, panel) }
+  prove every each in not_placed { is_true_of_board(each, lines, placements, panel) }
+  prove every each in not_in_parts { is_true_of_board(each, lines, placements, panel) }
   proof evidence.kinds_cover_board(
-    miscounted, relisted, missing, extra, doubled, crowded, omitted, outside, lines, placements,
-    panel,
+    wrong_quantity, repeated_parts, not_placed, not_in_parts, repeated_placements, shared_spot,
+    omitted_in_placements, off_panel, lines, placements, panel,
   )
 
-  var found = miscounted + relisted + missing + extra + doubled + crowded + omitted + outside
+  var found = wrong_quantity
+    + repeated_parts
+    + not_placed
+    + not_in_parts
+    + repeated_placements
+    + shared_spot
+    + omitted_in_placements
+    + off_panel
   spec unsorted = found
   found.sort_by(each => (Int(each.file), each.line))
   proof evidence.more_rows_cover(unsorted, found, lines, placements, panel)
@@ -91,12 +98,12 @@ pub fn of_variant(
 
   prove every it in in_force { variant.calls_for(lines, it.position, it.contents) }
 
-  clashes = blockers(variant, in_force)
+  clashes = blocked_rows(variant, in_force)
   prove every position: Position {
     variant.has_clash(lines, position) == names(clashes, none, :blocked, position)
   }
 
-  strays = stray_changes(variant, listed, placements)
+  strays = stray_change_rows(variant, listed, placements)
   prove every each in clashes + strays {
     is_true_of_variant(Disagreement { ..each, variant: variant.name }, variant, lines, placements)
   }
@@ -105,7 +112,7 @@ pub fn of_variant(
 }
 
 // Returns a row for each omitted position in `fillers`, at that position's first placement.
-pub fn filled_spots(
+pub fn spot_filled_rows(
   variant: Text,
   fillers: Map<Position, Position>,
   placements: [Placement],
@@ -149,7 +156,7 @@ fn for_variant(name: Text, found: [Disagreement]) -> List<Disagreement> {
   found.map(each => Disagreement { ..each, variant: name })
 }
 
-fn stray_changes(
+fn stray_change_rows(
   variant: Variant,
   listed: [Assignment],
   placements: [Placement],
@@ -175,10 +182,10 @@ fn stray_changes(
   known = Set.of(listed.map(each => each.position))
   strays = variant.changes.filter(change => not known.has(change.position))
   strays.map(each => about_assignment(:not_in_parts, :variants, each, "no parts line names it"))
-    + unplaced(strays, :variants, placements)
+    + not_placed_rows(strays, :variants, placements)
 }
 
-fn blockers(variant: Variant, in_force: [Assignment]) -> List<Disagreement> {
+fn blocked_rows(variant: Variant, in_force: [Assignment]) -> List<Disagreement> {
   claim every a in in_force {
     every b in in_force {
       if a.position == b.position and a.contents != b.contents {
@@ -207,7 +214,7 @@ fn blockers(variant: Variant, in_force: [Assignment]) -> List<Disagreement> {
     })
 }
 
-fn wrong_quantities(lines: [PartsLine]) -> List<Disagreement> {
+fn wrong_quantity_rows(lines: [PartsLine]) -> List<Disagreement> {
   claim every each in result {
     each.is_kind(:wrong_quantity, :parts) and each.position is none and any line in lines {
       line.line == each.line and line.quantity != line.positions.size
@@ -223,8 +230,8 @@ fn wrong_quantities(lines: [PartsLine]) -> List<Disagreement> {
   })
 }
 
-// Compares each later claim on a position with the first.
-fn repeated_assignments(listed: [Assignment]) -> List<Disagreement> {
+// Compares each later claim on a position with the first, for listed_twice or conflicting_parts.
+fn repeated_part_rows(listed: [Assignment]) -> List<Disagreement> {
   claim every at, later in listed {
     every earlier in 0..at {
       if listed[earlier].position == later.position {
@@ -273,7 +280,11 @@ fn both_claims(first: Assignment, later: Assignment) -> Text {
   "{later.contents.label()} here and {first.contents.label()} on line {first.line}"
 }
 
-fn unplaced(listed: [Assignment], file: File, placements: [Placement]) -> List<Disagreement> {
+fn not_placed_rows(
+  listed: [Assignment],
+  file: File,
+  placements: [Placement],
+) -> List<Disagreement> {
   claim every each in result {
     each.is_kind(:not_placed, file) and any it in listed {
       each.position == it.position
@@ -294,7 +305,7 @@ fn unplaced(listed: [Assignment], file: File, placements: [Placement]) -> List<D
   })
 }
 
-fn unlisted(listed: [Assignment], placements: [Placement]) -> List<Disagreement> {
+fn not_in_parts_rows(listed: [Assignment], placements: [Placement]) -> List<Disagreement> {
   claim every each in result {
     each.is_kind(:not_in_parts, :placements) and any it in placements {
       each.position == it.position
@@ -315,7 +326,9 @@ fn unlisted(listed: [Assignment], placements: [Placement]) -> List<Disagreement>
     .map(each => about_placement(:not_in_parts, each, "no parts line names it"))
 }
 
-fn repeated_placements(placements: [Placement]) -> List<Disagreement> {
+// Compares each later line for a position with the first, for placed_twice or
+// conflicting_placements.
+fn repeated_placement_rows(placements: [Placement]) -> List<Disagreement> {
   claim covers_repeated_placements(result, placements)
   claim every each in result {
     every lines: List<PartsLine>, panel: Panel { is_true_of_board(each, lines, placements, panel) }
@@ -330,7 +343,7 @@ fn repeated_placements(placements: [Placement]) -> List<Disagreement> {
   })
 }
 
-fn shared_spots(placements: [Placement]) -> List<Disagreement> {
+fn shared_spot_rows(placements: [Placement]) -> List<Disagreement> {
   claim covers_shared_spots(result, placements)
   claim every each in result {
     every lines: List<PartsLine>, panel: Panel { is_true_of_board(each, lines, placements, panel) }
@@ -347,7 +360,7 @@ fn shared_spots(placements: [Placement]) -> List<Disagreement> {
     })
 }
 
-fn omitted_placements(listed: [Assignment], placements: [Placement]) -> List<Disagreement> {
+fn omitted_in_placements_rows(listed: [Assignment], placements: [Placement]) -> List<Disagreement> {
   claim every each in result {
     each.is_kind(:omitted_in_placements, :placements) and any it in placements {
       each.position == it.position
@@ -374,7 +387,7 @@ fn omitted_placements(listed: [Assignment], placements: [Placement]) -> List<Dis
     .map(each => about_placement(:omitted_in_placements, each, "the parts list gives it a part"))
 }
 
-fn off_panel(placements: [Placement], panel: Panel) -> List<Disagreement> {
+fn off_panel_rows(placements: [Placement], panel: Panel) -> List<Disagreement> {
   claim evidence.covers_off_panel(result, placements, panel)
   claim every each in result {
     every lines: List<PartsLine> { is_true_of_board(each, lines, placements, panel) }

@@ -257,5 +257,5 @@ fn reconcile_variant(
   }
 
   checks.retain(check => not fillers.has(check.position))
-  (checks, rows + disagreements.filled_spots(variant.name, fillers, placements))
+  (checks, rows + disagreements.spot_filled_rows(variant.name, fillers, placements))
 }

@@ -29,26 +29,35 @@ pub proof fn more_rows_cover(
 
 // Rows that each cover one kind of disagreement cover the board once they're joined.
 pub proof fn kinds_cover_board(
-  miscounted: [Disagreement],
-  relisted: [Disagreement],
-  missing: [Disagreement],
-  extra: [Disagreement],
-  doubled: [Disagreement],
-  crowded: [Disagreement],
-  omitted: [Disagreement],
-  outside: [Disagreement],
+  wrong_quantity: [Disagreement],
+  repeated_parts: [Disagreement],
+  not_placed: [Disagreement],
+  not_in_parts: [Disagreement],
+  repeated_placements: [Disagreement],
+  shared_spot: [Disagreement],
+  omitted_in_placements: [Disagreement],
+  off_panel: [Disagreement],
   lines: [PartsLine],
   placements: [Placement],
   panel: Panel,
 ) {
-  require covers_quantities(miscounted, lines), covers_repeated_parts(relisted, lines)
-  require covers_unplaced(missing, lines, placements), covers_unlisted(extra, lines, placements)
-  require covers_repeated_placements(doubled, placements), covers_shared_spots(crowded, placements)
-  require covers_omitted_placements(omitted, lines, placements)
-  require covers_off_panel(outside, placements, panel)
+  require covers_quantities(wrong_quantity, lines), covers_repeated_parts(repeated_parts, lines)
+  require covers_unplaced(not_placed, lines, placements),
+    covers_unlisted(not_in_parts, lines, placements)
+  require covers_repeated_placements(repeated_placements, placements),
+    covers_shared_spots(shared_spot, placements)
+  require covers_omitted_placements(omitted_in_placements, lines, placements)
+  require covers_off_panel(off_panel, placements, panel)
 
   claim covers_board(
-    miscounted + relisted + missing + extra + doubled + crowded + omitted + outside,
+    wrong_quantity
+      + repeated_parts
+      + not_placed
+      + not_in_parts
+      + repeated_placements
+      + shared_spot
+      + omitted_in_placements
+      + off_panel,
     lines,
     placements,
     panel,
