@@ -136,6 +136,12 @@ pub fn spot_filled_rows(
     }
 
     invariant every position in reported { names(found, none, :spot_filled, position) }
+    invariant every row in found {
+      row.problem is :spot_filled
+        and row.position is some(position)
+        and fillers.has(position)
+        and evidence.is_at_first_placement(row, placements)
+    }
 
     if fillers.get(each.position) is some(filler) and reported.add(each.position) {
       found.push(about_placement(:spot_filled, each, "{filler} fills the spot"))
