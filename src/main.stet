@@ -2,12 +2,12 @@
 import cli
 import io
 import system
-import unicode
 import ./cells { is_one_of }
 import ./folder
 import ./measures { Unit }
+import ./notices { Ignored }
 import ./output
-import ./panel { Panel, PanelSize }
+import ./panel { Board, Panel, PanelSize }
 import ./parts { PartsLine }
 import ./placements { Placement }
 import ./positions { Position }
@@ -55,33 +55,23 @@ table Exit  | code: u8 {
 
 type Failure { exit: Exit, message: Text }
 
-// Adds a line to `notices` if the file has columns that weren't read.
+// Returns what the file holds, and adds the headings that weren't read to `ignored`.
 fn read_input<T: Owned>(
   file: cli.File,
-  edit notices: List<Text>,
+  edit ignored: List<Ignored>,
   parse: fn(Str) -> Sheet<T> fails BadLine,
 ) -> List<T> {
   text = io.read_text(file.path()) catch e {
     fail Failure { exit: :bad_input, message: e.unquoted() }
   }
 
-  Sheet { items, ignored } = parse(text) catch e {
+  Sheet { items, ignored: headings } = parse(text) catch e {
     fail Failure { exit: :bad_input, message: "{file.text()}:{e.line}: {e.reason}" }
   }
 
-  if not ignored.is_empty() {
-    headings = ignored.map(heading => "'{on_one_line(heading)}'")
-    notices.push("{file.text()}: ignored columns: {headings.join(", ")}")
-  }
-
+  ignored.push(Ignored { file: file.text(), headings })
   items
 }
-
-fn on_one_line(text: Str) -> Text {
-  unicode.split_where(text.replace("\r\n", "\n"), is_line_break).join(" ")
-}
-
-fn is_line_break(c: Char) -> Bool { c is '\n'..='\r' | '\u{85}' | '\u{2028}' | '\u{2029}' }
 
 fn Options.placement_unit(self) -> Unit? {
   measures.parse_unit(try @units) catch e {
@@ -169,51 +159,58 @@ fn run(options: Options) -> Exit {
   claim if fails failure { failure.exit.code is 2 | 4 }
 
   // The notices are printed once, unless the run is refused.
-  claim print_notices.calls.size == if fails failure and failure.exit.code == 2 { 0 } else { 1 }
+  claim notices.print.calls.size == if fails failure and failure.exit.code == 2 { 0 } else { 1 }
 
   units_option = options.placement_unit()
   size = options.panel_size()
   views = options.views(size)
-  var notices = List<Text>()
-  lines = read_input(options.parts, edit notices, parts.read)
-  placed = read_input(options.placements, edit notices, text => placements.read(text, units_option))
+  var ignored = List<Ignored>()
+  lines = read_input(options.parts, edit ignored, parts.read)
+  placed = read_input(options.placements, edit ignored, text => placements.read(text, units_option))
   wanted = if options.variants is some(file) {
-    read_input(file, edit notices, variants.read)
+    read_input(file, edit ignored, variants.read)
   } else {
     [variants.base()]
   }
 
   boards = if options.panel is some(file) {
-    read_input(file, edit notices, panel.read)
+    read_input(file, edit ignored, panel.read)
   } else {
     [panel.single_board()]
   }
 
   results = reconcile(lines, placed, wanted, Panel { boards, size })
 
-  folder.save(options.out.path(), results, boards, views, options.inputs()) catch e {
-    fail match e {
-      folder.WouldReplaceInput(input) => Failure {
-        exit: :bad_input,
-        message: "the results would replace the input {input.name}",
-      }
-      io.Error(cause) => {
-        print_notices(notices)  // This is no refusal, and some lists may have been saved.
-        Failure { exit: :not_saved, message: "the results are incomplete: {cause.unquoted()}" }
-      }
-    }
+  save_error = save_or_refuse(options, results, boards, views)
+
+  // A save that fails is no refusal, and may have left some lists, so the notices still matter.
+  notices.print(ignored)
+  if save_error is some(cause) {
+    fail Failure { exit: :not_saved, message: "the results are incomplete: {cause.unquoted()}" }
   }
 
-  print_notices(notices)
   print_summary(output.summary(results, boards, views))
   exit_for(results)
 }
 
-fn print_notices(notices: [Text]) {
-  for notice in notices { Log.line("boardcheck: {system.unquoted_line(notice)}") }
+// Refuses the run if its results would replace an input. Otherwise returns why they couldn't all be
+// saved, or none if they were.
+fn save_or_refuse(options: Options, results: Results, boards: [Board], views: [View]) -> io.Error? {
+  folder.save(options.out.path(), results, boards, views, options.inputs()) catch e {
+    match e {
+      folder.WouldReplaceInput(input) => fail Failure {
+        exit: :bad_input,
+        message: "the results would replace the input {input.name}",
+      }
+      io.Error(cause) => return cause
+    }
+  }
+
+  none
 }
 
-// The results are already saved, so losing this doesn't fail the run.
+// The results are already saved, so losing this doesn't fail the run. Unlike a notice, the message
+// has no text from a file, so io.print_error is safe for it.
 fn print_summary(lines: [Text]) {
   io.write_stdout(lines.join("\n") + "\n") catch e {
     if e.reason is not :closed {
