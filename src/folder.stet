@@ -61,7 +61,9 @@ pub fn save(folder: Path, results: Results, boards: [Board], views: [View], inpu
   }
 
   io.make_folders(folder)
-  _lock = io.lock(folder)  // Adding a slash would make a path that ends in /. invalid.
+
+  // Runs take turns until this returns, or one's lists could end up beside another's report.
+  _lock = io.lock(folder)
   old_lists = io.list_names(folder).filter(name => name.ends_with(list_ending))
 
   // The new names count too, since a disk that ignores case may list them under other spellings.
