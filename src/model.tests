@@ -8,6 +8,7 @@ type Number = Int where 8 <= it <= 11
 type Quantity = Int where 0 <= it <= 5
 type Quarters = Int where -1 <= it <= 3
 type Face = top | bottom
+type Variant = v1 | v2
 
 table Prefix | text: Str {
   resistor   | "R"
@@ -64,9 +65,13 @@ table MarkHeading | if_omitted: Str | if_fitted: Str {
 
 type SideHeading = side | layer | tb
 
-// A line with no `quantity` gives the right one. One that's marked is omitted by that column.
-data Listed { part: Part, group: Group, quantity: Quantity?, is_marked: Bool }
-data Changed { is_in_first: Bool, part: Part, group: Group, is_marked: Bool }
+// What a line of the parts list or of the variants file says. One that's marked is omitted by that
+// column.
+data Entry { part: Part, group: Group, is_marked: Bool }
+
+// A line with no `quantity` gives the right one.
+data Listed { entry: Entry, quantity: Quantity? }
+data Changed { variant: Variant, entry: Entry }
 data Pose { x: Length, y: Length, angle: Angle, face: Face }
 data Placed { name: Name, pose: Pose, scale: Scale, is_marked: Bool }
 data Board { x: Length, y: Length, quarters: Quarters, face: Face, scale: Scale }
@@ -144,15 +149,11 @@ fn Group.has(self, name: Name) -> Bool {
 
 fn Group.names(self) -> List<Name> { all_names().filter(name => @has(name)) }
 
-fn Listed.wanted(self) -> Part {
+fn Entry.wanted(self) -> Part {
   if @is_marked { :omitted } else { @part }
 }
 
-fn Changed.wanted(self) -> Part {
-  if @is_marked { :omitted } else { @part }
-}
-
-fn Listed.written_quantity(self) -> Int { @quantity else @group.names().size }
+fn Listed.written_quantity(self) -> Int { @quantity else @entry.group.names().size }
 
 // What a check can tell of a pose, however its angle was written.
 fn Pose.meaning(self) -> (Length, Length, Int, Face) { (@x, @y, @angle.tenths, @face) }
@@ -237,7 +238,7 @@ fn World.with_marks(self, headings: Str, rows: [(Bool, Text)]) -> Text {
 // The dnp and side columns are left out when they'd say nothing.
 fn World.write_files(self) {
   parts = @listed.map(it => {
-    (it.is_marked, "{it.part.text},{it.written_quantity()},{it.group.text()}")
+    (it.entry.is_marked, "{it.entry.part.text},{it.written_quantity()},{it.entry.group.text()}")
   })
 
   has_sides = @placed.any(it => it.pose.face is :bottom)
@@ -249,10 +250,11 @@ fn World.write_files(self) {
     (it.is_marked, "{it.name.text()},{pose}{side}")
   })
 
-  var variants: List<(Bool, Text)> = [(false, "v1,,"), (false, "v2,,")]
+  var variants = Variant.all.map(it => (false, "{it.name},,"))
   for it in @changes {
-    name = if it.is_in_first { "v1" } else { "v2" }
-    variants.push((it.is_marked, "{name},{it.group.text()},{it.part.text}"))
+    variants.push(
+      (it.entry.is_marked, "{it.variant.name},{it.entry.group.text()},{it.entry.part.text}")
+    )
   }
 
   has_flipped = @boards.any(it => it.face is :bottom)
@@ -274,45 +276,45 @@ data Claim { line: Int, part: Part }
 fn World.listed_claims(self, name: Name) -> List<Claim> {
   var claims = List<Claim>()
   for at, it in @listed {
-    if it.group.has(name) { claims.push(Claim { line: at + 2, part: it.wanted() }) }
+    if it.entry.group.has(name) { claims.push(Claim { line: at + 2, part: it.entry.wanted() }) }
   }
 
   claims
 }
 
 // The variants file declares both variants before its first change.
-fn World.own_claims(self, is_first: Bool, name: Name) -> List<Claim> {
+fn World.own_claims(self, variant: Variant, name: Name) -> List<Claim> {
   var claims = List<Claim>()
   for at, it in @changes {
-    if it.is_in_first == is_first and it.group.has(name) {
-      claims.push(Claim { line: at + 4, part: it.wanted() })
+    if it.variant == variant and it.entry.group.has(name) {
+      claims.push(Claim { line: at + 4, part: it.entry.wanted() })
     }
   }
 
   claims
 }
 
-fn World.claims(self, is_first: Bool, name: Name) -> Set<Part> {
-  own = @own_claims(is_first, name)
+fn World.claims(self, variant: Variant, name: Name) -> Set<Part> {
+  own = @own_claims(variant, name)
   Set.of((if own.is_empty() { @listed_claims(name) } else { own }).map(it => it.part))
 }
 
-fn World.is_blocked(self, is_first: Bool) -> Bool {
-  all_names().any(name => @claims(is_first, name).size > 1)
+fn World.is_blocked(self, variant: Variant) -> Bool {
+  all_names().any(name => @claims(variant, name).size > 1)
 }
 
 // A position can be checked if it has one part or omission, and one pose.
-fn World.check(self, is_first: Bool, name: Name) -> (Part, Pose)? {
-  [part] = @claims(is_first, name).keys() else return none
+fn World.check(self, variant: Variant, name: Name) -> (Part, Pose)? {
+  [part] = @claims(variant, name).keys() else return none
   poses = @placed.filter(it => it.name == name).map(it => it.pose)
   if Set.of(poses.map(it => it.meaning())).size == 1 { (part, poses[0]) } else { none }
 }
 
 // The first position that's checked as present where this one would be checked as empty.
-fn World.filler(self, is_first: Bool, name: Name) -> Name? {
-  (:omitted, pose) = try @check(is_first, name) else return none
+fn World.filler(self, variant: Variant, name: Name) -> Name? {
+  (:omitted, pose) = try @check(variant, name) else return none
   all_names().first_where(other => {
-    (part, other_pose) = @check(is_first, other) else return false
+    (part, other_pose) = @check(variant, other) else return false
     part is not :omitted and other_pose.place() == pose.place()
   })
 }
@@ -348,14 +350,14 @@ fn World.as_camera_sees(self, it: Landing) -> Landing {
 }
 
 // `face` is none for the single list.
-fn World.expected_list(self, is_first: Bool, face: Face?) -> Text? {
-  if @is_blocked(is_first) { return none }
+fn World.expected_list(self, variant: Variant, face: Face?) -> Text? {
+  if @is_blocked(variant) { return none }
 
   var list = "board,position,check,part,x_mm,y_mm,rotation,side\n"
   for at, board in @boards {
     for name in all_names() {
-      (part, pose) = @check(is_first, name) else continue
-      if @filler(is_first, name) is not none { continue }
+      (part, pose) = @check(variant, name) else continue
+      if @filler(variant, name) is not none { continue }
       landing = board.landing(pose)
       if face is some(only) and only != landing.face { continue }
       check = if part is :omitted { "empty," } else { "present,{part.text}" }
@@ -375,10 +377,10 @@ fn World.is_placed(self, name: Name) -> Bool { @placed.any(it => it.name == name
 fn World.parts_rows(self) -> List<Text> {
   var rows = List<Text>()
   for at, it in @listed {
-    count = it.group.names().size
+    count = it.entry.group.names().size
     if count == it.written_quantity() { continue }
     counted = if count == 1 { "1 distinct position" } else { "{count} distinct positions" }
-    detail = "{it.wanted().text} has a quantity of {it.written_quantity()} but {counted}"
+    detail = "{it.entry.wanted().text} has a quantity of {it.written_quantity()} but {counted}"
     rows.push(",wrong_quantity,,parts,{at + 2},{detail}")
   }
 
@@ -439,16 +441,15 @@ fn World.placement_rows(self) -> List<Text> {
   rows
 }
 
-// Each row lacks its first cell, which is the variant's name.
-fn World.variant_rows(self, is_first: Bool) -> List<Text> {
+fn World.variant_rows(self, variant: Variant) -> List<Text> {
   var rows = List<Text>()
   for name in all_names() {
-    if not @is_blocked(is_first) and @filler(is_first, name) is some(filler) {
+    if not @is_blocked(variant) and @filler(variant, name) is some(filler) {
       at = @placed.find_where(it => it.name == name) else panic("it has a pose")
       rows.push(",spot_filled,{name.text()},placements,{at + 2},{filler.text()} fills the spot")
     }
 
-    (own, listed) = (@own_claims(is_first, name), @listed_claims(name))
+    (own, listed) = (@own_claims(variant, name), @listed_claims(name))
     (file, claims) = if own.is_empty() { ("parts", listed) } else { ("variants", own) }
     for it in claims {
       source = "{name.text()},{file}"
@@ -463,7 +464,7 @@ fn World.variant_rows(self, is_first: Bool) -> List<Text> {
     }
   }
 
-  rows
+  rows.map(row => "{variant.name}{row}")
 }
 
 fn World.options(self) -> Text {
@@ -479,23 +480,23 @@ fn World.compare_with_command(self) {
 
   faces: List<Face?> = if @outline?.turnover is none { [none] } else { [:top, :bottom] }
   var rows = @parts_rows() + @placement_rows(), summary = "", is_blocked = false
-  for (variant, is_first) in [("v1", true), ("v2", false)] {
-    rows.append(@variant_rows(is_first).map(row => "{variant}{row}"))
+  for variant in Variant.all {
+    rows.append(@variant_rows(variant))
     for face in faces {
-      words: List<Str> = if face is some(side) { [variant, side.name] } else { [variant] }
+      words: List<Str> = if face is some(side) { [variant.name, side.name] } else { [variant.name] }
       saved = read_file("out/{words.join(".")}.inspection.csv")
-      expect saved == @expected_list(is_first, face)
+      expect saved == @expected_list(variant, face)
       list = saved else continue
       checks = (list.count("\n") - 1).with_noun("check", "checks")
       summary.add("{words.join(" ")}: {checks} on {@boards.size.with_noun("board", "boards")}\n")
     }
 
-    expected = @expected_list(is_first, none)
-    expect rows.any(row => row.starts_with("{variant},blocked,")) == (expected is none)
+    expected = @expected_list(variant, none)
+    expect rows.any(row => row.starts_with("{variant.name},blocked,")) == (expected is none)
     if expected is some(list) {
-      @expect_nothing_missing(variant, is_first, list, rows)
+      @expect_nothing_missing(variant, list, rows)
     } else {
-      summary.add("{variant}: blocked\n")
+      summary.add("{variant.name}: blocked\n")
       is_blocked = true
     }
   }
@@ -511,10 +512,10 @@ fn World.compare_with_command(self) {
 
 // A position that's wanted but not checked has a row that says why, for the whole board or for this
 // variant.
-fn World.expect_nothing_missing(self, variant: Str, is_first: Bool, list: Str, rows: [Text]) {
+fn World.expect_nothing_missing(self, variant: Variant, list: Str, rows: [Text]) {
   for name in all_names() {
-    if @claims(is_first, name).is_empty() or list.contains(",{name.text()},") { continue }
-    reason = if @filler(is_first, name) is not none {
+    if @claims(variant, name).is_empty() or list.contains(",{name.text()},") { continue }
+    reason = if @filler(variant, name) is not none {
       "spot_filled"
     } else if @is_placed(name) {
       "conflicting_placements"
@@ -523,7 +524,7 @@ fn World.expect_nothing_missing(self, variant: Str, is_first: Bool, list: Str, r
     }
 
     cells = ",{reason},{name.text()},"
-    expect rows.any(row => row.starts_with(cells) or row.starts_with("{variant}{cells}"))
+    expect rows.any(row => row.starts_with(cells) or row.starts_with("{variant.name}{cells}"))
   }
 }
 
@@ -588,7 +589,7 @@ test "the command agrees with the model on files that are right, or nearly" (
 
   for (prefix, (part, is_marked)) in [(Prefix.resistor, resistors), (Prefix.network, networks)] {
     group = Group { prefix, one_end: 8, other_end: 11, extra: none, is_terse: false }
-    world.listed.push(Listed { part, group, quantity: none, is_marked })
+    world.listed.push(Listed { entry: Entry { part, group, is_marked }, quantity: none })
   }
 
   for at, name in all_names() {
@@ -645,7 +646,8 @@ test "the command agrees with the model where footprints share spots" (
   for at, name in all_names() {
     Name { prefix, number } = name
     group = Group { prefix, one_end: number, other_end: number, extra: none, is_terse: false }
-    world.listed.push(Listed { part: parts[at], group, quantity: none, is_marked: false })
+    entry = Entry { part: parts[at], group, is_marked: false }
+    world.listed.push(Listed { entry, quantity: none })
   }
 
   for it in footprints {
