@@ -1,273 +1,27 @@
 // Compares the whole command with a slow model of the spec, on small generated boards. The model
 // calls none of the program's code.
-import server/scenarios { CommandResult, read_file, run_command, write_file }
+import server/scenarios { CommandResult, read_file, run_command }
 import ./main
-
-// With so few of each thing, lines often overlap. The numbers go from one digit to two.
-type Number = Int where 8 <= it <= 11
-type Quantity = Int where 0 <= it <= 5
-type Quarters = Int where -1 <= it <= 3
-type Face = top | bottom
-type Variant = v1 | v2
-
-table Prefix | text: Str {
-  resistor   | "R"
-  network    | "RN"
+import ./model/inputs
+import ./model/world {
+  Angle, Board, Changed, Entry, Export, Face, Group, Length, Listed, MarkHeading, Name, Outline,
+  Part, Placed, Pose, Prefix, Scale, SideHeading, Variant, World, all_names, decimal_text,
 }
-
-table Part | text: Str {
-  a        | "10k"
-  b        | "22k"
-  omitted  | "DNP"
-}
-
-// A tick is a tenth of a mil, which can be written exactly in every unit.
-table Length | ticks: Int {
-  zero       | 0
-  inch       | 10_000
-  far        | 30_007
-  just_below | -1
-  far_below  | -23_456
-}
-
-// A tick is `per_tick` of these units, with the decimal point moved left by `places`.
-table Scale   | units: Str | per_tick: Int | places: Int {
-  inches      | "in"       | 1             | 4
-  mils        | "mil"      | 1             | 1
-  micrometers | "um"       | 254           | 2
-  millimeters | "mm"       | 254           | 5
-  centimeters | "cm"       | 254           | 6
-}
-
-table Angle      | text: Str | tenths: Int {
-  upright        | "0"       | 0
-  quarter        | "90"      | 900
-  half           | "180.0"   | 1800
-  three_quarters | "270"     | 2700
-  backward       | "-90"     | 2700
-  slanted        | "405.5"   | 455
-}
-
-data Name { prefix: Prefix, number: Number }
-
-// Stands for shorthand such as "R8-R10 RN9", or if it's terse, "r8-10;RN9".
-data Group { prefix: Prefix, one_end: Number, other_end: Number, extra: Name?, is_terse: Bool }
-
-// The heading of the column that marks omissions, and what's written under it.
-table MarkHeading | if_omitted: Str | if_fitted: Str {
-  dnp             | "yes"           | ""
-  dnf             | "yes"           | ""
-  dni             | "yes"           | ""
-  omit            | "yes"           | ""
-  fitted          | "Not Fitted"    | "Fitted"
-  populate        | "no"            | "yes"
-}
-
-type SideHeading = side | layer | tb
-
-// What a line of the parts list or of the variants file says. One that's marked is omitted by that
-// column.
-data Entry { part: Part, group: Group, is_marked: Bool }
-
-// A line with no `quantity` gives the right one.
-data Listed { entry: Entry, quantity: Quantity? }
-data Changed { variant: Variant, entry: Entry }
-data Pose { x: Length, y: Length, angle: Angle, face: Face }
-data Placed { name: Name, pose: Pose, scale: Scale, is_marked: Bool }
-data Board { x: Length, y: Length, quarters: Quarters, face: Face, scale: Scale }
-
-// These are sums of lengths, or a tick less, so that spots often land on an edge or just past it.
-table Span   | ticks: Int {
-  under_inch | 9_999
-  inch       | 10_000
-  two_inches | 20_000
-  far        | 30_007
-  widest     | 60_014
-}
-
-table Turnover | text: Str {
-  sideways     | "left-right"
-  forward      | "front-back"
-}
-
-data Outline { width: Span, height: Span, scale: Scale, turnover: Turnover? }
-
-// What comes before the X or the Y in a placement file's heading.
-table Lead | text: Str {
-  nothing  | ""
-  pos      | "Pos"
-  mid      | "MID "
-  center   | "center-"
-}
-
-// A plain heading with a decoy has a design tool's beside it, over cells that aren't numbers.
-data AxisHeading { lead: Lead, names_unit: Bool, has_decoy: Bool }
-
-// Where the placement file's units come from. With `both`, --units isn't needed.
-type UnitsSource = column | option | headings | both(Scale)
-
-// Every row is in `scale`, unless there's a units column and neither heading names a unit.
-data Export { x: AxisHeading, y: AxisHeading, units: UnitsSource, scale: Scale }
-
-data World {
-  listed: List<Listed>,
-  placed: List<Placed>,
-  changes: List<Changed>,
-  boards: List<Board>,
-  outline: Outline?,
-  mark_heading: MarkHeading,
-  side_heading: SideHeading,
-  export: Export,
-}
-
-// In the order of a list.
-fn all_names() -> List<Name> {
-  Prefix.all.flat_map(prefix => [8, 9, 10, 11].map(number => Name { prefix, number }))
-}
-
-fn Name.text(self) -> Text { "{@prefix.text}{@number}" }
-
-fn Group.text(self) -> Text {
-  (low, high) = (min(@one_end, @other_end), max(@one_end, @other_end))
-  range = if @is_terse {
-    "{@prefix.text.lower_ascii()}{low}-{high}"
-  } else {
-    "{@prefix.text}{low}-{@prefix.text}{high}"
-  }
-
-  if @extra is some(name) {
-    "{range}{if @is_terse { ";" } else { " " }}{name.text()}"
-  } else {
-    range
-  }
-}
-
-fn Group.has(self, name: Name) -> Bool {
-  is_between = @one_end <= name.number <= @other_end or @other_end <= name.number <= @one_end
-  (name.prefix == @prefix and is_between) or @extra == name
-}
-
-fn Group.names(self) -> List<Name> { all_names().filter(name => @has(name)) }
 
 fn Entry.wanted(self) -> Part {
   if @is_marked { :omitted } else { @part }
 }
-
-fn Listed.written_quantity(self) -> Int { @quantity else @entry.group.names().size }
 
 // What a check can tell of a pose, however its angle was written.
 fn Pose.meaning(self) -> (Length, Length, Int, Face) { (@x, @y, @angle.tenths, @face) }
 
 fn Pose.place(self) -> (Length, Length, Face) { (@x, @y, @face) }
 
-// Writes `number` with its decimal point moved left by `places`, and no needless zeros.
-fn decimal_text(number: Int, places: Int) -> Text {
-  var fraction = (number.abs() % 10.pow(places)).zero_pad(places)
-  while fraction.ends_with("0") { _ = fraction.pop() }
-  whole = "{if number < 0 { "-" } else { "" }}{number.abs() / 10.pow(places)}"
-  if fraction.is_empty() { whole } else { "{whole}.{fraction}" }
-}
-
-fn Scale.point(self, x: Int, y: Int) -> Text {
-  "{decimal_text(x * @per_tick, @places)},{decimal_text(y * @per_tick, @places)}"
-}
-
-fn Scale.cells(self, x: Length, y: Length) -> Text { "{@point(x.ticks, y.ticks)},{@units}" }
-
-fn Export.heading(self, it: AxisHeading, axis: Str) -> Text {
-  name = "{it.lead.text}{axis}"
-  if it.names_unit or @units is :headings { "{name}({@scale.units})" } else { name }
-}
-
-fn Export.decoys(self) -> List<Text> {
-  var decoys = List<Text>()
-  for (it, axis) in [(@x, "X"), (@y, "Y")] {
-    if it.has_decoy and @heading(it, axis) == axis { decoys.push("Pos{axis} (mm)") }
-  }
-
-  decoys
-}
-
 // The decoys are the only columns of any file that aren't read.
 fn Export.notice(self) -> Text {
   if @decoys().is_empty() { return "" }
 
   "boardcheck: placements: ignored columns: '{@decoys().join("', '")}'\n"
-}
-
-fn Export.headings(self) -> Text {
-  headings = (@decoys() + [@heading(@x, "X"), @heading(@y, "Y")]).join(",")
-  if @units is :option | :headings { headings } else { "{headings},units" }
-}
-
-fn Export.cells(self, it: Placed) -> Text {
-  cells = if @units is :option | :headings {
-    @scale.point(it.pose.x.ticks, it.pose.y.ticks)
-  } else if @x.names_unit or @y.names_unit {
-    @scale.cells(it.pose.x, it.pose.y)
-  } else {
-    it.scale.cells(it.pose.x, it.pose.y)
-  }
-
-  "?,".repeat(@decoys().size) + cells
-}
-
-fn Export.option(self) -> Text {
-  match @units {
-    :column | :headings => ""
-    :option => " --units {@scale.units}"
-    :both(scale) => " --units {scale.units}"
-  }
-}
-
-// Each row comes with whether it's marked.
-fn World.with_marks(self, headings: Str, rows: [(Bool, Text)]) -> Text {
-  has_marks = rows.any(row => row.0)
-  var text = if has_marks { "{@mark_heading.name},{headings}\n" } else { "{headings}\n" }
-  for (is_marked, row) in rows {
-    if has_marks {
-      text.add("{if is_marked { @mark_heading.if_omitted } else { @mark_heading.if_fitted }},")
-    }
-
-    text.add("{row}\n")
-  }
-
-  text
-}
-
-// The dnp and side columns are left out when they'd say nothing.
-fn World.write_files(self) {
-  parts = @listed.map(it => {
-    (it.entry.is_marked, "{it.entry.part.text},{it.written_quantity()},{it.entry.group.text()}")
-  })
-
-  has_sides = @placed.any(it => it.pose.face is :bottom)
-  side_column = if has_sides { ",{@side_heading.name}" } else { "" }
-  placement_headings = "position,{@export.headings()},rotation{side_column}"
-  placements = @placed.map(it => {
-    side = if has_sides { ",{it.pose.face.name}" } else { "" }
-    pose = "{@export.cells(it)},{it.pose.angle.text}"
-    (it.is_marked, "{it.name.text()},{pose}{side}")
-  })
-
-  var variants = Variant.all.map(it => (false, "{it.name},,"))
-  for it in @changes {
-    variants.push(
-      (it.entry.is_marked, "{it.variant.name},{it.entry.group.text()},{it.entry.part.text}")
-    )
-  }
-
-  has_flipped = @boards.any(it => it.face is :bottom)
-  var panel = "board,x,y,units,rotation{if has_flipped { ",{@side_heading.name}" } else { "" }}\n"
-  for at, it in @boards {
-    side = if has_flipped { ",{it.face.name}" } else { "" }
-    panel.add("{at},{it.scale.cells(it.x, it.y)},{it.quarters * 90}{side}\n")
-  }
-
-  write_file("parts", @with_marks("part,quantity,positions", parts))
-  write_file("placements", @with_marks(placement_headings, placements))
-  write_file("variants", @with_marks("variant,positions,part", variants))
-  write_file("panel", panel)
 }
 
 // One line's claim on a position.
@@ -467,16 +221,9 @@ fn World.variant_rows(self, variant: Variant) -> List<Text> {
   rows.map(row => "{variant.name}{row}")
 }
 
-fn World.options(self) -> Text {
-  Outline { width, height, scale, turnover } = @outline else return ""
-  flip = if turnover is some(way) { " --flip {way.text}" } else { "" }
-  " --size {scale.point(width.ticks, height.ticks).replace(",", "x")}{scale.units}{flip}"
-}
-
 fn World.compare_with_command(self) {
-  @write_files()
-  options = @options() + @export.option()
-  result = run_command("parts placements --variants variants --panel panel --out out{options}")
+  inputs.write_files(self)
+  result = run_command(inputs.arguments(self))
 
   faces: List<Face?> = if @outline?.turnover is none { [none] } else { [:top, :bottom] }
   var rows = @parts_rows() + @placement_rows(), summary = "", is_blocked = false
