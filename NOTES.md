@@ -61,8 +61,8 @@
   after the line's other rows about the whole board.
 - A bottom check that's off the panel is mirrored like any other, so its x or y may be negative.
 - Cells may be separated by commas, semicolons, tabs or bars. Headings ignore case, and some have
-  other usual spellings, such as Qty and Designator. Two headings for one column are refused, unless
-  README.md says that one of them wins.
+  other usual spellings, such as Qty and Designator. Apart from x and y in the placement file, two
+  headings for one column are always refused.
 - The brackets after an x or y heading run from its first `(` to a `)` at its end, so
   `X (pad) (mm)` and `X ((mm))` are refused.
 - `--units` may be in capitals, and is checked before any file is read.

@@ -104,8 +104,7 @@ test "each variant gets its own list, and a conflict blocks only its own" with s
   })
 }
 
-test "a position that the parts list lacks is checked only in a variant that names it"
-    with scenarios {
+test "a position with no parts line is checked only in a variant that names it" with scenarios {
   files = Files {
     ..resistors_only,
     parts: "part,quantity,positions\n10k,1,R1\n",
