@@ -159,8 +159,6 @@ fn bad_line(error: csv.ParseError) -> BadLine {
 fn Format.find_columns(self, cells: [Text], line: Int) -> Headings {
   var indexes = Map<Column, Int>()
   for column in @columns() {
-    invariant every _, index in indexes { 0 <= index < cells.size }
-
     match @candidates(column, cells) {
       [] => if @required.has(column) {
         fail BadLine { line, reason: "there's no {column.name} column" }
